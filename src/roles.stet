@@ -1,0 +1,14 @@
+// What a member is to the library. Being a child's guardian is apart from this, so a volunteer or a
+// coordinator can be one too.
+
+// `rank` is the role as server/members stores it. Everyone joins as `family`.
+pub table Role | rank: Int {
+  family       | 0
+  volunteer    | 1
+  coordinator  | 2
+}
+
+pub fn Role.of(rank: Int) -> Role {
+  if rank >= Role.coordinator.rank { return :coordinator }
+  if rank == Role.volunteer.rank { :volunteer } else { :family }
+}
