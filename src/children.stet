@@ -1,12 +1,19 @@
 // The routes for the register of children and their guardians.
 import error
 import json { Json }
-import server/http { Created, Reply, Request, Response, Staff }
+import server/http { Created, Reply, Request, Response, SignedIn, Staff }
 import server/saved_state { Tx }
 import server/verbs { Verbs }
+import ./access
+import ./paging { Listing, Wanted }
 import ./state { Child, ChildName, database, Guardians }
 
-pub fn add_routes(edit router: http.Router<Text>) { router.write("POST /children", register) }
+pub fn add_routes(edit router: http.Router<Text>) {
+  router.write("POST /children", register)
+  router.read("GET /children", list)
+  router.read("GET /children/:id", show)
+  router.write("PUT /children/:id/guardians", set_guardians)
+}
 
 data NewChild is Json { name: ChildName, guardians: Guardians }
 
@@ -20,6 +27,37 @@ fn register(caller: Staff<Text>, request: Request, new: NewChild) -> Response {
     id = tx.new_id()
     state.children.insert(id, Child { name: new.name, guardians: new.guardians })
     Created(Registered { id }).respond()
+  })
+}
+
+data ChildView is Json { id: Text, name: Text, guardians: List<Text> }
+
+fn view(id: Str, child: Child) -> ChildView {
+  ChildView { id, name: child.name, guardians: child.guardians }
+}
+
+fn list(caller: SignedIn<Text>, request: Request, wanted: Wanted) -> Listing<ChildView> {
+  database.read(request, state => {
+    viewer = access.viewer_for(caller)
+    paging.listing(state.children.all().page(wanted.from, wanted.limit, (id, child) => {
+      if viewer.may_see_child(child) { view(id, child) } else { none }
+    }))
+  })
+}
+
+fn show(caller: SignedIn<Text>, request: Request, id: Str) -> ChildView {
+  database.read(request, state => view(id, access.child(state, access.viewer_for(caller), id)))
+}
+
+data NewGuardians is Json { guardians: Guardians }
+
+fn set_guardians(caller: Staff<Text>, request: Request, id: Str, new: NewGuardians) -> Response {
+  database.write(request, caller, (state, tx) => {
+    var child = access.child(state, access.writer_for(tx), id)
+    check_guardians(tx, new.guardians)
+    child.guardians = new.guardians
+    state.children.put(id, child)
+    http.empty(204)
   })
 }
 

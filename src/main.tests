@@ -2,18 +2,33 @@
 import server/access_test { Customer }
 import server/request_search
 import server/scenarios
-import ./scenes { child_json, created, join, log_in, with_server }
+import ./scenes { child_json, created, guardians_json, join, log_in, with_server }
 
 // Here a customer is one family.
 fn set_up_family(name: Str) -> Customer {
-  (cora, guardian) = (log_in("cora").client, join(name))
-  _ = created(cora.post("/children", child_json("{name} junior", [guardian.id])))
-  Customer { people: [guardian.client], staff: [cora], staff_only: ["POST /children"] }
+  (cora, guardian, leaver) = (log_in("cora"), join(name), join("{name}-leaver"))
+  volunteer = join("{name}-volunteer")
+  expect cora.set_role(volunteer, "volunteer").status() == 204
+  child = created(cora.client.post("/children", child_json("{name} junior", [guardian.id])))
+  path = "/children/{child}/guardians"
+  expect cora.client.put(path, guardians_json([guardian.id, leaver.id])).status() == 204
+
+  coordinator_routes: List<Text> = ["/members/*", "POST /children", "/children/:id/guardians"]
+  Customer {
+    people: [guardian.client],
+    staff: [cora.client, volunteer.client],
+    staff_only: coordinator_routes,
+    refused: coordinator_routes.map(route => (volunteer.client, route)),
+    leavers: [(leaver.client, cora.client.new_request("PUT", path, guardians_json([guardian.id])))],
+  }
 }
 
 test "each route keeps families apart" with scenarios {
   set_time_limit(5m)
-  access_test.run(with_server, set_up_family)
+
+  // Left to itself, the test has the coordinator make the leaver a volunteer, who then rightly sees
+  // every child. accounts.tests covers that route.
+  access_test.run(with_server, set_up_family, [:untested("PUT /members/:id/role")])
 }
 
 // This sends thousands of generated requests, and fails if one breaks a rule in state.stet, causes

@@ -19,6 +19,41 @@ fn enter(path: Str, name: Str) -> Person {
 pub fn join(name: Str) -> Person { enter("/join", name) }
 pub fn log_in(name: Str) -> Person { enter("/login", name) }
 
+pub fn Person.set_role(self, member: Person, role: Str) -> Reply {
+  @client.put("/members/{member.id}/role", json.object().put("role", role).finish())
+}
+
+pub fn guardians_json(guardians: [Text]) -> Text {
+  json.object().put("guardians", guardians).finish()
+}
+
+// A library with a coordinator, a volunteer, and two children: Ann, whose guardians are Pat and
+// Pam, and Bo, whose guardian is Quinn.
+pub data Library {
+  cora: Person,
+  val: Person,
+  pat: Person,
+  pam: Person,
+  quinn: Person,
+  ann: Text,
+  bo: Text,
+}
+
+pub fn open_library() -> Library {
+  (cora, val) = (log_in("cora"), join("val"))
+  (pat, pam, quinn) = (join("pat"), join("pam"), join("quinn"))
+  expect cora.set_role(val, "volunteer").status() == 204
+  ann = created(cora.client.post("/children", child_json("Ann Arbuckle", [pat.id, pam.id])))
+  bo = created(cora.client.post("/children", child_json("Bo Bellweather", [quinn.id])))
+  Library { cora, val, pat, pam, quinn, ann, bo }
+}
+
+// Returns the ids on the first page of a list.
+pub fn Person.listed(self, path: Str) -> List<Text> {
+  reply = @client.get(path)
+  List.filled_by(reply.int_at("items.size"), at => reply.text_at("items.{at}.id"))
+}
+
 pub fn child_json(name: Str, guardians: [Text]) -> Text {
   json.object().put("name", name).put("guardians", guardians).finish()
 }
