@@ -4,19 +4,29 @@
 import cores
 import settings
 import system
+import server/attachments
 import server/auth
 import server/config
 import server/http
 import server/members
 import server/saved_state
 import ./accounts
+import ./catalog
 import ./children
 import ./roles { Role }
 import ./state { database }
+import ./uploads
+
+// Only staff upload, and the files are the library's, so a member has no quota of their own.
+const store_options = saved_state.Options {
+  files: attachments.Options { max_bytes_per_owner: system.no_limit },
+}
 
 fn add_routes(edit router: http.Router<Text>) {
   accounts.add_routes(edit router)
   children.add_routes(edit router)
+  uploads.add_routes(edit router)
+  catalog.add_routes(edit router)
   router.health("/healthz", () => true)
 }
 
@@ -37,7 +47,7 @@ pub fn main() {
 
   // Check the settings first, since opening the data may upgrade it, and that can't be undone.
   http_config.validate(host)
-  with saved_state.Store = database.open() {
+  with saved_state.Store = database.open(store_options) {
     members.add_admin_from_env(
       "COORDINATOR_NAME",
       "COORDINATOR_PASSWORD",

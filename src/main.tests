@@ -12,12 +12,13 @@ fn set_up_family(name: Str) -> Customer {
   child = created(cora.client.post("/children", child_json("{name} junior", [guardian.id])))
   path = "/children/{child}/guardians"
   expect cora.client.put(path, guardians_json([guardian.id, leaver.id])).status() == 204
+  _ = created(volunteer.record("{name}-reads", [child]))
 
   coordinator_routes: List<Text> = ["/members/*", "POST /children", "/children/:id/guardians"]
   Customer {
     people: [guardian.client],
     staff: [cora.client, volunteer.client],
-    staff_only: coordinator_routes,
+    staff_only: coordinator_routes + ["POST /recordings", "GET /files"],
     refused: coordinator_routes.map(route => (volunteer.client, route)),
     leavers: [(leaver.client, cora.client.new_request("PUT", path, guardians_json([guardian.id])))],
   }

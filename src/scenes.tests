@@ -63,3 +63,16 @@ pub fn created(reply: Reply) -> Text {
   expect reply.status() == 201
   reply.text_at("id")
 }
+
+// The bytes that are uploaded under a title, which a test can look for in a reply or on the disk.
+pub fn audio_of(title: Str) -> Text { "<audio of {title.upper_ascii()}>" }
+
+// Uploads a recording of a minute.
+pub fn Person.record(self, title: Str, heard: [Text]) -> Reply {
+  notes = heard.map(note => "&heard={note}").join("")
+  @upload("/recordings?title={title}&duration_ms=60000{notes}", title)
+}
+
+fn Person.upload(self, path: Str, title: Str) -> Reply {
+  @client.with_header("content-type", "audio/ogg").call_with_bytes("POST", path, audio_of(title))
+}

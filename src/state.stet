@@ -1,7 +1,12 @@
 // The stored data, and the rules that every change to it has to pass.
+import json { Json }
+import server/attachments
 import server/saved_state { Tx }
 import server/store
 import ./roles { Role }
+import ./timeline { Timeline }
+
+pub const max_files = 50_000
 
 pub type ChildName = Text where 1 <= it.char_count() <= 200 and not it.is_blank()
 
@@ -11,17 +16,50 @@ pub type Guardians = List<Text> where 1 <= it.size <= 20
 
 pub data Child { name: ChildName, guardians: Guardians }
 
-pub type State { pub children: store.Table<Text, Child> = store.Table() }
+pub type Title = Text where 1 <= it.char_count() <= 200 and not it.is_blank()
+
+pub type Kind = recording | excerpt | compilation
+pub Kind is Json
+
+pub data AudioFile {
+  kind: Kind,
+  title: Title,
+  uploaded_by: Text,
+  uploaded_at: Moment,
+  media_type: Text,
+  audio: attachments.File,  // The library deletes the bytes once no row holds this.
+  timeline: Timeline,
+}
+
+pub data FileIndexes { child: store.Index<Text> }
+
+pub FileIndexes is store.Indexes<Text, AudioFile> {
+  fn add_keys(edit self, _id: Text, file: AudioFile) {
+    for child in file.timeline.children() { @child.add(child) }
+  }
+}
+
+pub type State {
+  pub children: store.Table<Text, Child> = store.Table(),
+  pub files: store.Table<Text, AudioFile, store.InMemory, FileIndexes> = store.Table(),
+}
+
 pub State is store.Tables
+
+// Returns a child whom a stored file names.
+pub fn State.child(self, id: Str) -> Child {
+  @children.get(id) else panic("a file only names registered children, and those are never removed")
+}
 
 pub const database = saved_state.Database<State>.new()
 
 pub State is saved_state.Stored {
   keeps_members = true
+  keeps_files = true
 
   fn rules(before: State, after: State, edit tx: Tx) {
     // A new table won't compile until it's listed here.
-    State { children } = after
+    State { children, files } = after
 
     is_coordinator = Role.of(tx.role) is :coordinator
     guardians_are_vetted = children.all_changes(before.children, (_, old_child, new_child) => {
@@ -29,5 +67,11 @@ pub State is saved_state.Stored {
     })
 
     tx.guard_rule("only a coordinator says who a child's guardians are", guardians_are_vetted)
+
+    files_are_fixed = files.all_changes(before.files, (_, old_file, new_file) => {
+      old_file is none or new_file is none
+    })
+
+    tx.guard_rule("a file never changes", files_are_fixed)
   }
 }

@@ -1,9 +1,26 @@
 // These tests break each rule in `State.rules` on purpose. The routes never do, so nothing else
 // would notice if a rule were weakened or removed.
 
+import ./timeline { Span, Voice }
+
+fn recording_of(child: Str) -> AudioFile {
+  AudioFile {
+    kind: :recording,
+    title: "Frog and Toad",
+    uploaded_by: "val",
+    uploaded_at: Moment.epoch(),
+    media_type: "audio/ogg",
+    audio: attachments.fake_file(child),
+    timeline: Timeline { duration: 9, voices: [Voice { child, span: Span { from: 0, to: 9 } }] },
+  }
+}
+
 fn sample_state() -> State {
   var state = State {}
   state.children.put("ann", Child { name: "Ann", guardians: ["pat"] })
+  state.children.put("bo", Child { name: "Bo", guardians: ["quinn"] })
+  state.files.put("of ann", recording_of("ann"))
+  state.files.put("of bo", recording_of("bo"))
   state
 }
 
@@ -25,4 +42,10 @@ test "only a coordinator says who a child's guardians are" {
   expect broken_rule("cora", :coordinator, add_guardian) == ""
   expect broken_rule("val", :volunteer, add_guardian) == rule
   expect broken_rule("pat", :family, add_guardian) == rule
+}
+
+test "a file never changes" {
+  expect broken_rule("val", :volunteer, state => state.files.put("new", recording_of("bo"))) == ""
+  expect broken_rule("val", :volunteer, state => state.files.put("of ann", recording_of("bo")))
+    == "a file never changes"
 }

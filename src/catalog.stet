@@ -1,0 +1,77 @@
+// The routes that list and describe the files.
+import format
+import json { Json }
+import server/http { Request, SignedIn }
+import server/verbs { Verbs }
+import ./access { Viewer }
+import ./paging { Listing, Wanted }
+import ./state { AudioFile, database, Kind, State }
+
+pub fn add_routes(edit router: http.Router<Text>) {
+  router.read("GET /files", list)
+  router.read("GET /children/:id/files", list_for_child)
+  router.read("GET /files/:id", show)
+}
+
+data Summary is Json {
+  id: Text,
+  kind: Kind,
+  title: Text,
+  uploaded_at: Moment,
+  duration_ms: Int,
+  bytes: Int,
+  children_heard: Int,
+}
+
+fn summary(id: Str, file: AudioFile) -> Summary {
+  Summary {
+    id,
+    kind: file.kind,
+    title: file.title,
+    uploaded_at: file.uploaded_at,
+    duration_ms: file.timeline.duration,
+    bytes: file.audio.blob.size,
+    children_heard: file.timeline.children().size,
+  }
+}
+
+fn list(caller: SignedIn<Text>, request: Request, wanted: Wanted) -> Listing<Summary> {
+  database.read(request, state => {
+    access.viewer_for(caller).require_staff()
+    paging.listing(
+      state.files.all().page(wanted.from, wanted.limit, (id, file) => summary(id, file))
+    )
+  })
+}
+
+// This is oldest first, so that a family can follow a child's progress.
+fn list_for_child(
+  caller: SignedIn<Text>,
+  request: Request,
+  id: Str,
+  wanted: Wanted,
+) -> Listing<Summary> {
+  database.read(request, state => {
+    _ = access.child(state, access.viewer_for(caller), id)
+    rows = state.files.all_with_key(it => it.child, id)
+    paging.listing(rows.page(wanted.from, wanted.limit, (file_id, file) => summary(file_id, file)))
+  })
+}
+
+data VoiceView is Json { child: Text, from_ms: Int, to_ms: Int }
+data Details is Json { summary: format.Flat<Summary>, heard: List<VoiceView> }
+
+fn show(caller: SignedIn<Text>, request: Request, id: Str) -> Details {
+  database.read(request, state => {
+    viewer = access.viewer_for(caller)
+    details(state, viewer, id, access.file(state, viewer, id))
+  })
+}
+
+// A family isn't told who the other children are.
+fn details(state: State, viewer: Viewer, id: Str, file: AudioFile) -> Details {
+  heard = file.timeline.voices
+    .filter(voice => viewer.may_see_child(state.child(voice.child)))
+    .map(voice => VoiceView { child: voice.child, from_ms: voice.span.from, to_ms: voice.span.to })
+  Details { summary: format.Flat(summary(id, file)), heard }
+}

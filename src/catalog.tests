@@ -1,0 +1,23 @@
+import server/scenarios
+import ./scenes { created, Library, open_library, with_server }
+
+with scenarios
+
+test "a family sees its own child's files, and isn't told who else is in them" {
+  with_server(() => {
+    Library { val, pat, quinn, ann, bo, .. } = open_library()
+    solo = created(val.record("solo", [ann]))
+    duet = created(val.record("duet", ["{ann}:0-20000", "{bo}:15000-60000", "{ann}:50000-60000"]))
+
+    expect pat.listed("/children/{ann}/files") == [solo, duet]
+    expect quinn.listed("/children/{bo}/files") == [duet]
+    expect quinn.client.get("/children/{ann}/files").status() == 404
+    expect quinn.client.get("/files/{solo}").status() == 404
+    expect quinn.client.get("/files").status() == 403
+
+    seen = quinn.client.get("/files/{duet}")
+    expect seen.int_at("children_heard") == 2 and not seen.contains(ann)
+    expect seen.int_at("heard.size") == 1 and seen.int_at("heard.0.from_ms") == 15_000
+    expect val.client.get("/files/{duet}").int_at("heard.size") == 3
+  })
+}

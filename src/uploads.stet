@@ -1,0 +1,119 @@
+// The routes that add a file. The body is the audio, and the query says what's in it, so that the
+// two are saved together or not at all.
+import error
+import json { Json }
+import server/attachments
+import server/http { Created, Reply, Request, SignedIn }
+import server/rules
+import server/verbs { Verbs }
+import ./access
+import ./state { AudioFile, database, Kind, max_files, State, Title }
+import ./timeline { Ms, Span, Timeline, Voice }
+
+const max_audio_bytes = 1 << 30  // That's over an hour and a half of uncompressed CD audio.
+
+pub fn add_routes(edit router: http.Router<Text>) {
+  options = http.Options { max_body: max_audio_bytes, stream_body: true, time_limit: 2h }
+  router.with(options, group => { group.write_stream("POST /recordings", add_recording) })
+}
+
+type Entries = List<Text> where 1 <= it.size <= 400  // So many fit in the limit on headers.
+type Length = Ms where it > 0
+
+data NewRecording is http.Query { title: Title, duration_ms: Length, heard: Entries }
+
+fn add_recording(
+  caller: SignedIn<Text>,
+  edit out: http.Stream,
+  request: Request,
+  new: NewRecording,
+) {
+  receive(caller, edit out, request, new.title, state => describe_recording(state, new))
+}
+
+// What an upload says that its audio holds.
+data Contents { kind: Kind, timeline: Timeline }
+
+fn describe_recording(state: State, new: NewRecording) -> Contents {
+  voices = new.heard.map(note => {
+    error.check_field(
+      "heard",
+      parse_voice(note, new.duration_ms),
+      "must be CHILD or CHILD:FROM-TO, within the duration",
+    )
+  })
+
+  for voice in voices {
+    if not state.children.has(voice.child) {
+      fail error.new(422, "a child isn't registered", code: "unknown_child")
+    }
+  }
+
+  Contents { kind: :recording, timeline: Timeline { duration: new.duration_ms, voices } }
+}
+
+// A child who is noted without a span is heard throughout.
+fn parse_voice(note: Str, duration: Length) -> Voice? {
+  (child, times) = note.cut(':')
+  span = if times is some(text) {
+    try timeline.parse_span(text)
+  } else {
+    Span { from: 0, to: duration }
+  }
+
+  if span.to <= duration { Voice { child, span } } else { none }
+}
+
+data Uploaded is Json { id: Text }
+
+// Stores the body as a file. `describe` is asked before the body is read, to refuse early, and
+// again as the file is saved, since the state may change while a long upload arrives.
+fn receive(
+  caller: SignedIn<Text>,
+  edit out: http.Stream,
+  request: Request,
+  title: Title,
+  describe: pure fn(State) -> Contents fails error.Error,
+) {
+  media_type = media_type_of(request.header("content-type") else "")
+  attachments.receive(
+    request,
+    rules.caller(caller),
+    database.upload_folder(),
+    max_audio_bytes,
+    edit out,
+    database,
+    (state, tx) => {
+      access.writer_for(tx).require_staff()
+      _ = describe(state)
+      if state.files.size() >= max_files {
+        fail error.conflict("the service holds as many files as it can", code: "too_many_files")
+      }
+
+      copy tx.user_id
+    },
+    (state, tx, audio) => {
+      access.writer_for(tx).require_staff()
+      error.check(audio.blob.size > 0, "the audio is empty")
+      Contents { kind, timeline } = describe(state)
+      id = tx.new_id()
+      state.files.insert(id, AudioFile {
+        kind,
+        title,
+        uploaded_by: tx.user_id,
+        uploaded_at: tx.now,
+        media_type,
+        audio,
+        timeline,
+      })
+
+      Created(Uploaded { id }).respond()
+    },
+  )
+}
+
+// The audio isn't inspected, so any type but a kind of audio is sent back as plain bytes.
+fn media_type_of(sent: Str) -> Text {
+  bare = sent.cut(';').0.trim().lower_ascii()
+  if bare.starts_with("audio/") and bare.size <= 100 { bare } else { "application/octet-stream" }
+}
