@@ -33,14 +33,42 @@ pub fn child(state: State, viewer: Viewer, id: Str) -> Child {
   found
 }
 
-// Whether the viewer is a guardian of a child who is heard in the file.
-fn Viewer.is_guardian_in(self, state: State, file: AudioFile) -> Bool {
-  file.timeline.voices.any(voice => state.child(voice.child).guardians.has(@id))
+fn Viewer.may_see_file(self, state: State, file: AudioFile) -> Bool {
+  @role.is_staff() or state.is_guardian_in(@id, file)
 }
 
 // Returns a file that the viewer may know about. Any other gets 404.
 pub fn file(state: State, viewer: Viewer, id: Str) -> AudioFile {
   found = error.found(state.files.get(id))
-  if not (viewer.role.is_staff() or viewer.is_guardian_in(state, found)) { fail error.not_found() }
+  if not viewer.may_see_file(state, found) { fail error.not_found() }
+  found
+}
+
+// Fails unless the viewer is a guardian of a child who is heard in the file.
+pub fn Viewer.require_guardian_in(self, state: State, id: Str) {
+  if not state.is_guardian_in(@id, file(state, self, id)) {
+    fail error.forbidden("only a guardian can do that", code: "guardians_only")
+  }
+}
+
+pub fn Viewer.has_consented(self, state: State, id: Str) -> Bool { state.consents.has((id, @id)) }
+
+// The coordinators keep a file, along with the volunteer who uploaded it. For anyone else to hear
+// it is sharing.
+fn Viewer.keeps(self, file: AudioFile) -> Bool {
+  @role is :coordinator or (@role is :volunteer and file.uploaded_by == @id)
+}
+
+pub fn may_hear(state: State, viewer: Viewer, id: Str) -> Bool {
+  found = state.files.get(id) else return false
+  viewer.keeps(found) or (viewer.may_see_file(state, found) and state.is_shareable(id, found))
+}
+
+pub fn file_to_hear(state: State, viewer: Viewer, id: Str) -> AudioFile {
+  found = file(state, viewer, id)
+  if not may_hear(state, viewer, id) {
+    fail error.forbidden("not every guardian has consented", code: "consent_needed")
+  }
+
   found
 }

@@ -21,9 +21,10 @@ data Summary is Json {
   duration_ms: Int,
   bytes: Int,
   children_heard: Int,
+  is_shareable: Bool,
 }
 
-fn summary(id: Str, file: AudioFile) -> Summary {
+fn summary(state: State, id: Str, file: AudioFile) -> Summary {
   Summary {
     id,
     kind: file.kind,
@@ -32,6 +33,7 @@ fn summary(id: Str, file: AudioFile) -> Summary {
     duration_ms: file.timeline.duration,
     bytes: file.audio.blob.size,
     children_heard: file.timeline.children().size,
+    is_shareable: state.is_shareable(id, file),
   }
 }
 
@@ -39,7 +41,7 @@ fn list(caller: SignedIn<Text>, request: Request, wanted: Wanted) -> Listing<Sum
   database.read(request, state => {
     access.viewer_for(caller).require_staff()
     paging.listing(
-      state.files.all().page(wanted.from, wanted.limit, (id, file) => summary(id, file))
+      state.files.all().page(wanted.from, wanted.limit, (id, file) => summary(state, id, file))
     )
   })
 }
@@ -54,12 +56,14 @@ fn list_for_child(
   database.read(request, state => {
     _ = access.child(state, access.viewer_for(caller), id)
     rows = state.files.all_with_key(it => it.child, id)
-    paging.listing(rows.page(wanted.from, wanted.limit, (file_id, file) => summary(file_id, file)))
+    paging.listing(
+      rows.page(wanted.from, wanted.limit, (file_id, file) => summary(state, file_id, file))
+    )
   })
 }
 
 data VoiceView is Json { child: Text, from_ms: Int, to_ms: Int }
-data Details is Json { summary: format.Flat<Summary>, heard: List<VoiceView> }
+data Details is Json { summary: format.Flat<Summary>, heard: List<VoiceView>, you_consent: Bool }
 
 fn show(caller: SignedIn<Text>, request: Request, id: Str) -> Details {
   database.read(request, state => {
@@ -73,5 +77,9 @@ fn details(state: State, viewer: Viewer, id: Str, file: AudioFile) -> Details {
   heard = file.timeline.voices
     .filter(voice => viewer.may_see_child(state.child(voice.child)))
     .map(voice => VoiceView { child: voice.child, from_ms: voice.span.from, to_ms: voice.span.to })
-  Details { summary: format.Flat(summary(id, file)), heard }
+  Details {
+    summary: format.Flat(summary(state, id, file)),
+    heard,
+    you_consent: viewer.has_consented(state, id),
+  }
 }

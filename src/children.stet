@@ -53,10 +53,9 @@ data NewGuardians is Json { guardians: Guardians }
 
 fn set_guardians(caller: Staff<Text>, request: Request, id: Str, new: NewGuardians) -> Response {
   database.write(request, caller, (state, tx) => {
-    var child = access.child(state, access.writer_for(tx), id)
+    _ = access.child(state, access.writer_for(tx), id)
     check_guardians(tx, new.guardians)
-    child.guardians = new.guardians
-    state.children.put(id, child)
+    state.set_guardians(id, new.guardians)
     http.empty(204)
   })
 }

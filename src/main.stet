@@ -14,8 +14,13 @@ import ./accounts
 import ./catalog
 import ./children
 import ./roles { Role }
+import ./sharing
 import ./state { database }
 import ./uploads
+
+// Audio leaves by one handler, and only if access.stet has let the caller hear it.
+claim never uses attachments.send except [sharing.listen]
+claim never uses attachments.show
 
 // Only staff upload, and the files are the library's, so a member has no quota of their own.
 const store_options = saved_state.Options {
@@ -27,6 +32,7 @@ fn add_routes(edit router: http.Router<Text>) {
   children.add_routes(edit router)
   uploads.add_routes(edit router)
   catalog.add_routes(edit router)
+  sharing.add_routes(edit router)
   router.health("/healthz", () => true)
 }
 

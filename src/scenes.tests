@@ -76,3 +76,7 @@ pub fn Person.record(self, title: Str, heard: [Text]) -> Reply {
 fn Person.upload(self, path: Str, title: Str) -> Reply {
   @client.with_header("content-type", "audio/ogg").call_with_bytes("POST", path, audio_of(title))
 }
+
+pub fn Person.listen(self, file: Str) -> Reply { @client.get("/files/{file}/audio") }
+pub fn Person.consent(self, file: Str) -> Reply { @client.put("/files/{file}/consent", "") }
+pub fn Person.withdraw(self, file: Str) -> Reply { @client.delete("/files/{file}/consent") }

@@ -42,13 +42,38 @@ pub FileIndexes is store.Indexes<Text, AudioFile> {
 pub type State {
   pub children: store.Table<Text, Child> = store.Table(),
   pub files: store.Table<Text, AudioFile, store.InMemory, FileIndexes> = store.Table(),
+  pub consents: store.Table<(Text, Text), Moment> = store.Table(),  // By file and guardian.
 }
 
 pub State is store.Tables
 
-// Returns a child whom a stored file names.
+// Returns a child who is known to be registered, such as one whom a stored file names.
 pub fn State.child(self, id: Str) -> Child {
-  @children.get(id) else panic("a file only names registered children, and those are never removed")
+  @children.get(id) else panic("a registered child is never removed")
+}
+
+// Whether the member is a guardian of a child who is heard in the file.
+pub fn State.is_guardian_in(self, member: Str, file: AudioFile) -> Bool {
+  file.timeline.voices.any(voice => @child(voice.child).guardians.has(member))
+}
+
+// Whether the file needs no consent, or has all that it needs.
+pub fn State.is_shareable(self, id: Str, file: AudioFile) -> Bool {
+  not file.timeline.has_several_children() or file.timeline.voices.all(voice => {
+    @child(voice.child).guardians.all(guardian => @consents.has((id, guardian)))
+  })
+}
+
+// Someone who is no longer a guardian couldn't withdraw a consent, so theirs end here.
+pub fn State.set_guardians(edit self, id: Str, guardians: Guardians) {
+  var child = @child(id)
+  leavers = child.guardians.filter(guardian => not guardians.has(guardian))
+  for file_id in @files.all_with_key(it => it.child, id).keys() {
+    for leaver in leavers { @consents.remove((file_id, leaver)) }
+  }
+
+  child.guardians = guardians
+  @children.put(id, child)
 }
 
 pub const database = saved_state.Database<State>.new()
@@ -59,7 +84,7 @@ pub State is saved_state.Stored {
 
   fn rules(before: State, after: State, edit tx: Tx) {
     // A new table won't compile until it's listed here.
-    State { children, files } = after
+    State { children, files, consents } = after
 
     is_coordinator = Role.of(tx.role) is :coordinator
     guardians_are_vetted = children.all_changes(before.children, (_, old_child, new_child) => {
@@ -73,5 +98,11 @@ pub State is saved_state.Stored {
     })
 
     tx.guard_rule("a file never changes", files_are_fixed)
+
+    consent_is_own = consents.all_changes(before.consents, ((_, guardian), _, given) => {
+      given is none or guardian == tx.user_id
+    })
+
+    tx.guard_rule("nobody consents for someone else", consent_is_own)
   }
 }

@@ -49,3 +49,10 @@ test "a file never changes" {
   expect broken_rule("val", :volunteer, state => state.files.put("of ann", recording_of("bo")))
     == "a file never changes"
 }
+
+test "nobody consents for someone else" {
+  key = ("of ann", "pat")
+  expect broken_rule("pat", :family, state => state.consents.put(key, Moment.epoch())) == ""
+  expect broken_rule("cora", :coordinator, state => state.consents.put(key, Moment.epoch()))
+    == "nobody consents for someone else"
+}

@@ -23,6 +23,14 @@ pub data Timeline { duration: Ms, voices: List<Voice> }
 
 pub fn Timeline.includes(self, child: Str) -> Bool { @voices.any(voice => voice.child == child) }
 
+pub fn Timeline.has_several_children(self) -> Bool {
+  claim result == any one in @voices {
+    any other in @voices { one.child != other.child }
+  }
+
+  @voices.first() is some(first) and @voices.any(voice => voice.child != first.child)
+}
+
 // Each child who is heard, once.
 pub fn Timeline.children(self) -> Set<Text> {
   claim every child: Text { result.has(child) == @includes(child) }

@@ -1,0 +1,55 @@
+import server/scenarios { anonymous }
+import ./scenes { audio_of, created, guardians_json, join, Library, open_library, with_server }
+
+with scenarios
+
+test "a recording of one child needs no consent, and no other family hears it" {
+  with_server(() => {
+    Library { val, pat, quinn, ann, .. } = open_library()
+    solo = created(val.record("solo", ["{ann}:0-10", "{ann}:20-30"]))
+    reply = pat.listen(solo)
+    expect reply.body == audio_of("solo") and reply.header("content-type") == "audio/ogg"
+    expect quinn.listen(solo).status() == 404 and quinn.consent(solo).status() == 404
+    expect anonymous().get("/files/{solo}/audio").status() == 401
+  })
+}
+
+test "a recording of several children is shared only while every guardian consents" {
+  with_server(() => {
+    Library { cora, val, pat, pam, quinn, ann, bo } = open_library()
+    colleague = join("vic")
+    expect cora.set_role(colleague, "volunteer").status() == 204
+    duet = created(val.record("duet", [ann, bo]))
+    expect cora.listen(duet).status() == 200 and val.listen(duet).status() == 200
+    expect cora.consent(duet).status() == 403
+
+    guardians = [pat, pam, quinn]
+    for guardian in guardians {
+      expect [pat, quinn, colleague].all(person => person.listen(duet).status() == 403)
+      expect guardian.consent(duet).status() == 204
+    }
+
+    expect [pat, quinn, colleague].all(person => person.listen(duet).body == audio_of("duet"))
+    expect join("stranger").listen(duet).status() == 404
+
+    expect guardians[each(0..3)].withdraw(duet).status() == 204
+    expect [pat, quinn, colleague].all(person => person.listen(duet).status() == 403)
+  })
+}
+
+test "a new guardian has to consent too, and so does one who comes back" {
+  with_server(() => {
+    Library { cora, val, pat, pam, quinn, ann, bo } = open_library()
+    duet = created(val.record("duet", [ann, bo]))
+    for guardian in [pat, pam, quinn] { expect guardian.consent(duet).status() == 204 }
+
+    path = "/children/{ann}/guardians"
+    expect cora.client.put(path, guardians_json([pat.id])).status() == 204
+    expect pam.listen(duet).status() == 404 and quinn.listen(duet).status() == 200
+
+    expect cora.client.put(path, guardians_json([pat.id, pam.id])).status() == 204
+    expect quinn.listen(duet).status() == 403
+    expect pam.client.get("/files/{duet}").json_at("you_consent") == "false"
+    expect pam.consent(duet).status() == 204 and quinn.listen(duet).status() == 200
+  })
+}
