@@ -6,6 +6,7 @@ import server/verbs { Verbs }
 import ./access { Viewer }
 import ./paging { Listing, Wanted }
 import ./state { AudioFile, database, Kind, State }
+import ./timeline { Passage }
 
 pub fn add_routes(edit router: http.Router<Text>) {
   router.read("GET /files", list)
@@ -62,8 +63,20 @@ fn list_for_child(
   })
 }
 
+pub data PassageView is Json { file: Text, from_ms: Int, to_ms: Int }
+
+pub fn passage_view(passage: Passage) -> PassageView {
+  PassageView { file: passage.file, from_ms: passage.span.from, to_ms: passage.span.to }
+}
+
 data VoiceView is Json { child: Text, from_ms: Int, to_ms: Int }
-data Details is Json { summary: format.Flat<Summary>, heard: List<VoiceView>, you_consent: Bool }
+
+data Details is Json {
+  summary: format.Flat<Summary>,
+  heard: List<VoiceView>,
+  passages: List<PassageView>,
+  you_consent: Bool,
+}
 
 fn show(caller: SignedIn<Text>, request: Request, id: Str) -> Details {
   database.read(request, state => {
@@ -80,6 +93,7 @@ fn details(state: State, viewer: Viewer, id: Str, file: AudioFile) -> Details {
   Details {
     summary: format.Flat(summary(state, id, file)),
     heard,
+    passages: file.passages.map(passage_view),
     you_consent: viewer.has_consented(state, id),
   }
 }

@@ -12,13 +12,16 @@ fn set_up_family(name: Str) -> Customer {
   child = created(cora.client.post("/children", child_json("{name} junior", [guardian.id])))
   path = "/children/{child}/guardians"
   expect cora.client.put(path, guardians_json([guardian.id, leaver.id])).status() == 204
-  _ = created(volunteer.record("{name}-reads", [child]))
+  recording = created(volunteer.record("{name}-reads", [child]))
+  excerpt = created(volunteer.excerpt("{name}-excerpt", "{recording}:0-10"))
+  _ = created(volunteer.compile("{name}-keepsake", ["{recording}:5-20", "{excerpt}:0-10"]))
 
   coordinator_routes: List<Text> = ["/members/*", "POST /children", "/children/:id/guardians"]
   Customer {
     people: [guardian.client],
     staff: [cora.client, volunteer.client],
-    staff_only: coordinator_routes + ["POST /recordings", "GET /files"],
+    staff_only: coordinator_routes
+      + ["POST /recordings", "POST /excerpts", "POST /compilations", "GET /files"],
     refused: coordinator_routes.map(route => (volunteer.client, route)),
     leavers: [(leaver.client, cora.client.new_request("PUT", path, guardians_json([guardian.id])))],
   }

@@ -73,6 +73,15 @@ pub fn Person.record(self, title: Str, heard: [Text]) -> Reply {
   @upload("/recordings?title={title}&duration_ms=60000{notes}", title)
 }
 
+pub fn Person.excerpt(self, title: Str, passage: Str) -> Reply {
+  @upload("/excerpts?title={title}&passage={passage}", title)
+}
+
+pub fn Person.compile(self, title: Str, passages: [Text]) -> Reply {
+  named = passages.map(passage => "&passage={passage}").join("")
+  @upload("/compilations?title={title}{named}", title)
+}
+
 fn Person.upload(self, path: Str, title: Str) -> Reply {
   @client.with_header("content-type", "audio/ogg").call_with_bytes("POST", path, audio_of(title))
 }

@@ -4,7 +4,7 @@ import server/attachments
 import server/saved_state { Tx }
 import server/store
 import ./roles { Role }
-import ./timeline { Timeline }
+import ./timeline { Passage, Timeline }
 
 pub const max_files = 50_000
 
@@ -28,6 +28,7 @@ pub data AudioFile {
   uploaded_at: Moment,
   media_type: Text,
   audio: attachments.File,  // The library deletes the bytes once no row holds this.
+  passages: List<Passage>,  // As the upload named them. A recording has none.
   timeline: Timeline,
 }
 

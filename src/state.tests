@@ -11,6 +11,7 @@ fn recording_of(child: Str) -> AudioFile {
     uploaded_at: Moment.epoch(),
     media_type: "audio/ogg",
     audio: attachments.fake_file(child),
+    passages: [],
     timeline: Timeline { duration: 9, voices: [Voice { child, span: Span { from: 0, to: 9 } }] },
   }
 }

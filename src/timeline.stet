@@ -8,6 +8,22 @@ pub type Ms = Int where 0 <= it <= max_duration
 // The milliseconds from `from` up to, but not including, `to`.
 pub data Span { from: Ms, to: Ms } where from < to
 
+pub fn Span.length(self) -> Ms { @to - @from }
+
+// Spans that only touch don't overlap.
+fn Span.overlap(self, other: Span) -> Span? {
+  (from, to) = (max(@from, other.from), min(@to, other.to))
+  if from < to { Span { from, to } } else { none }
+}
+
+// Where this span of a source lands, when the source's `taken` is copied to the time `at`.
+fn Span.carried(self, taken: Span, at: Ms) -> Span? {
+  require at + taken.length() <= max_duration
+
+  common = try @overlap(taken)
+  Span { from: at + common.from - taken.from, to: at + common.to - taken.from }
+}
+
 // Reads a span such as "1500-9000".
 pub fn parse_span(text: Str) -> Span? {
   (first, second) = text.cut('-')
@@ -15,6 +31,9 @@ pub fn parse_span(text: Str) -> Span? {
   to = try Ms.of(try (try second).to_int())
   if from < to { Span { from, to } } else { none }
 }
+
+// A span of a stored file.
+pub data Passage { file: Text, span: Span }
 
 // A stretch in which one child is heard. Voices may overlap, and are in no order.
 pub data Voice { child: Text, span: Span }
@@ -36,4 +55,113 @@ pub fn Timeline.children(self) -> Set<Text> {
   claim every child: Text { result.has(child) == @includes(child) }
 
   Set.of(@voices.map(voice => voice.child))
+}
+
+spec fn Voice.is_of(self, child: Text, time: Int) -> Bool {
+  @child == child and @span.from <= time < @span.to
+}
+
+pub spec fn Timeline.hears_at(self, child: Text, time: Int) -> Bool {
+  any voice in @voices { voice.is_of(child, time) }
+}
+
+// A passage, with the timeline of the file that it's cut from.
+pub data Cut { source: Timeline, span: Span }
+
+pub spec fn Cut.includes(self, child: Text) -> Bool {
+  any voice in @source.voices {
+    voice.child == child and voice.span.from < @span.to and @span.from < voice.span.to
+  }
+}
+
+spec fn length_of(cuts: [Cut]) -> Int { cuts.sum(cut => cut.span.to - cut.span.from) }
+
+// Returns the timeline of a file that plays these cuts back to back, or none if it's too long. It
+// stands by itself, so tracing a child never needs a source, which may have been erased since.
+pub fn assemble(cuts: [Cut]) -> Timeline? {
+  claim (result is none) == (length_of(cuts) > max_duration)
+  claim if result is some(made) { made.duration == length_of(cuts) }
+
+  // A child is in it just when they're in one of its passages.
+  claim if result is some(made) {
+    every child: Text {
+      made.includes(child) == any cut in cuts { cut.includes(child) }
+    }
+  }
+
+  // Each millisecond has just the children that it had in its source. So the same is true of a file
+  // that's cut from this one, at any remove.
+  claim if result is some(made) {
+    every child: Text {
+      every index in 0..cuts.size {
+        every time in cuts[index].span.from..cuts[index].span.to {
+          made.hears_at(child, length_of(cuts[..index]) + time - cuts[index].span.from)
+            == cuts[index].source.hears_at(child, time)
+        }
+      }
+    }
+  }
+
+  var made = Timeline { duration: 0, voices: [] }
+  for done, cut in cuts {
+    invariant made.duration == length_of(cuts[..done])
+    invariant every child: Text {
+      every time: Int {
+        if made.hears_at(child, time) { time < made.duration }
+      }
+    }
+
+    invariant every child: Text {
+      every index in 0..done {
+        every time in cuts[index].span.from..cuts[index].span.to {
+          made.hears_at(child, length_of(cuts[..index]) + time - cuts[index].span.from)
+            == cuts[index].source.hears_at(child, time)
+        }
+      }
+    }
+
+    invariant every index in 0..done {
+      length_of(cuts[..index]) + cuts[index].span.to - cuts[index].span.from <= made.duration
+    }
+
+    if made.duration + cut.span.length() > max_duration { return none }
+    made.append(cut)
+  }
+
+  made
+}
+
+fn Timeline.append(edit self, cut: Cut) {
+  require @duration + cut.span.length() <= max_duration
+  claim @duration == old @duration + cut.span.to - cut.span.from
+  claim every child: Text {
+    @includes(child) == ((old self).includes(child) or cut.includes(child))
+  }
+
+  claim every child: Text {
+    every time: Int {
+      @hears_at(child, time)
+        == ((old self).hears_at(child, time)
+          or (old @duration <= time < @duration
+            and cut.source.hears_at(child, cut.span.from + time - old @duration)))
+    }
+  }
+
+  for done, voice in cut.source.voices {
+    invariant every child: Text {
+      every time: Int {
+        @hears_at(child, time)
+          == ((old self).hears_at(child, time)
+            or (@duration <= time < @duration + cut.span.to - cut.span.from
+              and any earlier in cut.source.voices[..done] {
+                earlier.is_of(child, cut.span.from + time - @duration)
+              }))
+      }
+    }
+
+    span = voice.span.carried(cut.span, @duration) else continue
+    @voices.push(Voice { child: voice.child, span })
+  }
+
+  @duration += cut.span.length()
 }

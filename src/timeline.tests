@@ -3,3 +3,13 @@ test "a span is two times in order, within a day" {
   text = each("", "5", "5-", "-5", "5-5", "6-5", "1-2-3", "-1-2", "1.5-2", "0-86400001")
   expect parse_span(text) is none
 }
+
+fn voice(child: Str, from: Ms, to: Ms) -> Voice { Voice { child, span: Span { from, to } } }
+
+test "cuts are clipped and laid end to end, and one that only touches a voice leaves it out" {
+  source = Timeline { duration: 30, voices: [voice("ann", 0, 10), voice("bo", 10, 25)] }
+  spans = [Span { from: 10, to: 30 }, Span { from: 9, to: 11 }]
+  expect assemble(spans.map(span => Cut { source, span })) is some(made)
+    and made.duration == 22
+    and made.voices == [voice("bo", 0, 15), voice("ann", 20, 21), voice("bo", 21, 22)]
+}

@@ -8,13 +8,20 @@ import server/rules
 import server/verbs { Verbs }
 import ./access
 import ./state { AudioFile, database, Kind, max_files, State, Title }
-import ./timeline { Ms, Span, Timeline, Voice }
+import ./timeline { Cut, Ms, Passage, Span, Timeline, Voice }
 
 const max_audio_bytes = 1 << 30  // That's over an hour and a half of uncompressed CD audio.
 
+// Compilations of compilations could otherwise multiply a timeline's size without end.
+const max_marks = 2_000
+
 pub fn add_routes(edit router: http.Router<Text>) {
   options = http.Options { max_body: max_audio_bytes, stream_body: true, time_limit: 2h }
-  router.with(options, group => { group.write_stream("POST /recordings", add_recording) })
+  router.with(options, group => {
+    group.write_stream("POST /recordings", add_recording)
+    group.write_stream("POST /excerpts", add_excerpt)
+    group.write_stream("POST /compilations", add_compilation)
+  })
 }
 
 type Entries = List<Text> where 1 <= it.size <= 400  // So many fit in the limit on headers.
@@ -31,8 +38,34 @@ fn add_recording(
   receive(caller, edit out, request, new.title, state => describe_recording(state, new))
 }
 
+data NewExcerpt is http.Query { title: Title, passage: Text }
+
+fn add_excerpt(caller: SignedIn<Text>, edit out: http.Stream, request: Request, new: NewExcerpt) {
+  receive(caller, edit out, request, new.title, state => describe_cuts(state, :excerpt, [
+    new.passage,
+  ]))
+}
+
+// The passages are in the order that they play.
+data NewCompilation is http.Query { title: Title, passage: Entries }
+
+fn add_compilation(
+  caller: SignedIn<Text>,
+  edit out: http.Stream,
+  request: Request,
+  new: NewCompilation,
+) {
+  receive(
+    caller,
+    edit out,
+    request,
+    new.title,
+    state => describe_cuts(state, :compilation, new.passage),
+  )
+}
+
 // What an upload says that its audio holds.
-data Contents { kind: Kind, timeline: Timeline }
+data Contents { kind: Kind, passages: List<Passage>, timeline: Timeline }
 
 fn describe_recording(state: State, new: NewRecording) -> Contents {
   voices = new.heard.map(note => {
@@ -49,7 +82,11 @@ fn describe_recording(state: State, new: NewRecording) -> Contents {
     }
   }
 
-  Contents { kind: :recording, timeline: Timeline { duration: new.duration_ms, voices } }
+  Contents {
+    kind: :recording,
+    passages: [],
+    timeline: Timeline { duration: new.duration_ms, voices },
+  }
 }
 
 // A child who is noted without a span is heard throughout.
@@ -62,6 +99,35 @@ fn parse_voice(note: Str, duration: Length) -> Voice? {
   }
 
   if span.to <= duration { Voice { child, span } } else { none }
+}
+
+fn describe_cuts(state: State, kind: Kind, named: [Text]) -> Contents {
+  passages = named.map(text => {
+    error.check_field("passage", parse_passage(text), "must be FILE:FROM-TO")
+  })
+
+  made = timeline.assemble(passages.map(passage => cut_of(state, passage)))
+    else fail error.new(422, "the passages last over a day", code: "too_long")
+  if made.voices.size > max_marks {
+    fail error.new(422, "the passages have too many parts to trace", code: "too_many_parts")
+  }
+
+  Contents { kind, passages, timeline: made }
+}
+
+fn parse_passage(text: Str) -> Passage? {
+  (file, times) = text.cut(':')
+  Passage { file, span: try timeline.parse_span(try times) }
+}
+
+fn cut_of(state: State, passage: Passage) -> Cut {
+  source = state.files.get(passage.file)
+    else fail error.new(422, "a source isn't in the collection", code: "unknown_source")
+  if passage.span.to > source.timeline.duration {
+    fail error.new(422, "a passage runs past the end of its source", code: "past_the_end")
+  }
+
+  Cut { source: source.timeline, span: passage.span }
 }
 
 data Uploaded is Json { id: Text }
@@ -95,7 +161,7 @@ fn receive(
     (state, tx, audio) => {
       access.writer_for(tx).require_staff()
       error.check(audio.blob.size > 0, "the audio is empty")
-      Contents { kind, timeline } = describe(state)
+      Contents { kind, passages, timeline } = describe(state)
       id = tx.new_id()
       state.files.insert(id, AudioFile {
         kind,
@@ -104,6 +170,7 @@ fn receive(
         uploaded_at: tx.now,
         media_type,
         audio,
+        passages,
         timeline,
       })
 
