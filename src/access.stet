@@ -33,6 +33,14 @@ pub fn child(state: State, viewer: Viewer, id: Str) -> Child {
   found
 }
 
+pub fn Viewer.require_guardian_of(self, state: State, id: Str) {
+  if not child(state, self, id).guardians.has(@id) { fail guardians_only() }
+}
+
+fn guardians_only() -> error.Error {
+  error.forbidden("only a guardian can do that", code: "guardians_only")
+}
+
 fn Viewer.may_see_file(self, state: State, file: AudioFile) -> Bool {
   @role.is_staff() or state.is_guardian_in(@id, file)
 }
@@ -46,9 +54,7 @@ pub fn file(state: State, viewer: Viewer, id: Str) -> AudioFile {
 
 // Fails unless the viewer is a guardian of a child who is heard in the file.
 pub fn Viewer.require_guardian_in(self, state: State, id: Str) {
-  if not state.is_guardian_in(@id, file(state, self, id)) {
-    fail error.forbidden("only a guardian can do that", code: "guardians_only")
-  }
+  if not state.is_guardian_in(@id, file(state, self, id)) { fail guardians_only() }
 }
 
 pub fn Viewer.has_consented(self, state: State, id: Str) -> Bool { state.consents.has((id, @id)) }

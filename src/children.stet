@@ -25,15 +25,23 @@ fn register(caller: Staff<Text>, request: Request, new: NewChild) -> Response {
   database.write(request, caller, (state, tx) => {
     check_guardians(tx, new.guardians)
     id = tx.new_id()
-    state.children.insert(id, Child { name: new.name, guardians: new.guardians })
+    state.children.insert(id, Child { status: :enrolled(new.name), guardians: new.guardians })
     Created(Registered { id }).respond()
   })
 }
 
-data ChildView is Json { id: Text, name: Text, guardians: List<Text> }
+data ChildView is Json {
+  id: Text,
+  name: Text? = none,
+  erased_at: Moment? = none,
+  guardians: List<Text>,
+}
 
 fn view(id: Str, child: Child) -> ChildView {
-  ChildView { id, name: child.name, guardians: child.guardians }
+  match child.status {
+    :enrolled(name) => ChildView { id, name, guardians: child.guardians }
+    :erased(erased_at) => ChildView { id, erased_at, guardians: child.guardians }
+  }
 }
 
 fn list(caller: SignedIn<Text>, request: Request, wanted: Wanted) -> Listing<ChildView> {

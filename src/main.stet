@@ -13,6 +13,7 @@ import server/saved_state
 import ./accounts
 import ./catalog
 import ./children
+import ./erasures
 import ./roles { Role }
 import ./sharing
 import ./state { database }
@@ -22,8 +23,10 @@ import ./uploads
 claim never uses attachments.send except [sharing.listen]
 claim never uses attachments.show
 
-// Only staff upload, and the files are the library's, so a member has no quota of their own.
 const store_options = saved_state.Options {
+  // An erasure rewrites the store at once. This is for one that a crash cuts short.
+  erase_within: 1h,
+  // Only staff upload, and the files are the library's, so a member has no quota of their own.
   files: attachments.Options { max_bytes_per_owner: system.no_limit },
 }
 
@@ -33,6 +36,7 @@ fn add_routes(edit router: http.Router<Text>) {
   uploads.add_routes(edit router)
   catalog.add_routes(edit router)
   sharing.add_routes(edit router)
+  erasures.add_routes(edit router)
   router.health("/healthz", () => true)
 }
 

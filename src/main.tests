@@ -15,6 +15,15 @@ fn set_up_family(name: Str) -> Customer {
   recording = created(volunteer.record("{name}-reads", [child]))
   excerpt = created(volunteer.excerpt("{name}-excerpt", "{recording}:0-10"))
   _ = created(volunteer.compile("{name}-keepsake", ["{recording}:5-20", "{excerpt}:0-10"]))
+  expect guardian.listed("/children/{child}/files").size == 3
+  expect guardian.client.get("/files/{recording}").status() == 200
+  expect guardian.listen(recording).status() == 200
+  expect guardian.consent(recording).status() == 204
+    and guardian.withdraw(recording).status() == 204
+
+  sibling = created(cora.client.post("/children", child_json("{name} minor", [guardian.id])))
+  _ = created(volunteer.record("{name}-erased", [sibling]))
+  expect guardian.erase(sibling).status() == 200
 
   coordinator_routes: List<Text> = ["/members/*", "POST /children", "/children/:id/guardians"]
   Customer {

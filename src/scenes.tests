@@ -89,3 +89,8 @@ fn Person.upload(self, path: Str, title: Str) -> Reply {
 pub fn Person.listen(self, file: Str) -> Reply { @client.get("/files/{file}/audio") }
 pub fn Person.consent(self, file: Str) -> Reply { @client.put("/files/{file}/consent", "") }
 pub fn Person.withdraw(self, file: Str) -> Reply { @client.delete("/files/{file}/consent") }
+
+pub fn Person.erase(self, child: Str) -> Reply { @client.post("/children/{child}/erasure", "") }
+
+// Whether a file's audio is still anywhere on the server's disk.
+pub fn is_on_disk(title: Str) -> Bool { scenarios.count_files_containing(audio_of(title)) > 0 }

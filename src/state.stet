@@ -14,7 +14,11 @@ pub type ChildName = Text where 1 <= it.char_count() <= 200 and not it.is_blank(
 // without anyone having been asked.
 pub type Guardians = List<Text> where 1 <= it.size <= 20
 
-pub data Child { name: ChildName, guardians: Guardians }
+// An erased child has no name. Their row stays, so that later uploads are refused and their
+// guardians can read what was removed.
+pub type Status = enrolled(ChildName) | erased(Moment)
+
+pub data Child { status: Status, guardians: Guardians }
 
 pub type Title = Text where 1 <= it.char_count() <= 200 and not it.is_blank()
 
@@ -32,10 +36,17 @@ pub data AudioFile {
   timeline: Timeline,
 }
 
+// All that's kept of an erased file. A title may name the child, so it isn't here.
+pub data ErasedFile { kind: Kind, uploaded_at: Moment }
+
 pub data FileIndexes { child: store.Index<Text> }
 
 pub FileIndexes is store.Indexes<Text, AudioFile> {
   fn add_keys(edit self, _id: Text, file: AudioFile) {
+    claim every child: Text {
+      @child.has(child) == ((old @child).has(child) or file.timeline.includes(child))
+    }
+
     for child in file.timeline.children() { @child.add(child) }
   }
 }
@@ -43,7 +54,8 @@ pub FileIndexes is store.Indexes<Text, AudioFile> {
 pub type State {
   pub children: store.Table<Text, Child> = store.Table(),
   pub files: store.Table<Text, AudioFile, store.InMemory, FileIndexes> = store.Table(),
-  pub consents: store.Table<(Text, Text), Moment> = store.Table(),  // By file and guardian.
+  pub consents: store.Table<(Text, Text), Moment> = store.Table(),          // By file and guardian.
+  pub erased_files: store.Table<(Text, Text), ErasedFile> = store.Table(),  // By child and file.
 }
 
 pub State is store.Tables
@@ -51,6 +63,14 @@ pub State is store.Tables
 // Returns a child who is known to be registered, such as one whom a stored file names.
 pub fn State.child(self, id: Str) -> Child {
   @children.get(id) else panic("a registered child is never removed")
+}
+
+pub fn State.is_erased(self, child: Str) -> Bool {
+  @children.get(child)?.status is some(:erased(_))
+}
+
+fn State.has_erased_child(self, file: AudioFile) -> Bool {
+  file.timeline.voices.any(voice => @is_erased(voice.child))
 }
 
 // Whether the member is a guardian of a child who is heard in the file.
@@ -77,6 +97,37 @@ pub fn State.set_guardians(edit self, id: Str, guardians: Guardians) {
   @children.put(id, child)
 }
 
+// Removes the child's name, and every file in which they're heard.
+pub fn State.erase(edit self, child: Str, now: Moment) {
+  // No file that has the child is left, and every other file is as it was.
+  claim every id: Text {
+    match (old @files).row(id) {
+      some(file) if not file.timeline.includes(child) => identical(@files.row(id), some(file))
+      else => @files.row(id) is none
+    }
+  }
+
+  affected = @files.all_with_key(it => it.child, child).keys()
+  for done, id in affected {
+    invariant every other: Text {
+      if affected[..done].has(other) {
+        @files.row(other) is none
+      } else {
+        identical(@files.row(other), (old @files).row(other))
+      }
+    }
+
+    file = @files.get(id) else panic("the index only has files that are there")
+    @erased_files.insert((child, id), ErasedFile { kind: file.kind, uploaded_at: file.uploaded_at })
+    _ = @consents.remove_range(:under(id))
+    @files.remove(id)
+  }
+
+  if not @is_erased(child) {
+    @children.put(child, Child { ..@child(child), status: :erased(now) })
+  }
+}
+
 pub const database = saved_state.Database<State>.new()
 
 pub State is saved_state.Stored {
@@ -85,7 +136,7 @@ pub State is saved_state.Stored {
 
   fn rules(before: State, after: State, edit tx: Tx) {
     // A new table won't compile until it's listed here.
-    State { children, files, consents } = after
+    State { children, files, consents, erased_files: _ } = after
 
     is_coordinator = Role.of(tx.role) is :coordinator
     guardians_are_vetted = children.all_changes(before.children, (_, old_child, new_child) => {
@@ -105,5 +156,33 @@ pub State is saved_state.Stored {
     })
 
     tx.guard_rule("nobody consents for someone else", consent_is_own)
+
+    erasure_is_asked_for = children.all_changes(before.children, (id, old_child, _) => {
+      before.is_erased(id)
+        or not after.is_erased(id)
+        or (old_child is some(child) and child.guardians.has(tx.user_id))
+    })
+
+    tx.guard_rule("only a guardian has a child erased", erasure_is_asked_for)
+
+    erasure_is_final = children.all_changes(before.children, (id, _, _) => {
+      after.is_erased(id) or not before.is_erased(id)
+    })
+
+    tx.guard_rule("an erased child stays erased", erasure_is_final)
+
+    // This takes two tests, since it could be broken by erasing a child or by adding a file.
+    none_left = children.all_changes(before.children, (id, _, _) => {
+      not after.is_erased(id) or files.count_by(it => it.child, id) == 0
+    })
+
+    none_added = files.all_changes(before.files, (_, _, file) => {
+      not (file is some(added) and after.has_erased_child(added))
+    })
+
+    tx.guard_rule("no file has an erased child", none_left and none_added)
+
+    loss_is_justified = files.all_old_rows(before.files, file => after.has_erased_child(file))
+    tx.guard_rule("a file goes only if it has an erased child", loss_is_justified)
   }
 }

@@ -18,8 +18,9 @@ fn recording_of(child: Str) -> AudioFile {
 
 fn sample_state() -> State {
   var state = State {}
-  state.children.put("ann", Child { name: "Ann", guardians: ["pat"] })
-  state.children.put("bo", Child { name: "Bo", guardians: ["quinn"] })
+  state.children.put("ann", Child { status: :enrolled("Ann"), guardians: ["pat"] })
+  state.children.put("bo", Child { status: :enrolled("Bo"), guardians: ["quinn"] })
+  state.children.put("cy", Child { status: :erased(Moment.epoch()), guardians: ["rae"] })
   state.files.put("of ann", recording_of("ann"))
   state.files.put("of bo", recording_of("bo"))
   state
@@ -35,7 +36,7 @@ fn broken_rule(user_id: Str, role: Role, make_edit: fn(edit State)) -> Text {
 }
 
 fn add_guardian(edit state: State) {
-  state.children.put("ann", Child { name: "Ann", guardians: ["pat", "val"] })
+  state.children.put("ann", Child { status: :enrolled("Ann"), guardians: ["pat", "val"] })
 }
 
 test "only a coordinator says who a child's guardians are" {
@@ -56,4 +57,35 @@ test "nobody consents for someone else" {
   expect broken_rule("pat", :family, state => state.consents.put(key, Moment.epoch())) == ""
   expect broken_rule("cora", :coordinator, state => state.consents.put(key, Moment.epoch()))
     == "nobody consents for someone else"
+}
+
+fn erase_ann(edit state: State) { state.erase("ann", Moment.epoch()) }
+
+test "only a guardian has a child erased" {
+  expect broken_rule("pat", :family, erase_ann) == ""
+  expect broken_rule("quinn", :family, erase_ann) == "only a guardian has a child erased"
+  expect broken_rule("cora", :coordinator, erase_ann) == "only a guardian has a child erased"
+}
+
+test "an erased child stays erased" {
+  rule = "an erased child stays erased"
+  revived = Child { status: :enrolled("Cy"), guardians: ["rae"] }
+  expect broken_rule("cora", :coordinator, state => state.children.put("cy", revived)) == rule
+  expect broken_rule("cora", :coordinator, state => state.children.remove("cy")) == rule
+}
+
+test "no file has an erased child" {
+  rule = "no file has an erased child"
+  erased = Child { status: :erased(Moment.epoch()), guardians: ["pat"] }
+  expect broken_rule("pat", :family, state => state.children.put("ann", erased)) == rule
+  expect broken_rule("val", :volunteer, state => state.files.put("new", recording_of("cy"))) == rule
+}
+
+test "an erasure takes no other child's file" {
+  broken = broken_rule("pat", :family, state => {
+    erase_ann(edit state)
+    state.files.remove("of bo")
+  })
+
+  expect broken == "a file goes only if it has an erased child"
 }

@@ -80,6 +80,10 @@ fn describe_recording(state: State, new: NewRecording) -> Contents {
     if not state.children.has(voice.child) {
       fail error.new(422, "a child isn't registered", code: "unknown_child")
     }
+
+    if state.is_erased(voice.child) {
+      fail error.conflict("a child's guardian has had them erased", code: "child_erased")
+    }
   }
 
   Contents {
