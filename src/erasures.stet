@@ -1,11 +1,14 @@
-// The routes by which a guardian has a child erased, and sees what that removed.
+// The routes by which a guardian has a child erased, and sees what that removed and what can be
+// remade.
 import error
 import json { Json }
 import server/http { Request, SignedIn }
 import server/verbs { Verbs }
 import ./access
+import ./catalog { passage_view, PassageView }
 import ./paging { Wanted }
-import ./state { database, Kind, State }
+import ./remakes { Holders, Remake }
+import ./state { database, ErasedFile, Kind, State }
 
 pub fn add_routes(edit router: http.Router<Text>) {
   router.read("GET /children/:id/erasure", show)
@@ -29,7 +32,10 @@ fn erase(caller: SignedIn<Text>, request: Request, id: Str) -> Report {
   show(caller, request, id, Wanted {})
 }
 
-data ErasedView is Json { id: Text, kind: Kind, uploaded_at: Moment }
+data RemakeView is Json { passages: List<PassageView>, lost: List<PassageView> }
+
+// Only a compilation has a `remake`.
+data ErasedView is Json { id: Text, kind: Kind, uploaded_at: Moment, remake: RemakeView? }
 
 // `items` is one page of the erased files.
 data Report { erased_at: Moment, files_erased: Int, items: List<ErasedView>, next: Text? }
@@ -45,10 +51,18 @@ fn show(caller: SignedIn<Text>, request: Request, id: Str, wanted: Wanted) -> Re
 
 fn report(state: State, child: Str, erased_at: Moment, wanted: Wanted) -> Report {
   rows = state.erased_files.all().under(child)
-  page = rows.page(wanted.from, wanted.limit, ((_, id), erased) => {
-    ErasedView { id, kind: erased.kind, uploaded_at: erased.uploaded_at }
-  })
+  page = rows.page(wanted.from, wanted.limit, ((_, id), erased) => (copy id, copy erased))
+  holders = remakes.find_holders(state, page.items.map(((_, erased)) => erased))
+  items = page.items.map(((id, erased)) => view(state, holders, id, erased))
+  Report { erased_at, files_erased: state.erased_files.count_under(child), items, next: page.next }
+}
 
-  files_erased = state.erased_files.count_under(child)
-  Report { erased_at, files_erased, items: page.items, next: page.next }
+fn view(state: State, holders: Holders, id: Str, erased: ErasedFile) -> ErasedView {
+  var shown = ErasedView { id, kind: erased.kind, uploaded_at: erased.uploaded_at, remake: none }
+  if erased.kind is :compilation {
+    Remake { passages, lost } = remakes.remake(state, holders, erased)
+    shown.remake = RemakeView { passages: passages.map(passage_view), lost: lost.map(passage_view) }
+  }
+
+  shown
 }

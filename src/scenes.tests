@@ -94,3 +94,11 @@ pub fn Person.erase(self, child: Str) -> Reply { @client.post("/children/{child}
 
 // Whether a file's audio is still anywhere on the server's disk.
 pub fn is_on_disk(title: Str) -> Bool { scenarios.count_files_containing(audio_of(title)) > 0 }
+
+// Returns a reply's list of passages, each as an upload would name it.
+pub fn passages_at(reply: Reply, path: Str) -> List<Text> {
+  List.filled_by(reply.int_at("{path}.size"), at => {
+    (from, to) = (reply.int_at("{path}.{at}.from_ms"), reply.int_at("{path}.{at}.to_ms"))
+    "{reply.text_at("{path}.{at}.file")}:{from}-{to}"
+  })
+}

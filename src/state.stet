@@ -36,8 +36,9 @@ pub data AudioFile {
   timeline: Timeline,
 }
 
-// All that's kept of an erased file. A title may name the child, so it isn't here.
-pub data ErasedFile { kind: Kind, uploaded_at: Moment }
+// All that's kept of an erased file. That's enough to say how a compilation can be remade. A title
+// may name the child, so it isn't here.
+pub data ErasedFile { kind: Kind, uploaded_at: Moment, passages: List<Passage>, timeline: Timeline }
 
 pub data FileIndexes { child: store.Index<Text> }
 
@@ -117,8 +118,9 @@ pub fn State.erase(edit self, child: Str, now: Moment) {
       }
     }
 
-    file = @files.get(id) else panic("the index only has files that are there")
-    @erased_files.insert((child, id), ErasedFile { kind: file.kind, uploaded_at: file.uploaded_at })
+    AudioFile { kind, uploaded_at, passages, timeline, .. } =
+      @files.get(id) else panic("the index only has files that are there")
+    @erased_files.insert((child, id), ErasedFile { kind, uploaded_at, passages, timeline })
     _ = @consents.remove_range(:under(id))
     @files.remove(id)
   }

@@ -12,7 +12,9 @@ fn recording_of(child: Str) -> AudioFile {
     media_type: "audio/ogg",
     audio: attachments.fake_file(child),
     passages: [],
-    timeline: Timeline { duration: 9, voices: [Voice { child, span: Span { from: 0, to: 9 } }] },
+    timeline: Timeline.of_recording("of {child}", 9, [
+      Voice { child, span: Span { from: 0, to: 9 } },
+    ]),
   }
 }
 

@@ -1,5 +1,5 @@
-// Who is heard when in a file. The service never decodes audio, so this is all that it knows of
-// what a file holds.
+// Who is heard when in a file, and which recordings it came from. The service never decodes audio,
+// so this is all that it knows of what a file holds.
 
 pub const max_duration = 86_400_000  // A day, in milliseconds.
 
@@ -11,7 +11,7 @@ pub data Span { from: Ms, to: Ms } where from < to
 pub fn Span.length(self) -> Ms { @to - @from }
 
 // Spans that only touch don't overlap.
-fn Span.overlap(self, other: Span) -> Span? {
+pub fn Span.overlap(self, other: Span) -> Span? {
   (from, to) = (max(@from, other.from), min(@to, other.to))
   if from < to { Span { from, to } } else { none }
 }
@@ -32,13 +32,62 @@ pub fn parse_span(text: Str) -> Span? {
   if from < to { Span { from, to } } else { none }
 }
 
+// Returns the stretches of the first `duration` that none of the spans touches, in order.
+pub fn gaps(spans: [Span], duration: Ms) -> List<Span> {
+  claim every gap in result {
+    gap.to <= duration and every span in spans { span.to <= gap.from or gap.to <= span.from }
+  }
+
+  var found = List<Span>(), from: Ms = 0
+  in_order = spans.sorted_by(it => it.from)
+  for done, span in in_order {
+    invariant every earlier in in_order[..done] { earlier.to <= from }
+    invariant every gap in found {
+      gap.to <= duration
+        and every other in in_order { other.to <= gap.from or gap.to <= other.from }
+    }
+
+    to = min(span.from, duration)
+    if from < to { found.push(Span { from, to }) }
+    from = max(from, span.to)
+  }
+
+  if from < duration { found.push(Span { from, to: duration }) }
+  found
+}
+
 // A span of a stored file.
 pub data Passage { file: Text, span: Span }
 
 // A stretch in which one child is heard. Voices may overlap, and are in no order.
 pub data Voice { child: Text, span: Span }
 
-pub data Timeline { duration: Ms, voices: List<Voice> }
+// A passage of a first recording, which a file plays from its own time `at`.
+pub data Origin { passage: Passage, at: Ms }
+
+// The origins are in order, and follow one another from the start to `duration`.
+pub data Timeline { duration: Ms, voices: List<Voice>, origins: List<Origin> }
+
+// A recording is its own origin.
+pub fn Timeline.of_recording(id: Str, duration: Ms, take voices: List<Voice>) -> Timeline {
+  require duration > 0
+
+  whole = Passage { file: id, span: Span { from: 0, to: duration } }
+  Timeline { duration, voices, origins: [Origin { passage: whole, at: 0 }] }
+}
+
+// Returns the passages of first recordings that play during a span, in order.
+pub fn Timeline.trace(self, span: Span) -> List<Passage> {
+  var passages = List<Passage>()
+  passed = @origins.partition_point(it => it.at + it.passage.span.length() <= span.from)
+  for Origin { passage, at } in @origins[passed..] {
+    played = Span { from: at, to: at + passage.span.length() }
+    recorded = span.carried(played, passage.span.from) else break
+    passages.push(Passage { file: passage.file, span: recorded })
+  }
+
+  passages
+}
 
 pub fn Timeline.includes(self, child: Str) -> Bool { @voices.any(voice => voice.child == child) }
 
@@ -102,7 +151,7 @@ pub fn assemble(cuts: [Cut]) -> Timeline? {
     }
   }
 
-  var made = Timeline { duration: 0, voices: [] }
+  var made = Timeline { duration: 0, voices: [], origins: [] }
   for done, cut in cuts {
     invariant made.duration == length_of(cuts[..done])
     invariant every child: Text {
@@ -161,6 +210,11 @@ fn Timeline.append(edit self, cut: Cut) {
 
     span = voice.span.carried(cut.span, @duration) else continue
     @voices.push(Voice { child: voice.child, span })
+  }
+
+  for passage in cut.source.trace(cut.span) {
+    at = @origins.last().map(last => last.at + last.passage.span.length()) else 0
+    @origins.push(Origin { passage, at })
   }
 
   @duration += cut.span.length()

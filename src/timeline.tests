@@ -7,9 +7,22 @@ test "a span is two times in order, within a day" {
 fn voice(child: Str, from: Ms, to: Ms) -> Voice { Voice { child, span: Span { from, to } } }
 
 test "cuts are clipped and laid end to end, and one that only touches a voice leaves it out" {
-  source = Timeline { duration: 30, voices: [voice("ann", 0, 10), voice("bo", 10, 25)] }
+  source = Timeline.of_recording("duet", 30, [voice("ann", 0, 10), voice("bo", 10, 25)])
   spans = [Span { from: 10, to: 30 }, Span { from: 9, to: 11 }]
   expect assemble(spans.map(span => Cut { source, span })) is some(made)
     and made.duration == 22
     and made.voices == [voice("bo", 0, 15), voice("ann", 20, 21), voice("bo", 21, 22)]
+    and made.trace(Span { from: 19, to: 21 }).map(it => it.span)
+      == [Span { from: 29, to: 30 }, Span { from: 9, to: 10 }]
+}
+
+type Small = Int where 0 <= it <= 12
+
+test "the gaps are all the time that no span covers" (ends: List<(Small, Small)>, duration: Small) {
+  spans = ends.filter(((from, to)) => from < to).map(((from, to)) => Span { from, to })
+  found = gaps(spans, duration)
+  for time in 0..duration {
+    is_covered = spans.any(span => span.from <= time < span.to)
+    expect found.count(gap => gap.from <= time < gap.to) == if is_covered { 0 } else { 1 }
+  }
 }

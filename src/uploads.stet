@@ -35,13 +35,13 @@ fn add_recording(
   request: Request,
   new: NewRecording,
 ) {
-  receive(caller, edit out, request, new.title, state => describe_recording(state, new))
+  receive(caller, edit out, request, new.title, (state, id) => describe_recording(state, id, new))
 }
 
 data NewExcerpt is http.Query { title: Title, passage: Text }
 
 fn add_excerpt(caller: SignedIn<Text>, edit out: http.Stream, request: Request, new: NewExcerpt) {
-  receive(caller, edit out, request, new.title, state => describe_cuts(state, :excerpt, [
+  receive(caller, edit out, request, new.title, (state, _) => describe_cuts(state, :excerpt, [
     new.passage,
   ]))
 }
@@ -60,14 +60,14 @@ fn add_compilation(
     edit out,
     request,
     new.title,
-    state => describe_cuts(state, :compilation, new.passage),
+    (state, _) => describe_cuts(state, :compilation, new.passage),
   )
 }
 
 // What an upload says that its audio holds.
 data Contents { kind: Kind, passages: List<Passage>, timeline: Timeline }
 
-fn describe_recording(state: State, new: NewRecording) -> Contents {
+fn describe_recording(state: State, id: Str, new: NewRecording) -> Contents {
   voices = new.heard.map(note => {
     error.check_field(
       "heard",
@@ -89,7 +89,7 @@ fn describe_recording(state: State, new: NewRecording) -> Contents {
   Contents {
     kind: :recording,
     passages: [],
-    timeline: Timeline { duration: new.duration_ms, voices },
+    timeline: Timeline.of_recording(id, new.duration_ms, voices),
   }
 }
 
@@ -112,7 +112,7 @@ fn describe_cuts(state: State, kind: Kind, named: [Text]) -> Contents {
 
   made = timeline.assemble(passages.map(passage => cut_of(state, passage)))
     else fail error.new(422, "the passages last over a day", code: "too_long")
-  if made.voices.size > max_marks {
+  if max(made.voices.size, made.origins.size) > max_marks {
     fail error.new(422, "the passages have too many parts to trace", code: "too_many_parts")
   }
 
@@ -136,14 +136,15 @@ fn cut_of(state: State, passage: Passage) -> Cut {
 
 data Uploaded is Json { id: Text }
 
-// Stores the body as a file. `describe` is asked before the body is read, to refuse early, and
-// again as the file is saved, since the state may change while a long upload arrives.
+// Stores the body as a file. `describe` is asked before the body is read, to refuse early. The
+// state may change while a long upload arrives, so it's asked again, with the file's id, as that's
+// saved.
 fn receive(
   caller: SignedIn<Text>,
   edit out: http.Stream,
   request: Request,
   title: Title,
-  describe: pure fn(State) -> Contents fails error.Error,
+  describe: pure fn(State, Str) -> Contents fails error.Error,
 ) {
   media_type = media_type_of(request.header("content-type") else "")
   attachments.receive(
@@ -155,7 +156,7 @@ fn receive(
     database,
     (state, tx) => {
       access.writer_for(tx).require_staff()
-      _ = describe(state)
+      _ = describe(state, "")
       if state.files.size() >= max_files {
         fail error.conflict("the service holds as many files as it can", code: "too_many_files")
       }
@@ -165,8 +166,8 @@ fn receive(
     (state, tx, audio) => {
       access.writer_for(tx).require_staff()
       error.check(audio.blob.size > 0, "the audio is empty")
-      Contents { kind, passages, timeline } = describe(state)
       id = tx.new_id()
+      Contents { kind, passages, timeline } = describe(state, id)
       state.files.insert(id, AudioFile {
         kind,
         title,

@@ -1,0 +1,89 @@
+// Works out what an erased compilation can be remade from. That depends on what the collection
+// holds now, so it's never stored: another erasure would make it wrong.
+import ./state { ErasedFile, State }
+import ./timeline { Ms, Origin, Passage, Span }
+
+// The parts of a compilation in which no erased child is heard, in the order that they played.
+// - `passages` are in files of the collection, so an upload can name them as they are.
+// - `lost` are those that no file holds any longer, by their place in the first recording.
+pub data Remake { passages: List<Passage> = [], lost: List<Passage> = [] }
+
+// A file that has the `span` of some recording, starting at its own time `at`.
+data Holder { span: Span, file: Text, at: Ms }
+
+// Where the collection has each recording's audio. A recording's holders are in order, and none
+// lies within another, so the last one that starts by a given time reaches furthest past it.
+pub type Holders { by_recording: Map<Text, List<Holder>> }
+
+// Finds the holders of every recording that these files drew on.
+pub fn find_holders(state: State, erased_files: [ErasedFile]) -> Holders {
+  var found = Map<Text, List<Holder>>()
+  for erased in erased_files {
+    for origin in erased.timeline.origins { found[origin.passage.file] = [] }
+  }
+
+  for row in state.files.all() {
+    for origin in row.value().timeline.origins {
+      edit holders = found.get(origin.passage.file) else continue
+      holders.push(Holder { span: origin.passage.span, file: row.key(), at: origin.at })
+    }
+  }
+
+  for _, edit holders in found { holders = outermost(holders) }
+  Holders { by_recording: found }
+}
+
+fn outermost(holders: [Holder]) -> List<Holder> {
+  var kept = List<Holder>()
+  for holder in holders.sorted_by(it => (it.span.from, -it.span.to)) {
+    if holder.span.to > (kept.last()?.span.to else 0) { kept.push(holder) }
+  }
+
+  kept
+}
+
+// `holders` has to have been found for this compilation.
+pub fn remake(state: State, holders: Holders, compilation: ErasedFile) -> Remake {
+  barred = compilation.timeline.voices.filter(voice => state.is_erased(voice.child))
+  harmless = timeline.gaps(barred.map(voice => voice.span), compilation.timeline.duration)
+  var remade = Remake {}, start: Ms = 0
+  for passage in compilation.passages {
+    played = Span { from: start, to: start + passage.span.length() }
+    start = played.to
+
+    // No file of the collection has an erased child, so a source that's still there is harmless.
+    if state.files.has(passage.file) {
+      remade.passages.push(passage)
+      continue
+    }
+
+    for span in harmless.filter_map(gap => gap.overlap(played)) {
+      for wanted in compilation.timeline.trace(span) { remade.add(holders, wanted) }
+    }
+  }
+
+  remade
+}
+
+// Adds a passage of a first recording, from as few files as will cover it.
+fn Remake.add(edit self, all_holders: Holders, wanted: Passage) {
+  holders = all_holders.by_recording.get(wanted.file) else panic("its holders weren't looked for")
+  var from = wanted.span.from
+  while from < wanted.span.to {
+    started = holders.partition_point(it => it.span.from <= from)
+    if holders[..started].last() is some(holder) and from < holder.span.to {
+      to = min(holder.span.to, wanted.span.to)
+      shift = holder.at - holder.span.from
+      @passages.push(Passage {
+        file: holder.file,
+        span: Span { from: from + shift, to: to + shift },
+      })
+
+      from = to
+    } else {
+      to = min(holders.get(started)?.span.from else wanted.span.to, wanted.span.to)
+      @lost.push(Passage { file: wanted.file, span: Span { from, to } })
+      from = to
+    }
+  }
+}
