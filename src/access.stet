@@ -47,7 +47,7 @@ fn Viewer.may_see_file(self, state: State, file: AudioFile) -> Bool {
 
 // Returns a file that the viewer may know about. Any other gets 404.
 pub fn file(state: State, viewer: Viewer, id: Str) -> AudioFile {
-  found = error.found(state.files.get(id))
+  found = error.found(state.file(id))
   if not viewer.may_see_file(state, found) { fail error.not_found() }
   found
 }
@@ -66,7 +66,7 @@ fn Viewer.keeps(self, file: AudioFile) -> Bool {
 }
 
 pub fn may_hear(state: State, viewer: Viewer, id: Str) -> Bool {
-  found = state.files.get(id) else return false
+  found = state.file(id) else return false
   viewer.keeps(found) or (viewer.may_see_file(state, found) and state.is_shareable(id, found))
 }
 

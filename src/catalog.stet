@@ -1,7 +1,8 @@
-// The routes that list and describe the files.
+// The routes that list, describe and delete the files of the collection.
+import error
 import format
 import json { Json }
-import server/http { Request, SignedIn }
+import server/http { Request, Response, SignedIn, Staff }
 import server/verbs { Verbs }
 import ./access { Viewer }
 import ./paging { Listing, Wanted }
@@ -12,6 +13,7 @@ pub fn add_routes(edit router: http.Router<Text>) {
   router.read("GET /files", list)
   router.read("GET /children/:id/files", list_for_child)
   router.read("GET /files/:id", show)
+  router.write("DELETE /files/:id", delete)
 }
 
 data Summary is Json {
@@ -38,11 +40,16 @@ fn summary(state: State, id: Str, file: AudioFile) -> Summary {
   }
 }
 
+// Returns none for a file that's only in a snapshot.
+fn listed(state: State, id: Str, file: AudioFile) -> Summary? {
+  if state.collection.has(id) { summary(state, id, file) } else { none }
+}
+
 fn list(caller: SignedIn<Text>, request: Request, wanted: Wanted) -> Listing<Summary> {
   database.read(request, state => {
     access.viewer_for(caller).require_staff()
     paging.listing(
-      state.files.all().page(wanted.from, wanted.limit, (id, file) => summary(state, id, file))
+      state.files.all().page(wanted.from, wanted.limit, (id, file) => listed(state, id, file))
     )
   })
 }
@@ -58,7 +65,7 @@ fn list_for_child(
     _ = access.child(state, access.viewer_for(caller), id)
     rows = state.files.all_with_key(it => it.child, id)
     paging.listing(
-      rows.page(wanted.from, wanted.limit, (file_id, file) => summary(state, file_id, file))
+      rows.page(wanted.from, wanted.limit, (file_id, file) => listed(state, file_id, file))
     )
   })
 }
@@ -96,4 +103,14 @@ fn details(state: State, viewer: Viewer, id: Str, file: AudioFile) -> Details {
     passages: file.passages.map(passage_view),
     you_consent: viewer.has_consented(state, id),
   }
+}
+
+// Unlike an erasure, this leaves the file in any snapshot that has it, and what was made from it.
+fn delete(caller: Staff<Text>, request: Request, id: Str) -> Response {
+  database.write(request, caller, (state, _) => {
+    if not state.collection.has(id) { fail error.not_found() }
+    state.shelve(id)
+    state.drop_unless_held(id)
+    http.empty(204)
+  })
 }

@@ -16,6 +16,7 @@ import ./children
 import ./erasures
 import ./roles { Role }
 import ./sharing
+import ./snapshots
 import ./state { database }
 import ./uploads
 
@@ -37,6 +38,7 @@ fn add_routes(edit router: http.Router<Text>) {
   catalog.add_routes(edit router)
   sharing.add_routes(edit router)
   erasures.add_routes(edit router)
+  snapshots.add_routes(edit router)
   router.health("/healthz", () => true)
 }
 

@@ -25,7 +25,9 @@ fn set_up_family(name: Str) -> Customer {
   _ = created(volunteer.record("{name}-erased", [sibling]))
   expect guardian.erase(sibling).status() == 200
 
-  coordinator_routes: List<Text> = ["/members/*", "POST /children", "/children/:id/guardians"]
+  coordinator_routes: List<Text> = [
+    "/members/*", "POST /children", "/children/:id/guardians", "DELETE /files/:id", "/snapshots/*",
+  ]
   Customer {
     people: [guardian.client],
     staff: [cora.client, volunteer.client],

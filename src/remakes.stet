@@ -5,7 +5,7 @@ import ./timeline { Ms, Origin, Passage, Span }
 
 // The parts of a compilation in which no erased child is heard, in the order that they played.
 // - `passages` are in files of the collection, so an upload can name them as they are.
-// - `lost` are those that no file holds any longer, by their place in the first recording.
+// - `lost` are those that no file of the collection holds, by their place in the first recording.
 pub data Remake { passages: List<Passage> = [], lost: List<Passage> = [] }
 
 // A file that has the `span` of some recording, starting at its own time `at`.
@@ -23,6 +23,7 @@ pub fn find_holders(state: State, erased_files: [ErasedFile]) -> Holders {
   }
 
   for row in state.files.all() {
+    if not state.collection.has(row.key()) { continue }
     for origin in row.value().timeline.origins {
       edit holders = found.get(origin.passage.file) else continue
       holders.push(Holder { span: origin.passage.span, file: row.key(), at: origin.at })
@@ -52,7 +53,7 @@ pub fn remake(state: State, holders: Holders, compilation: ErasedFile) -> Remake
     start = played.to
 
     // No file of the collection has an erased child, so a source that's still there is harmless.
-    if state.files.has(passage.file) {
+    if state.collection.has(passage.file) {
       remade.passages.push(passage)
       continue
     }

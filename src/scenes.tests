@@ -102,3 +102,11 @@ pub fn passages_at(reply: Reply, path: Str) -> List<Text> {
     "{reply.text_at("{path}.{at}.file")}:{from}-{to}"
   })
 }
+
+pub fn Person.snapshot(self) -> Text { created(@client.post("/snapshots", "")) }
+
+pub fn Person.restore(self, snapshot: Str) -> Reply {
+  @client.post("/snapshots/{snapshot}/restore", "")
+}
+
+pub fn Person.delete(self, file: Str) -> Reply { @client.delete("/files/{file}") }

@@ -7,6 +7,7 @@ import ./roles { Role }
 import ./timeline { Passage, Timeline }
 
 pub const max_files = 50_000
+pub const max_snapshots = 200
 
 pub type ChildName = Text where 1 <= it.char_count() <= 200 and not it.is_blank()
 
@@ -40,6 +41,11 @@ pub data AudioFile {
 // may name the child, so it isn't here.
 pub data ErasedFile { kind: Kind, uploaded_at: Moment, passages: List<Passage>, timeline: Timeline }
 
+// A snapshot names its files and has no copy of them. So erasing a file takes it out of every
+// snapshot at once, and leaves a restore nothing to bring back. Nor does it have the children or
+// the consents, which a restore mustn't set back.
+pub data Snapshot { taken_at: Moment, taken_by: Text, files: Set<Text> }
+
 pub data FileIndexes { child: store.Index<Text> }
 
 pub FileIndexes is store.Indexes<Text, AudioFile> {
@@ -54,7 +60,10 @@ pub FileIndexes is store.Indexes<Text, AudioFile> {
 
 pub type State {
   pub children: store.Table<Text, Child> = store.Table(),
+  // Every file that's kept, whether it's in the collection or only in a snapshot.
   pub files: store.Table<Text, AudioFile, store.InMemory, FileIndexes> = store.Table(),
+  pub collection: store.Table<Text, ()> = store.Table(),  // The files that are in use.
+  pub snapshots: store.Table<Text, Snapshot> = store.Table(),
   pub consents: store.Table<(Text, Text), Moment> = store.Table(),          // By file and guardian.
   pub erased_files: store.Table<(Text, Text), ErasedFile> = store.Table(),  // By child and file.
 }
@@ -64,6 +73,20 @@ pub State is store.Tables
 // Returns a child who is known to be registered, such as one whom a stored file names.
 pub fn State.child(self, id: Str) -> Child {
   @children.get(id) else panic("a registered child is never removed")
+}
+
+// Returns a file of the collection.
+pub fn State.file(self, id: Str) -> AudioFile? {
+  if @collection.has(id) { @files.get(id) } else { none }
+}
+
+fn State.is_held(self, id: Str) -> Bool {
+  if @collection.has(id) { return true }
+  for row in @snapshots.all() {
+    if row.value().files.has(id) { return true }
+  }
+
+  false
 }
 
 pub fn State.is_erased(self, child: Str) -> Bool {
@@ -98,7 +121,43 @@ pub fn State.set_guardians(edit self, id: Str, guardians: Guardians) {
   @children.put(id, child)
 }
 
-// Removes the child's name, and every file in which they're heard.
+// Nobody can withdraw a consent to a file that isn't in the collection, so they all end here.
+pub fn State.shelve(edit self, id: Str) {
+  @collection.remove(id)
+  _ = @consents.remove_range(:under(id))
+}
+
+// Deletes a file's audio for good, if it's in neither the collection nor a snapshot.
+pub fn State.drop_unless_held(edit self, id: Str) {
+  if not @is_held(id) { @files.remove(id) }
+}
+
+pub fn State.restore(edit self, snapshot: Snapshot) {
+  // The collection is then the snapshot's files that are still kept, and no file is added or lost.
+  claim every id: Text {
+    (@collection.row(id) is not none) == (snapshot.files.has(id) and @files.row(id) is not none)
+  }
+
+  claim identical(@files, old @files)
+
+  in_use = @collection.all().keys()
+  for done, id in in_use {
+    invariant every other: Text {
+      if @collection.row(other) is not none {
+        in_use[done..].has(other) or (snapshot.files.has(other) and @files.row(other) is not none)
+      }
+    }
+
+    if not (snapshot.files.has(id) and @files.has(id)) { @shelve(id) }
+  }
+
+  for id in snapshot.files {
+    if @files.has(id) and not @collection.has(id) { @collection.insert(id, ()) }
+  }
+}
+
+// Removes the child's name, and every file in which they're heard, even one that only a snapshot
+// has.
 pub fn State.erase(edit self, child: Str, now: Moment) {
   // No file that has the child is left, and every other file is as it was.
   claim every id: Text {
@@ -121,7 +180,7 @@ pub fn State.erase(edit self, child: Str, now: Moment) {
     AudioFile { kind, uploaded_at, passages, timeline, .. } =
       @files.get(id) else panic("the index only has files that are there")
     @erased_files.insert((child, id), ErasedFile { kind, uploaded_at, passages, timeline })
-    _ = @consents.remove_range(:under(id))
+    @shelve(id)
     @files.remove(id)
   }
 
@@ -138,7 +197,7 @@ pub State is saved_state.Stored {
 
   fn rules(before: State, after: State, edit tx: Tx) {
     // A new table won't compile until it's listed here.
-    State { children, files, consents, erased_files: _ } = after
+    State { children, files, collection, snapshots: _, consents, erased_files: _ } = after
 
     is_coordinator = Role.of(tx.role) is :coordinator
     guardians_are_vetted = children.all_changes(before.children, (_, old_child, new_child) => {
@@ -184,7 +243,23 @@ pub State is saved_state.Stored {
 
     tx.guard_rule("no file has an erased child", none_left and none_added)
 
-    loss_is_justified = files.all_old_rows(before.files, file => after.has_erased_child(file))
-    tx.guard_rule("a file goes only if it has an erased child", loss_is_justified)
+    loss_is_justified = files.all_changes(before.files, (id, old_file, _) => {
+      old_file is none
+        or (old_file is some(file) and after.has_erased_child(file))
+        or not after.is_held(id)
+    })
+
+    tx.guard_rule("a file that's held goes only if it has an erased child", loss_is_justified)
+
+    only_coordinators_shelve = collection.all_changes(before.collection, (id, _, _) => {
+      is_coordinator
+        or collection.has(id)
+        or (before.files.get(id) is some(file) and after.has_erased_child(file))
+    })
+
+    tx.guard_rule(
+      "only a coordinator or an erasure takes a file out of the collection",
+      only_coordinators_shelve,
+    )
   }
 }

@@ -25,6 +25,13 @@ fn sample_state() -> State {
   state.children.put("cy", Child { status: :erased(Moment.epoch()), guardians: ["rae"] })
   state.files.put("of ann", recording_of("ann"))
   state.files.put("of bo", recording_of("bo"))
+  state.collection.put("of ann", ())
+  state.snapshots.put("old", Snapshot {
+    taken_at: Moment.epoch(),
+    taken_by: "cora",
+    files: Set.of<Text>(["of bo"]),
+  })
+
   state
 }
 
@@ -89,5 +96,11 @@ test "an erasure takes no other child's file" {
     state.files.remove("of bo")
   })
 
-  expect broken == "a file goes only if it has an erased child"
+  expect broken == "a file that's held goes only if it has an erased child"
+}
+
+test "only a coordinator or an erasure takes a file out of the collection" {
+  expect broken_rule("cora", :coordinator, state => state.shelve("of ann")) == ""
+  expect broken_rule("val", :volunteer, state => state.shelve("of ann"))
+    == "only a coordinator or an erasure takes a file out of the collection"
 }

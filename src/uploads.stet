@@ -125,7 +125,7 @@ fn parse_passage(text: Str) -> Passage? {
 }
 
 fn cut_of(state: State, passage: Passage) -> Cut {
-  source = state.files.get(passage.file)
+  source = state.file(passage.file)
     else fail error.new(422, "a source isn't in the collection", code: "unknown_source")
   if passage.span.to > source.timeline.duration {
     fail error.new(422, "a passage runs past the end of its source", code: "past_the_end")
@@ -179,6 +179,7 @@ fn receive(
         timeline,
       })
 
+      state.collection.insert(id, ())
       Created(Uploaded { id }).respond()
     },
   )

@@ -1,0 +1,92 @@
+// The routes by which coordinators take and restore snapshots of the collection.
+import error
+import format
+import json { Json }
+import server/http { Created, Reply, Request, Response, Staff }
+import server/saved_state { Tx }
+import server/verbs { Verbs }
+import ./paging { Listing, Wanted }
+import ./state { database, max_snapshots, Snapshot, State }
+
+pub fn add_routes(edit router: http.Router<Text>) {
+  router.read("GET /snapshots", list)
+  router.read("GET /snapshots/:id", show)
+  router.write("POST /snapshots", create)
+  router.write("POST /snapshots/:id/restore", restore)
+  router.write("DELETE /snapshots/:id", delete)
+}
+
+data Summary is Json { id: Text, taken_at: Moment, taken_by: Text, files_taken: Int }
+
+fn summary(id: Str, snapshot: Snapshot) -> Summary {
+  Summary {
+    id,
+    taken_at: snapshot.taken_at,
+    taken_by: snapshot.taken_by,
+    files_taken: snapshot.files.size,
+  }
+}
+
+fn list(_: Staff<Text>, request: Request, wanted: Wanted) -> Listing<Summary> {
+  database.read(request, state => {
+    paging.listing(
+      state.snapshots.all().page(wanted.from, wanted.limit, (id, it) => summary(id, it))
+    )
+  })
+}
+
+// `files` are those that a restore would bring, which leaves out any that were erased.
+data Details is Json { summary: format.Flat<Summary>, files: List<Text> }
+
+fn show(_: Staff<Text>, request: Request, id: Str) -> Details {
+  database.read(request, state => {
+    snapshot = error.found(state.snapshots.get(id))
+    files = snapshot.files.keys().filter(file => state.files.has(file))
+    Details { summary: format.Flat(summary(id, snapshot)), files }
+  })
+}
+
+data Taken is Json { id: Text }
+
+fn create(caller: Staff<Text>, request: Request) -> Response {
+  database.write(request, caller, (state, tx) => {
+    Created(Taken { id: take_snapshot(edit state, edit tx) }).respond()
+  })
+}
+
+fn take_snapshot(edit state: State, edit tx: Tx) -> Text {
+  if state.snapshots.size() >= max_snapshots {
+    fail error.conflict("delete an old snapshot first", code: "too_many_snapshots")
+  }
+
+  id = tx.new_id()
+  files = Set.of(state.collection.all().keys())
+  state.snapshots.insert(id, Snapshot { taken_at: tx.now, taken_by: tx.user_id, files })
+  id
+}
+
+data Restored is Json { files: Int, left_out_as_erased: Int, undo_snapshot: Text }
+
+// The collection is put in a snapshot first, so that newer files aren't lost.
+fn restore(caller: Staff<Text>, request: Request, id: Str) -> Response {
+  database.write(request, caller, (state, tx) => {
+    snapshot = error.found(state.snapshots.get(id))
+    undo_snapshot = take_snapshot(edit state, edit tx)
+    state.restore(snapshot)
+    files = state.collection.size()
+    http.json_of(200, Restored {
+      files,
+      left_out_as_erased: snapshot.files.size - files,
+      undo_snapshot,
+    })
+  })
+}
+
+fn delete(caller: Staff<Text>, request: Request, id: Str) -> Response {
+  database.write(request, caller, (state, _) => {
+    snapshot = error.found(state.snapshots.get(id))
+    state.snapshots.remove(id)
+    for file in snapshot.files { state.drop_unless_held(file) }
+    http.empty(204)
+  })
+}
