@@ -82,7 +82,7 @@ pub fn Person.compile(self, title: Str, passages: [Text]) -> Reply {
   @upload("/compilations?title={title}{named}", title)
 }
 
-fn Person.upload(self, path: Str, title: Str) -> Reply {
+pub fn Person.upload(self, path: Str, title: Str) -> Reply {
   @client.with_header("content-type", "audio/ogg").call_with_bytes("POST", path, audio_of(title))
 }
 

@@ -1,0 +1,218 @@
+// Compares the server with a plain model of SPEC.md, in which a file is a list of its milliseconds
+// and a snapshot is a full copy of the collection. The model calls none of the server's code.
+import sim
+import server/scenarios { Reply, kill, start, wait }
+import ./scenes {
+  audio_of, child_json, created, is_on_disk, join, Library, open_library, passages_at, Person,
+  with_server,
+}
+
+const recording_length = 8
+
+// One millisecond of a first recording, and the children who are heard in it.
+data Instant { recording: Text, time: Int, children: Set<Int> }
+
+data Tape { id: Text, title: Text, is_compilation: Bool, instants: List<Instant> }
+
+fn Tape.children(self) -> Set<Int> { Set.of(@instants.flat_map(it => it.children.keys())) }
+
+type Model {
+  library: Library,
+  children: List<Text>,
+  guardians: List<List<Person>>,  // By child.
+  uploaded: List<Tape> = [],
+  collection: List<Tape> = [],
+  snapshots: List<(Text, List<Tape>)> = [],
+  consents: Set<(Text, Text)> = Set(),   // By file and guardian.
+  erased: Map<Int, List<Tape>> = Map(),  // By child.
+}
+
+fn pick(count: Int) -> Int { Sim.below(count) }
+
+fn pick_span(length: Int) -> (Int, Int) {
+  from = pick(length)
+  (from, from + 1 + pick(length - from))
+}
+
+fn Model.keep(edit self, reply: Reply, title: Str, is_compilation: Bool, instants: [Instant]) {
+  id = created(reply)
+  own = instants.map(it => if it.recording == "" { Instant { ..it, recording: id } } else { it })
+  tape = Tape { id, title, is_compilation, instants: own }
+  @uploaded.push(tape)
+  @collection.push(tape)
+}
+
+fn Model.record(edit self) {
+  var instants =
+    List.filled_by(recording_length, time => Instant { recording: "", time, children: Set() })
+  title = "tape{@uploaded.size}"
+  var path = "/recordings?title={title}&duration_ms={recording_length}", is_barred = false
+  for _ in 0..=pick(3) {
+    (child, (from, to)) = (pick(3), pick_span(recording_length))
+    path += "&heard={@children[child]}:{from}-{to}"
+    for time in from..to { instants[time].children.add(child) }
+    if @erased.has(child) { is_barred = true }
+  }
+
+  reply = @library.val.upload(path, title)
+  if is_barred { expect reply.status() == 409 } else { @keep(reply, title, false, instants) }
+}
+
+fn Model.cut(edit self) {
+  if @collection.is_empty() { return }
+  var instants = List<Instant>(), passages = List<Text>()
+  for _ in 0..=pick(3) {
+    source = @collection[pick(@collection.size)]
+    (from, to) = pick_span(source.instants.size)
+    passages.push("{source.id}:{from}-{to}")
+    instants.extend(source.instants[from..to])
+  }
+
+  (title, val) = ("tape{@uploaded.size}", copy @library.val)
+  reply = if passages.size == 1 {
+    val.excerpt(title, passages[0])
+  } else {
+    val.compile(title, passages)
+  }
+
+  @keep(reply, title, passages.size > 1, instants)
+}
+
+fn Model.holds(self, id: Str) -> Bool {
+  @collection.any(it => it.id == id) or @snapshots.any(((_, tapes)) => tapes.any(it => it.id == id))
+}
+
+fn Model.erase(edit self, child: Int) {
+  expect @guardians[child][0].erase(@children[child]).status() == 200
+  if @erased.has(child) { return }
+  @erased[child] = @uploaded.filter(it => @holds(it.id) and it.children().has(child))
+  @collection.retain(it => not it.children().has(child))
+  for edit snapshot in @snapshots { snapshot.1.retain(it => not it.children().has(child)) }
+}
+
+fn Model.restore(edit self) {
+  if @snapshots.is_empty() { return }
+  (id, tapes) = copy @snapshots[pick(@snapshots.size)]
+  @snapshots.push((@library.cora.restore(id).text_at("undo_snapshot"), @collection))
+  @collection = tapes
+}
+
+fn Model.delete_snapshot(edit self) {
+  if @snapshots.is_empty() { return }
+  (id, _) = @snapshots.remove(pick(@snapshots.size))
+  expect @library.cora.client.delete("/snapshots/{id}").status() == 204
+}
+
+fn Model.delete_file(edit self) {
+  if @collection.is_empty() { return }
+  expect @library.cora.delete(@collection.remove(pick(@collection.size)).id).status() == 204
+}
+
+fn Model.guardians_in(self, tape: Tape) -> List<Person> {
+  tape.children().keys().flat_map(child => @guardians[child])
+}
+
+// Each guardian of one file's children makes up their mind, and most consent.
+fn Model.ask_guardians(edit self) {
+  if @collection.is_empty() { return }
+  tape = copy @collection[pick(@collection.size)]
+  for guardian in @guardians_in(tape) {
+    if pick(5) > 0 {
+      expect guardian.consent(tape.id).status() == 204
+      @consents.add((tape.id, guardian.id))
+    } else {
+      expect guardian.withdraw(tape.id).status() == 204
+      _ = @consents.swap_remove((tape.id, guardian.id))
+    }
+  }
+}
+
+fn Model.step(edit self) {
+  match pick(20) {
+    0..=2 => @record()
+    3..=10 => @cut()
+    11 | 12 => @snapshots.push((@library.cora.snapshot(), @collection))
+    13 => @restore()
+    14 => @delete_snapshot()
+    15 | 16 => @delete_file()
+    17 | 18 => @ask_guardians()
+    else => @erase(pick(3))
+  }
+
+  in_use = @collection.map(it => it.id)
+  @consents.retain(((file, _)) => in_use.has(file))
+  expect @library.cora.listed("/files") == in_use
+}
+
+fn Model.check_listening(self, listener: Person) {
+  for tape in @uploaded {
+    (reply, guardians) = (listener.listen(tape.id), @guardians_in(tape))
+    if not (@collection.has(tape) and guardians.has(listener)) {
+      expect reply.status() == 404
+    } else if tape.children().size == 1 or guardians.all(it => @consents.has((tape.id, it.id))) {
+      expect reply.body == audio_of(tape.title)
+    } else {
+      expect reply.status() == 403
+    }
+  }
+}
+
+// Returns what these passages of these files play.
+fn play(passages: [Text], tapes: [Tape]) -> List<Instant> {
+  passages.flat_map(passage => {
+    [id, from, to] = passage.replace(":", "-").split('-').list() else panic("not a passage")
+    tape = tapes.first_where(it => it.id == id) else panic("a listed file isn't there")
+    copy tape.instants[(from.to_int() else panic("no start"))..(to.to_int() else panic("no end"))]
+  })
+}
+
+fn Model.check_reports(self) {
+  for child, tapes in @erased {
+    path = "/children/{@children[child]}/erasure"
+    expect @library.val.listed(path) == tapes.map(it => it.id)
+    report = @library.val.client.get(path)
+    for at, tape in tapes {
+      if not tape.is_compilation { continue }
+      harmless = tape.instants.filter(it => not it.children.any(heard => @erased.has(heard)))
+      left = @collection.flat_map(it => it.instants)
+      expect play(passages_at(report, "items.{at}.remake.passages"), @collection)
+        == harmless.filter(it => left.has(it))
+      expect play(passages_at(report, "items.{at}.remake.lost"), @uploaded)
+        == harmless.filter(it => not left.has(it))
+    }
+  }
+}
+
+fn Model.check_all(self) {
+  @check_reports()
+  @check_listening(@guardians[pick(3)][0])
+  wait(2s)
+  for tape in @uploaded { expect is_on_disk(tape.title) == @holds(tape.id) }
+}
+
+test "the server agrees with a plain model" (_run: u32) with scenarios {
+  set_time_limit(5m)
+  with_server(() => {
+    library = open_library()
+    Library { cora, pat, pam, quinn, ann, bo, .. } = library
+
+    // Cy is Bo's brother, and has a second guardian.
+    rae = join("rae")
+    cy = created(cora.client.post("/children", child_json("Cy", [rae.id, quinn.id])))
+    var model = Model {
+      library,
+      children: [ann, bo, cy],
+      guardians: [[pat, pam], [quinn], [rae, quinn]],
+    }
+
+    for _ in 0..3 { model.record() }
+    for _ in 0..25 { model.step() }
+    model.check_all()
+
+    model.erase(pick(3))
+    kill()
+    start([])
+    for _ in 0..5 { model.step() }
+    model.check_all()
+  })
+}
