@@ -9,6 +9,9 @@ import ./state { AudioFile, Child, State }
 pub check Viewer { id: Text, role: Role }
 
 pub fn viewer_for(caller: http.SignedIn<Text>) -> Viewer {
+  claim result.id == caller.id and (result.role is :family) == (caller.role < 1)
+  claim (result.role is :coordinator) == (caller.role >= 2)
+
   Viewer { id: caller.id, role: Role.of(caller.role) }
 }
 
@@ -65,12 +68,44 @@ fn Viewer.keeps(self, file: AudioFile) -> Bool {
   @role is :coordinator or (@role is :volunteer and file.uploaded_by == @id)
 }
 
+spec fn guards(state: State, member: Text, child_id: Text) -> Bool {
+  state.children.row(child_id) is some(found) and found.guardians.has(member)
+}
+
+// What has to be true of anyone who hears a file, in the guardians' terms.
+pub spec fn is_fair_hearing(state: State, viewer: Viewer, id: Text, heard: AudioFile) -> Bool {
+  voices = heard.timeline.voices
+  is_keeper =
+    viewer.role is :coordinator or (viewer.role is :volunteer and viewer.id == heard.uploaded_by)
+  is_outsider = viewer.role is :family
+    and every voice in voices { not guards(state, viewer.id, voice.child) }
+  is_group = any one in voices {
+    any other in voices { one.child != other.child }
+  }
+
+  all_consent = every voice in voices {
+    state.children.row(voice.child) is some(found)
+      and every guardian in found.guardians { state.consents.row((id, guardian)) is not none }
+  }
+
+  is_keeper or (not is_outsider and (all_consent or not is_group))
+}
+
 pub fn may_hear(state: State, viewer: Viewer, id: Str) -> Bool {
+  claim result
+    == (state.collection.row(id) is not none
+      and state.files.row(id) is some(heard)
+      and is_fair_hearing(state, viewer, id, heard))
+
   found = state.file(id) else return false
   viewer.keeps(found) or (viewer.may_see_file(state, found) and state.is_shareable(id, found))
 }
 
 pub fn file_to_hear(state: State, viewer: Viewer, id: Str) -> AudioFile {
+  claim if succeeds {
+    identical(state.files.row(id), some(result)) and is_fair_hearing(state, viewer, id, result)
+  }
+
   found = file(state, viewer, id)
   if not may_hear(state, viewer, id) {
     fail error.forbidden("not every guardian has consented", code: "consent_needed")

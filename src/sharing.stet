@@ -12,7 +12,11 @@ pub fn add_routes(edit router: http.Router<Text>) {
 }
 
 pub fn listen(caller: SignedIn<Text>, edit out: http.Stream, request: Request, id: Str) {
-  file = database.read(request, state => access.file_to_hear(state, access.viewer_for(caller), id))
+  claim before attachments.send(_, _, audio, _, _, _) {
+    any access.file_to_hear(_, _, _) returned allowed { identical(allowed.audio, audio) }
+  }
+
+  file = access.file_to_hear(database.state(), access.viewer_for(caller), id)
 
   // A long download mustn't outlast the file, or the consent that allowed it.
   out.abort_unless(

@@ -93,8 +93,8 @@ pub fn State.is_erased(self, child: Str) -> Bool {
   @children.get(child)?.status is some(:erased(_))
 }
 
-fn State.has_erased_child(self, file: AudioFile) -> Bool {
-  file.timeline.voices.any(voice => @is_erased(voice.child))
+pub fn State.has_erased_child(self, heard: Timeline) -> Bool {
+  heard.voices.any(voice => @is_erased(voice.child))
 }
 
 // Whether the member is a guardian of a child who is heard in the file.
@@ -195,28 +195,24 @@ pub State is saved_state.Stored {
   keeps_members = true
   keeps_files = true
 
+  // This runs after every change. If a rule is broken, nothing is saved.
   fn rules(before: State, after: State, edit tx: Tx) {
     // A new table won't compile until it's listed here.
     State { children, files, collection, snapshots: _, consents, erased_files: _ } = after
-
-    is_coordinator = Role.of(tx.role) is :coordinator
-    guardians_are_vetted = children.all_changes(before.children, (_, old_child, new_child) => {
-      is_coordinator or old_child?.guardians == new_child?.guardians
-    })
-
-    tx.guard_rule("only a coordinator says who a child's guardians are", guardians_are_vetted)
 
     files_are_fixed = files.all_changes(before.files, (_, old_file, new_file) => {
       old_file is none or new_file is none
     })
 
-    tx.guard_rule("a file never changes", files_are_fixed)
+    kept_files_are_fixed = tx.keeps_rule("a file never changes", files_are_fixed)
+    proved require kept_files_are_fixed
 
     consent_is_own = consents.all_changes(before.consents, ((_, guardian), _, given) => {
       given is none or guardian == tx.user_id
     })
 
-    tx.guard_rule("nobody consents for someone else", consent_is_own)
+    kept_consent_is_own = tx.keeps_rule("nobody consents for someone else", consent_is_own)
+    proved require kept_consent_is_own
 
     erasure_is_asked_for = children.all_changes(before.children, (id, old_child, _) => {
       before.is_erased(id)
@@ -224,37 +220,51 @@ pub State is saved_state.Stored {
         or (old_child is some(child) and child.guardians.has(tx.user_id))
     })
 
-    tx.guard_rule("only a guardian has a child erased", erasure_is_asked_for)
+    kept_erasure_is_asked_for =
+      tx.keeps_rule("only a guardian has a child erased", erasure_is_asked_for)
+    proved require kept_erasure_is_asked_for
 
     erasure_is_final = children.all_changes(before.children, (id, _, _) => {
       after.is_erased(id) or not before.is_erased(id)
     })
 
-    tx.guard_rule("an erased child stays erased", erasure_is_final)
+    kept_erasure_is_final = tx.keeps_rule("an erased child stays erased", erasure_is_final)
+    proved require kept_erasure_is_final
 
     // This takes two tests, since it could be broken by erasing a child or by adding a file.
     none_left = children.all_changes(before.children, (id, _, _) => {
-      not after.is_erased(id) or files.count_by(it => it.child, id) == 0
+      before.is_erased(id) or not after.is_erased(id) or files.count_by(it => it.child, id) == 0
     })
 
     none_added = files.all_changes(before.files, (_, _, file) => {
-      not (file is some(added) and after.has_erased_child(added))
+      not (file is some(added) and after.has_erased_child(added.timeline))
     })
 
-    tx.guard_rule("no file has an erased child", none_left and none_added)
+    kept_none_is_heard = tx.keeps_rule("no file has an erased child", none_left and none_added)
+    proved require kept_none_is_heard
 
     loss_is_justified = files.all_changes(before.files, (id, old_file, _) => {
       old_file is none
-        or (old_file is some(file) and after.has_erased_child(file))
+        or (old_file is some(file) and after.has_erased_child(file.timeline))
         or not after.is_held(id)
     })
 
-    tx.guard_rule("a file that's held goes only if it has an erased child", loss_is_justified)
+    kept_loss_is_justified =
+      tx.keeps_rule("a file that's held goes only if it has an erased child", loss_is_justified)
+    proved require kept_loss_is_justified
+
+    // The last two aren't proved, since a proof doesn't know the role of a route's `Staff`.
+    is_coordinator = Role.of(tx.role) is :coordinator
+    guardians_are_vetted = children.all_changes(before.children, (_, old_child, new_child) => {
+      is_coordinator or old_child?.guardians == new_child?.guardians
+    })
+
+    tx.guard_rule("only a coordinator says who a child's guardians are", guardians_are_vetted)
 
     only_coordinators_shelve = collection.all_changes(before.collection, (id, _, _) => {
       is_coordinator
         or collection.has(id)
-        or (before.files.get(id) is some(file) and after.has_erased_child(file))
+        or (before.files.get(id) is some(file) and after.has_erased_child(file.timeline))
     })
 
     tx.guard_rule(

@@ -80,10 +80,6 @@ fn describe_recording(state: State, id: Str, new: NewRecording) -> Contents {
     if not state.children.has(voice.child) {
       fail error.new(422, "a child isn't registered", code: "unknown_child")
     }
-
-    if state.is_erased(voice.child) {
-      fail error.conflict("a child's guardian has had them erased", code: "child_erased")
-    }
   }
 
   Contents {
@@ -156,7 +152,7 @@ fn receive(
     database,
     (state, tx) => {
       access.writer_for(tx).require_staff()
-      _ = describe(state, "")
+      refuse_erased(state, describe(state, "").timeline)
       if state.files.size() >= max_files {
         fail error.conflict("the service holds as many files as it can", code: "too_many_files")
       }
@@ -168,6 +164,7 @@ fn receive(
       error.check(audio.blob.size > 0, "the audio is empty")
       id = tx.new_id()
       Contents { kind, passages, timeline } = describe(state, id)
+      refuse_erased(state, timeline)
       state.files.insert(id, AudioFile {
         kind,
         title,
@@ -183,6 +180,12 @@ fn receive(
       Created(Uploaded { id }).respond()
     },
   )
+}
+
+fn refuse_erased(state: State, heard: Timeline) {
+  if state.has_erased_child(heard) {
+    fail error.conflict("a child's guardian has had them erased", code: "child_erased")
+  }
 }
 
 // The audio isn't inspected, so any type but a kind of audio is sent back as plain bytes.
