@@ -110,7 +110,7 @@ fn delete(caller: Staff<Text>, request: Request, id: Str) -> Response {
   database.write(request, caller, (state, _) => {
     if not state.collection.has(id) { fail error.not_found() }
     state.shelve(id)
-    state.drop_unless_held(id)
+    state.drop_unheld([id])
     http.empty(204)
   })
 }

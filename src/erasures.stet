@@ -2,6 +2,7 @@
 // remade.
 import error
 import json { Json }
+import system
 import server/http { Request, SignedIn }
 import server/verbs { Verbs }
 import ./access
@@ -13,8 +14,9 @@ import ./state { database, ErasedFile, Kind, State }
 pub fn add_routes(edit router: http.Router<Text>) {
   router.read("GET /children/:id/erasure", show)
 
-  // This one waits while the whole store is rewritten.
-  router.with(http.Options { time_limit: 10m }, group => {
+  // An erasure is one change, however many files it takes, and mustn't be refused for its size. It
+  // then waits while the whole store is rewritten.
+  router.with(http.Options { time_limit: 10m, cpu: 60s, memory: system.no_limit }, group => {
     group.write("POST /children/:id/erasure", erase)
   })
 }

@@ -27,6 +27,7 @@ claim never uses attachments.show
 const store_options = saved_state.Options {
   // An erasure rewrites the store at once. This is for one that a crash cuts short.
   erase_within: 1h,
+  max_change_bytes: system.no_limit,  // No erasure is too large.
   // Only staff upload, and the files are the library's, so a member has no quota of their own.
   files: attachments.Options { max_bytes_per_owner: system.no_limit },
 }

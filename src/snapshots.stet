@@ -11,9 +11,13 @@ import ./state { database, max_snapshots, Snapshot, State }
 pub fn add_routes(edit router: http.Router<Text>) {
   router.read("GET /snapshots", list)
   router.read("GET /snapshots/:id", show)
-  router.write("POST /snapshots", create)
-  router.write("POST /snapshots/:id/restore", restore)
-  router.write("DELETE /snapshots/:id", delete)
+
+  // Each of these goes through the whole collection in one change.
+  router.with(http.Options { cpu: 20s }, group => {
+    group.write("POST /snapshots", create)
+    group.write("POST /snapshots/:id/restore", restore)
+    group.write("DELETE /snapshots/:id", delete)
+  })
 }
 
 data Summary is Json { id: Text, taken_at: Moment, taken_by: Text, files_taken: Int }
@@ -60,7 +64,7 @@ fn take_snapshot(edit state: State, edit tx: Tx) -> Text {
   }
 
   id = tx.new_id()
-  files = Set.of(state.collection.all().keys())
+  files = Frozen.of(Set.of(state.collection.all().keys()))
   state.snapshots.insert(id, Snapshot { taken_at: tx.now, taken_by: tx.user_id, files })
   id
 }
@@ -86,7 +90,7 @@ fn delete(caller: Staff<Text>, request: Request, id: Str) -> Response {
   database.write(request, caller, (state, _) => {
     snapshot = error.found(state.snapshots.get(id))
     state.snapshots.remove(id)
-    for file in snapshot.files { state.drop_unless_held(file) }
+    state.drop_unheld(snapshot.files.keys())
     http.empty(204)
   })
 }

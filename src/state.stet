@@ -34,17 +34,22 @@ pub data AudioFile {
   media_type: Text,
   audio: attachments.File,  // The library deletes the bytes once no row holds this.
   passages: List<Passage>,  // As the upload named them. A recording has none.
-  timeline: Timeline,
+  timeline: Frozen<Timeline>,
 }
 
 // All that's kept of an erased file. That's enough to say how a compilation can be remade. A title
 // may name the child, so it isn't here.
-pub data ErasedFile { kind: Kind, uploaded_at: Moment, passages: List<Passage>, timeline: Timeline }
+pub data ErasedFile {
+  kind: Kind,
+  uploaded_at: Moment,
+  passages: List<Passage>,
+  timeline: Frozen<Timeline>,
+}
 
 // A snapshot names its files and has no copy of them. So erasing a file takes it out of every
 // snapshot at once, and leaves a restore nothing to bring back. Nor does it have the children or
 // the consents, which a restore mustn't set back.
-pub data Snapshot { taken_at: Moment, taken_by: Text, files: Set<Text> }
+pub data Snapshot { taken_at: Moment, taken_by: Text, files: Frozen<Set<Text>> }
 
 pub data FileIndexes { child: store.Index<Text> }
 
@@ -80,13 +85,29 @@ pub fn State.file(self, id: Str) -> AudioFile? {
   if @collection.has(id) { @files.get(id) } else { none }
 }
 
-fn State.is_held(self, id: Str) -> Bool {
-  if @collection.has(id) { return true }
-  for row in @snapshots.all() {
-    if row.value().files.has(id) { return true }
+spec fn State.is_held(self, id: Text) -> Bool {
+  @collection.row(id) is not none or any key: Text {
+    @snapshots.row(key) is some(snapshot) and snapshot.files.has(id)
+  }
+}
+
+// Returns those of these files that are in neither the collection nor a snapshot.
+fn State.unheld(self, ids: [Text]) -> List<Text> {
+  claim every id in result { not @is_held(id) }
+
+  // With many files, searching one snapshot at a time is far faster than one file at a time.
+  var loose = ids.filter(id => not @collection.has(id))
+  snapshots = @snapshots.all().values()
+  for done, snapshot in snapshots {
+    invariant every id in loose {
+      @collection.row(id) is none
+        and every searched in snapshots[..done] { not searched.files.has(id) }
+    }
+
+    loose.retain(id => not snapshot.files.has(id))
   }
 
-  false
+  loose
 }
 
 pub fn State.is_erased(self, child: Str) -> Bool {
@@ -127,9 +148,9 @@ pub fn State.shelve(edit self, id: Str) {
   _ = @consents.remove_range(:under(id))
 }
 
-// Deletes a file's audio for good, if it's in neither the collection nor a snapshot.
-pub fn State.drop_unless_held(edit self, id: Str) {
-  if not @is_held(id) { @files.remove(id) }
+// Deletes for good those of these files that nothing holds any longer.
+pub fn State.drop_unheld(edit self, ids: [Text]) {
+  for id in @unheld(ids.filter(it => @files.has(it))) { @files.remove(id) }
 }
 
 pub fn State.restore(edit self, snapshot: Snapshot) {
@@ -243,15 +264,26 @@ pub State is saved_state.Stored {
     kept_none_is_heard = tx.keeps_rule("no file has an erased child", none_left and none_added)
     proved require kept_none_is_heard
 
-    loss_is_justified = files.all_changes(before.files, (id, old_file, _) => {
-      old_file is none
-        or (old_file is some(file) and after.has_erased_child(file.timeline))
-        or not after.is_held(id)
+    var lost = List<Text>()
+    _ = files.all_changes(before.files, (id, old_file, _) => {
+      if old_file is some(file)
+          and not files.has(id)
+          and not after.has_erased_child(file.timeline) {
+        lost.push(id)
+      }
+
+      true
     })
 
-    kept_loss_is_justified =
-      tx.keeps_rule("a file that's held goes only if it has an erased child", loss_is_justified)
-    proved require kept_loss_is_justified
+    loss_is_justified = lost.is_empty() or after.unheld(lost) == lost
+    tx.guard_rule("a file that's held goes only if it has an erased child", loss_is_justified)
+    if not tx.skips_proof {
+      proved require every id: Text {
+        if before.files.row(id) is some(file) and files.row(id) is none and after.is_held(id) {
+          after.has_erased_child(file.timeline)
+        }
+      }
+    }
 
     // The last two aren't proved, since a proof doesn't know the role of a route's `Staff`.
     is_coordinator = Role.of(tx.role) is :coordinator

@@ -4,6 +4,7 @@
 import ./timeline { Span, Voice }
 
 fn recording_of(child: Str) -> AudioFile {
+  voices: List<Voice> = [Voice { child, span: Span { from: 0, to: 9 } }]
   AudioFile {
     kind: :recording,
     title: "Frog and Toad",
@@ -12,9 +13,7 @@ fn recording_of(child: Str) -> AudioFile {
     media_type: "audio/ogg",
     audio: attachments.fake_file(child),
     passages: [],
-    timeline: Timeline.of_recording("of {child}", 9, [
-      Voice { child, span: Span { from: 0, to: 9 } },
-    ]),
+    timeline: Frozen.of(Timeline.of_recording("of {child}", 9, voices)),
   }
 }
 
@@ -29,7 +28,7 @@ fn sample_state() -> State {
   state.snapshots.put("old", Snapshot {
     taken_at: Moment.epoch(),
     taken_by: "cora",
-    files: Set.of<Text>(["of bo"]),
+    files: Frozen.of(Set.of<Text>(["of bo"])),
   })
 
   state

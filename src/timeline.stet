@@ -115,7 +115,7 @@ pub spec fn Timeline.hears_at(self, child: Text, time: Int) -> Bool {
 }
 
 // A passage, with the timeline of the file that it's cut from.
-pub data Cut { source: Timeline, span: Span }
+pub data Cut { source: Frozen<Timeline>, span: Span }
 
 pub spec fn Cut.includes(self, child: Text) -> Bool {
   any voice in @source.voices {

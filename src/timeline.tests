@@ -7,7 +7,7 @@ test "a span is two times in order, within a day" {
 fn voice(child: Str, from: Ms, to: Ms) -> Voice { Voice { child, span: Span { from, to } } }
 
 test "cuts are clipped and laid end to end, and one that only touches a voice leaves it out" {
-  source = Timeline.of_recording("duet", 30, [voice("ann", 0, 10), voice("bo", 10, 25)])
+  source = Frozen.of(Timeline.of_recording("duet", 30, [voice("ann", 0, 10), voice("bo", 10, 25)]))
   spans = [Span { from: 10, to: 30 }, Span { from: 9, to: 11 }]
   expect assemble(spans.map(span => Cut { source, span })) is some(made)
     and made.duration == 22

@@ -16,7 +16,7 @@ const max_audio_bytes = 1 << 30  // That's over an hour and a half of uncompress
 const max_marks = 2_000
 
 pub fn add_routes(edit router: http.Router<Text>) {
-  options = http.Options { max_body: max_audio_bytes, stream_body: true, time_limit: 2h }
+  options = http.Options { max_body: max_audio_bytes, stream_body: true, time_limit: 2h, cpu: 5s }
   router.with(options, group => {
     group.write_stream("POST /recordings", add_recording)
     group.write_stream("POST /excerpts", add_excerpt)
@@ -173,7 +173,7 @@ fn receive(
         media_type,
         audio,
         passages,
-        timeline,
+        timeline: Frozen.of(timeline),
       })
 
       state.collection.insert(id, ())

@@ -1,0 +1,83 @@
+#!/usr/bin/env python3
+"""Sends the built server its largest requests, and looks at what an erasure leaves on its disk."""
+import http.client
+import time
+
+from harness import Member, eventually, running, stored_files, timed
+
+MIB = 1 << 20
+DAY = 86_400_000
+LONGEST_TITLE = "\N{DOG}" * 200
+
+
+def erase_the_largest_file(cora, pat):
+    """The erasure also cuts off a download that's under way."""
+    ann = cora.register("Ann Arbuckle", pat)
+    audio = (b"Ann reads aloud." * (MIB // 16) for _ in range(1024))
+    size = {"Content-Length": str(1024 * MIB)}
+    with timed("uploading 1 GiB"):
+        file = cora.upload("/recordings", audio, size, title="Ann's day", duration_ms=DAY, heard=ann)
+
+    too_large = {"Content-Length": str(1024 * MIB + 1)}
+    path = f"/recordings?title=x&duration_ms=1&heard={ann}"
+    assert cora.open("POST", path, None, too_large).status == 413
+
+    download = pat.open("GET", f"/files/{file}/audio")
+    assert download.read(16) == b"Ann reads aloud."
+    snapshot = cora.call("POST", "/snapshots")["id"]
+    assert pat.call("POST", f"/children/{ann}/erasure")["files_erased"] == 1
+    eventually(lambda: sum(path.stat().st_size for path in stored_files()) < 100 * MIB, 30)
+    for secret in [b"Ann reads aloud.", b"Ann's day", b"Ann Arbuckle"]:
+        eventually(lambda: not any(secret in path.read_bytes() for path in stored_files()), 30)
+
+    time.sleep(3)
+    received = 0
+    try:
+        while chunk := download.read(MIB):
+            received += len(chunk)
+    except (ConnectionError, http.client.IncompleteRead):
+        pass
+    assert received < 100 * MIB, "the download went on"
+    return snapshot
+
+
+def erase_the_most_intricate_files(cora, pat):
+    """Many compilations, each with as many passages and parts as there can be."""
+    bo, cy = cora.register("Bo", pat), cora.register("Cy", pat)
+    start = DAY - 400
+    turns = [f"{cy if n % 5 else bo}:{start + n}-{start + n + 1}" for n in range(400)]
+    duet = cora.upload("/recordings", b"duet", title=LONGEST_TITLE, duration_ms=DAY, heard=turns)
+
+    def compile_from(passages):
+        return cora.upload("/compilations", b"mix", title=LONGEST_TITLE, passage=passages)
+
+    beats = [f"{duet}:{start + n}-{start + n + 1}" for n in range(400)]
+    chopped = compile_from(beats)
+    only_cy = compile_from([beat for n, beat in enumerate(beats) if n % 5])
+    with timed("uploading 400 compilations of 2,000 parts"):
+        for _ in range(400):
+            busy = compile_from([f"{chopped}:{n % 80 * 5}-{n % 80 * 5 + 5}" for n in range(400)])
+
+    with timed("refusing one of 800,000 parts"):
+        path = "/compilations?title=x" + f"&passage={busy}:0-2000" * 400
+        assert cora.open("POST", path, b"mix").status == 422
+
+    # What's kept of these is over the 64 MiB that the store usually allows one change.
+    with timed("erasing them"):
+        assert pat.call("POST", f"/children/{bo}/erasure")["files_erased"] == 402
+    with timed("reading the largest page of the report"):
+        remake = pat.call("GET", f"/children/{bo}/erasure?limit=200")["items"][-1]["remake"]
+    assert remake["lost"] == [] and {passage["file"] for passage in remake["passages"]} == {only_cy}
+    assert sum(passage["to_ms"] - passage["from_ms"] for passage in remake["passages"]) == 1600
+
+
+with running():
+    cora, pat = Member("/login", "cora"), Member("/join", "pat")
+    snapshot = erase_the_largest_file(cora, pat)
+    erase_the_most_intricate_files(cora, pat)
+
+with running() as server:
+    restored = cora.call("POST", f"/snapshots/{snapshot}/restore")
+    assert (restored["files"], restored["left_out_as_erased"]) == (0, 1)
+    server.terminate()
+    assert server.wait(30) == 0
