@@ -2,6 +2,7 @@
 // two are saved together or not at all.
 import error
 import json { Json }
+import logging
 import server/attachments
 import server/http { Created, Reply, Request, SignedIn }
 import server/rules
@@ -179,7 +180,18 @@ fn receive(
       state.collection.insert(id, ())
       Created(Uploaded { id }).respond()
     },
-  )
+  ) catch e {
+    // If the disk fails so that the store can't tell whether the row was saved, the library keeps
+    // the audio until it next starts. No row leads to that audio, so an erasure can't remove it.
+    if not e.had_no_effect() {
+      logging.warn(
+        "an upload may have left audio that no erasure reaches. Restart to delete it",
+        [],
+      )
+    }
+
+    fail e
+  }
 }
 
 fn refuse_erased(state: State, heard: Timeline) {

@@ -1,5 +1,5 @@
-import server/scenarios { kill, start }
-import ./scenes { created, Library, open_library, Person, with_server }
+import server/scenarios { becomes_true, checkpoint, kill, start }
+import ./scenes { audio_of, created, is_on_disk, Library, open_library, Person, with_server }
 
 with scenarios
 
@@ -21,6 +21,7 @@ test "a volunteer uploads a recording once for each idempotency key, and it surv
 test "a recording has to have audio, and say who is heard within its duration" {
   with_server(() => {
     Library { val, ann, .. } = open_library()
+    since = checkpoint()
     expect val.record("frog", []).status() == 400
     expect val.record("frog", ["{ann}:0-60001"]).status() == 400
     expect val.record("frog", ["{ann}:9-9"]).status() == 400
@@ -29,7 +30,7 @@ test "a recording has to have audio, and say who is heard within its duration" {
     path = "/recordings?title=frog&heard={ann}"
     expect val.client.call_with_bytes("POST", "{path}&duration_ms=0", "audio").status() == 400
     expect val.client.call_with_bytes("POST", "{path}&duration_ms=1", "").status() == 400
-    expect val.listed("/files").is_empty()
+    expect val.listed("/files").is_empty() and not since.was_logged("Restart to delete it")
   })
 }
 
@@ -82,5 +83,65 @@ test "compilations of compilations can't grow without end" {
     busy = created(val.compile("busy", List.filled(40, "{solo}:0-1")))
     expect val.compile("most", List.filled(50, "{busy}:0-40")).status() == 201
     expect val.compile("more", List.filled(51, "{busy}:0-40")).text_at("error") == "too_many_parts"
+  })
+}
+
+// Retries an upload that may have been cut short, and then has its child erased.
+fn retry_and_erase(library: Library, first: scenarios.Reply) {
+  Library { val, pat, ann, .. } = library
+  if first.end is :status(201) {
+    expect val.listed("/children/{ann}/files") == [first.text_at("id")]
+  }
+
+  id = created(record_with_key(library))
+  expect val.listed("/children/{ann}/files") == [id] and pat.listen(id).body == audio_of("frog")
+  expect pat.erase(ann).status() == 200
+}
+
+fn record_with_key(library: Library) -> scenarios.Reply {
+  retrying = Person {
+    ..library.val,
+    client: library.val.client.with_header("idempotency-key", "k"),
+  }
+
+  retrying.record("frog", [library.ann])
+}
+
+test "whatever fails, an acknowledged upload is kept and a retry doesn't save it twice" {
+  with_server(() => {
+    library = open_library()
+    retry_and_erase(library, simulate(() => record_with_key(library)))
+  })
+}
+
+// A power cut is left out of these two, since the library can then lose track of the audio of the
+// upload that it was saving. README.md tells operators so.
+test "a crash during an upload leaves no audio that an erasure would miss" {
+  with_server(() => {
+    library = open_library()
+
+    // A store that has never saved a file doesn't tidy up as it starts. The next test has that
+    // case.
+    _ = created(library.val.record("toad", [library.bo]))
+    reply = simulate(except: [:power_loss, :error, :task_panic], () => record_with_key(library))
+    retry_and_erase(library, reply)
+    expect becomes_true(2s, () => not is_on_disk("frog"))
+  })
+}
+
+// The library keeps an upload's audio if a failed sync leaves it unsure whether the row was saved,
+// or if the request is stopped partway.
+test "a restart deletes any audio that a failed upload left behind" {
+  with_server(() => {
+    (library, since) = (open_library(), checkpoint())
+    reply = simulate(except: [:power_loss], () => record_with_key(library))
+    retry_and_erase(library, reply)
+    if becomes_true(2s, () => not is_on_disk("frog")) { return }
+
+    // Neither a request that's stopped nor a server that crashes too has a chance to warn.
+    expect since.was_logged("Restart to delete it") or reply.end is not :status(503)
+    kill()
+    start([])
+    expect becomes_true(2s, () => not is_on_disk("frog"))
   })
 }
