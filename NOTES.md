@@ -12,6 +12,9 @@
   of an old session is refused. If the family returns, a coordinator registers the child anew.
 - **What is a "backup"?** A snapshot that the service itself keeps. An erasure can't reach a copy of
   the data folder that an operator made, or a file that someone has already downloaded.
+- **What if a volunteer's note is wrong?** The spec has no way to correct one, so a file never
+  changes. An erasure misses a child who wasn't noted. A coordinator has to delete that file, what
+  was made from it and the snapshots that have them, and the files are then uploaded again.
 
 ## Rules that must always hold
 1. Once I've asked for my child's erasure, no file in which my child is heard is kept, in the
@@ -24,3 +27,25 @@
    a family never hears a file that none of its children is in.
 6. Only I can give my consent, and only a child's guardian can have the child erased.
 7. A restore brings back every file of its snapshot that wasn't erased, and loses nothing.
+
+## Other rules
+- A consent is to one file, and covers all of that guardian's children in it. It doesn't carry over
+  to an excerpt or a compilation, which needs its own if several children are heard.
+- A consent ends when its file leaves the collection, or its giver stops being a guardian of a child
+  in it. A restore never brings one back, and never changes children, guardians or roles.
+- A download is cut off within about a second of its file's erasure or a consent's withdrawal.
+- A family sees a shared file's title and how many children are in it, but not who the others are.
+  Another family's child or file gets 404.
+- An erasure also removes the child's name and the erased files' titles. It keeps the child's id and
+  guardians, and each erased file's id, kind, date, passages and who was heard when.
+- Erased audio is deleted from the disk just after the reply. If an erasure gets a 5xx, it may have
+  been done, and asking again finishes it.
+- An erasure's report is worked out afresh each time, so a later erasure or deletion changes what it
+  says can be remade.
+- A recording has to note at least one child. A passage has to name a file of the collection.
+- A deleted file's audio goes for good once no snapshot has it. What was made from it stays.
+- A coordinator can't change their own role, so there's always one. Accounts aren't deleted.
+- The limits: a file has up to 1 GiB, lasts up to a day, and names up to 400 notes or passages,
+  which may trace to 2,000 parts. A title or a name has up to 200 characters, and a child has 1 to
+  20 guardians. The service keeps up to 50,000 files and 200 snapshots. A restore takes a snapshot,
+  so it needs room for one.
