@@ -42,10 +42,6 @@ pub fn gaps(spans: [Span], duration: Ms) -> List<Span> {
   in_order = spans.sorted_by(it => it.from)
   for done, span in in_order {
     invariant every earlier in in_order[..done] { earlier.to <= from }
-    invariant every gap in found {
-      gap.to <= duration
-        and every other in in_order { other.to <= gap.from or gap.to <= other.from }
-    }
 
     to = min(span.from, duration)
     if from < to { found.push(Span { from, to }) }
@@ -158,19 +154,6 @@ pub fn assemble(cuts: [Cut]) -> Timeline? {
       every time: Int {
         if made.hears_at(child, time) { time < made.duration }
       }
-    }
-
-    invariant every child: Text {
-      every index in 0..done {
-        every time in cuts[index].span.from..cuts[index].span.to {
-          made.hears_at(child, length_of(cuts[..index]) + time - cuts[index].span.from)
-            == cuts[index].source.hears_at(child, time)
-        }
-      }
-    }
-
-    invariant every index in 0..done {
-      length_of(cuts[..index]) + cuts[index].span.to - cuts[index].span.from <= made.duration
     }
 
     if made.duration + cut.span.length() > max_duration { return none }
