@@ -3,6 +3,7 @@
 import error
 import json { Json }
 import logging
+import url
 import server/attachments
 import server/http { Created, Reply, Request, SignedIn }
 import server/rules
@@ -36,12 +37,14 @@ fn add_recording(
   request: Request,
   new: NewRecording,
 ) {
+  refuse_unknown_keys(request, ["title", "duration_ms", "heard"])
   receive(caller, edit out, request, new.title, (state, id) => describe_recording(state, id, new))
 }
 
 data NewExcerpt is http.Query { title: Title, passage: Text }
 
 fn add_excerpt(caller: SignedIn<Text>, edit out: http.Stream, request: Request, new: NewExcerpt) {
+  refuse_unknown_keys(request, ["title", "passage"])
   receive(caller, edit out, request, new.title, (state, _) => describe_cuts(state, :excerpt, [
     new.passage,
   ]))
@@ -56,6 +59,7 @@ fn add_compilation(
   request: Request,
   new: NewCompilation,
 ) {
+  refuse_unknown_keys(request, ["title", "passage"])
   receive(
     caller,
     edit out,
@@ -63,6 +67,18 @@ fn add_compilation(
     new.title,
     (state, _) => describe_cuts(state, :compilation, new.passage),
   )
+}
+
+// The library skips a key that it doesn't know. If that were a misspelled `heard` or `passage`, a
+// child would go untraced.
+fn refuse_unknown_keys(request: Request, known: [Str]) {
+  for param in url.parse_query(request.target().cut('?').1 else "") {
+    error.check(
+      known.has(param.name),
+      "the query has a key that this upload doesn't take",
+      code: "unknown_key",
+    )
+  }
 }
 
 // What an upload says that its audio holds.

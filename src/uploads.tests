@@ -34,6 +34,34 @@ test "a recording has to have audio, and say who is heard within its duration" {
   })
 }
 
+test "a key that an upload doesn't take is refused, so that a slip can't leave a child out" {
+  with_server(() => {
+    Library { val, ann, bo, .. } = open_library()
+    solo = created(val.record("solo", [ann]))
+    recording = "/recordings?title=t&duration_ms=9&heard={ann}"
+    slips: List<Text> = [
+      "{recording}&herd={bo}",
+      "{recording}&Heard={bo}",
+      "{recording}&heard%5B%5D={bo}",
+      "{recording}&{bo}",
+      "{recording}&passage={solo}:0-9",
+      "/excerpts?title=t&passage={solo}:0-9&heard={bo}",
+      "/compilations?title=t&passage={solo}:0-9&pasage={solo}:9-20",
+    ]
+    for path in slips {
+      reply = val.upload(path, "t")
+      expect reply.status() == 400 and reply.text_at("error") == "unknown_key"
+    }
+
+    expect val.upload("{recording}&heard=", "t").status() == 422
+    expect val.listed("/files") == [solo]
+
+    // A known key may be escaped.
+    duet = created(val.upload("{recording}&%68eard={bo}&", "t"))
+    expect val.listed("/children/{bo}/files") == [duet]
+  })
+}
+
 test "an excerpt or a compilation has just the children of its passages, at any remove" {
   with_server(() => {
     Library { val, pat, quinn, ann, bo, .. } = open_library()
