@@ -34,6 +34,8 @@
 - A consent ends when its file leaves the collection, or its giver stops being a guardian of a child
   in it. A restore never brings one back, and never changes children, guardians or roles.
 - A download is cut off within about a second of its file's erasure or a consent's withdrawal.
+- An upload that's still arriving when one of its children is erased is stopped within about a
+  second, with 409 `child_erased`, and what had arrived is deleted.
 - A family sees a shared file's title and how many children are in it, but not who the others are.
   Another family's child or file gets 404.
 - An erasure also removes the child's name and the erased files' titles. It keeps the child's id and

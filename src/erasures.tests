@@ -1,5 +1,5 @@
 import tasks
-import server/scenarios { becomes_true, checkpoint, count_files_containing, wait }
+import server/scenarios { becomes_true, checkpoint, count_files_containing, set_disk_fault, wait }
 import ./scenes { audio_of, created, is_on_disk, Library, open_library, Person, with_server }
 
 with scenarios
@@ -60,22 +60,91 @@ test "nothing of an erased child can be uploaded again" {
   })
 }
 
-test "an upload that's still arriving when the child is erased is refused" {
+// Uploads a few megabytes, which take this long to arrive.
+fn trickle(uploader: Person, path: Str, title: Str, time: Duration) -> scenarios.Reply {
+  client = uploader.client.with_slow_body(time).with_timeout(time + 1m)
+  client.call_with_bytes("POST", "{path}&title={title}", audio_of(title).repeat(200_000))
+}
+
+test "an erasure stops the uploads of that child that are still arriving, and no others" {
   with_server(() => {
-    Library { val, pat, ann, .. } = open_library()
-    solo = created(val.record("solo", [ann]))
+    Library { val, pat, ann, bo, .. } = open_library()
+    (of_ann, of_bo) = (created(val.record("ann", [ann])), created(val.record("bo", [bo])))
+    late = each(
+      "/recordings?duration_ms=9&heard={bo}&heard={ann}",
+      "/excerpts?passage={of_ann}:0-10",
+      "/compilations?passage={of_bo}:0-10&passage={of_ann}:0-10",
+    )
+    (stopped, spared, _) = tasks.all(
+      () => trickle(val, late, "late", 60s),
+      () => trickle(val, "/excerpts?passage={of_bo}:0-10", "other", 60s),
+      () => {
+        wait(30s)
+        expect is_on_disk("late") and pat.erase(ann).status() == 200
+        expect becomes_true(2s, () => not is_on_disk("late"))
+      },
+    )
+
+    expect stopped.status() == 409 and stopped.text_at("error") == "child_erased"
+    expect val.listed("/files") == [of_bo, created(spared)] and not is_on_disk("late")
+  })
+}
+
+test "an upload whose source is erased while it arrives is refused, though the child isn't in it" {
+  with_server(() => {
+    Library { val, pat, ann, bo, .. } = open_library()
+    duet = created(val.record("duet", ["{ann}:0-10", "{bo}:10-20"]))
     slow = Person { ..val, client: val.client.with_slow_body(10s) }
-    (recorded, excerpted, _) = tasks.all(
-      () => slow.record("late", [ann]),
-      () => slow.excerpt("late", "{solo}:0-10"),
+    (excerpted, _) = tasks.all(
+      () => slow.excerpt("late", "{duet}:10-20"),
       () => {
         wait(5s)
         expect pat.erase(ann).status() == 200
       },
     )
 
-    expect recorded.status() == 409 and excerpted.status() == 422
+    expect excerpted.status() == 422
     expect val.listed("/files").is_empty() and becomes_true(2s, () => not is_on_disk("late"))
+  })
+}
+
+// The upload is saved just before the erasure, or ends just after it, or is stopped as it ends.
+test "an upload that ends around the time of the erasure leaves nothing" {
+  with_server(() => {
+    Library { val, pat, ann, .. } = open_library()
+    since = checkpoint()
+    slow = Person {
+      ..val,
+      client: val.client.with_slow_body(each(1450ms, 1500ms, 1700ms, 1990ms, 2s)),
+    }
+
+    set_disk_fault(:slow(20ms))
+    simulate(only: [], () => {
+      (reply, report) = tasks.all(
+        () => slow.record("late", [ann]),
+        () => {
+          wait(1500ms)
+          pat.erase(ann)
+        },
+      )
+
+      expect reply.status() == 409 or report.int_at("files_erased") == 1
+      expect reply.status() == 201 or reply.text_at("error") == "child_erased"
+    })
+
+    expect val.listed("/files").is_empty() and becomes_true(2s, () => not is_on_disk("late"))
+    expect not since.was_logged("Restart to delete it")
+  })
+}
+
+test "a repeat of an upload gets its first reply after the erasure, and saves nothing" {
+  with_server(() => {
+    Library { val, pat, ann, .. } = open_library()
+    keyed = Person { ..val, client: val.client.with_header("idempotency-key", "k") }
+    solo = created(keyed.record("solo", [ann]))
+    expect pat.erase(ann).status() == 200
+    expect created(keyed.record("solo", [ann])) == solo
+    expect val.listed("/files").is_empty() and becomes_true(2s, () => not is_on_disk("solo"))
   })
 }
 

@@ -149,14 +149,47 @@ fn cut_of(state: State, passage: Passage) -> Cut {
 
 data Uploaded is Json { id: Text }
 
-// Stores the body as a file. `describe` is asked before the body is read, to refuse early. The
-// state may change while a long upload arrives, so it's asked again, with the file's id, as that's
-// saved.
+// Stores the body as a file. Audio goes to the disk as it arrives, which can take hours, so the
+// upload is stopped if one of its children is erased meanwhile.
 fn receive(
   caller: SignedIn<Text>,
   edit out: http.Stream,
   request: Request,
   title: Title,
+  describe: pure fn(State, Str) -> Contents fails error.Error,
+) {
+  access.viewer_for(caller).require_staff()
+  watched = children_to_watch(database.state(), describe)
+  out.abort_unless(
+    1s,
+    () => not any_is_erased(watched),
+    stream => save(caller, edit stream, request, title, watched, describe),
+  ) catch e {
+    fail if any_is_erased(watched) { child_erased() } else { e }
+  }
+}
+
+fn any_is_erased(children: Set<Text>) -> Bool {
+  children.any(child => database.state().is_erased(child))
+}
+
+// There are none for an upload that `save` will refuse unread, or answer as a repeat.
+fn children_to_watch(
+  state: State,
+  describe: pure fn(State, Str) -> Contents fails error.Error,
+) -> Set<Text> {
+  Contents { timeline, .. } = describe(state, "") catch _ { return Set() }
+  if state.has_erased_child(timeline) { Set() } else { timeline.children() }
+}
+
+// `describe` is asked before the body is read, to refuse early. The state may change while a long
+// upload arrives, so it's asked again, with the file's id, as that's saved.
+fn save(
+  caller: SignedIn<Text>,
+  edit out: http.Stream,
+  request: Request,
+  title: Title,
+  watched: Set<Text>,
   describe: pure fn(State, Str) -> Contents fails error.Error,
 ) {
   media_type = media_type_of(request.header("content-type") else "")
@@ -169,7 +202,12 @@ fn receive(
     database,
     (state, tx) => {
       access.writer_for(tx).require_staff()
-      refuse_erased(state, describe(state, "").timeline)
+      Contents { timeline, .. } = describe(state, "")
+      refuse_erased(state, timeline)
+      if not watched.has_all(timeline.children()) {
+        fail error.conflict("a source was restored just now, so try again", code: "source_changed")
+      }
+
       if state.files.size() >= max_files {
         fail error.conflict("the service holds as many files as it can", code: "too_many_files")
       }
@@ -211,9 +249,11 @@ fn receive(
 }
 
 fn refuse_erased(state: State, heard: Timeline) {
-  if state.has_erased_child(heard) {
-    fail error.conflict("a child's guardian has had them erased", code: "child_erased")
-  }
+  if state.has_erased_child(heard) { fail child_erased() }
+}
+
+fn child_erased() -> error.Error {
+  error.conflict("a child's guardian has had them erased", code: "child_erased")
 }
 
 // The audio isn't inspected, so any type but a kind of audio is sent back as plain bytes.
