@@ -15,11 +15,16 @@
 - **What if a volunteer's note is wrong?** The spec has no way to correct one, so a file never
   changes. An erasure misses a child who wasn't noted. A coordinator has to delete that file, what
   was made from it and the snapshots that have them, and the files are then uploaded again.
+- **How is erased audio recognized if it's uploaded as another child's?** Only by its SHA-256, which
+  the erasure keeps. The service doesn't listen, so a copy that was trimmed or encoded again gets in.
+  So does a file that had been deleted for good before the erasure, or was erased before the service
+  kept these hashes. A copy that's already stored under another child is a wrong note, and stays.
 
 ## Rules that must always hold
 1. Once I've asked for my child's erasure, no file in which my child is heard is kept, in the
    collection or in any snapshot, and its bytes leave the disk.
-2. What was erased stays erased. No restore or later upload brings it back.
+2. What was erased stays erased. No restore brings it back, and nor does a later upload that notes
+   the child, is cut from an erased file, or has the same bytes as one.
 3. Another family's erasure never takes a file in which their child isn't heard, however many
    excerpts and compilations lie between it and the first recording.
 4. A passage that's listed for remaking a compilation never has an erased child in it.
@@ -39,7 +44,8 @@
 - A family sees a shared file's title and how many children are in it, but not who the others are.
   Another family's child or file gets 404.
 - An erasure also removes the child's name and the erased files' titles. It keeps the child's id and
-  guardians, and each erased file's id, kind, date, passages and who was heard when.
+  guardians, and each erased file's id, kind, date, passages, who was heard when and the hash of its
+  audio. An upload with that hash gets 409 `audio_erased`.
 - Erased audio is deleted from the disk just after the reply. If an erasure gets a 5xx, it may have
   been done, and asking again finishes it.
 - An erasure's report is worked out afresh each time, so a later erasure or deletion changes what it

@@ -23,7 +23,8 @@ with running() as server:
     ann, bo = cora.register("Ann", pat), cora.register("Bo", pat)
 
     def record(number):
-        return cora.upload("/recordings", b"audio", title=number, duration_ms=9, heard=[ann, bo])
+        audio = f"audio {number}"
+        return cora.upload("/recordings", audio, title=number, duration_ms=9, heard=[ann, bo])
 
     # The snapshot that has the files is the last of all, so it's the slowest to find.
     empty = [cora.call("POST", "/snapshots")["id"] for _ in range(SNAPSHOTS - 2)]

@@ -1,5 +1,7 @@
 import tasks
-import server/scenarios { becomes_true, checkpoint, count_files_containing, set_disk_fault, wait }
+import server/scenarios {
+  becomes_true, checkpoint, count_files_containing, power_loss, set_disk_fault, start, wait,
+}
 import ./scenes { audio_of, created, is_on_disk, Library, open_library, Person, with_server }
 
 with scenarios
@@ -57,6 +59,36 @@ test "nothing of an erased child can be uploaded again" {
     expect pat.erase(ann).status() == 200
     expect val.record("late", [bo, ann]).text_at("error") == "child_erased"
     expect val.excerpt("late", "{solo}:0-10").text_at("error") == "unknown_source"
+  })
+}
+
+test "erased audio is refused whoever it's said to be of, even after a restore and a restart" {
+  with_server(() => {
+    Library { cora, val, pat, ann, bo, .. } = open_library()
+    (empty, of_bo) = (cora.snapshot(), created(val.record("bo", [bo])))
+    solo = created(val.record("solo", [ann]))
+    shelved = created(val.excerpt("shelved", "{solo}:0-10"))
+    _ = cora.snapshot()
+    expect cora.delete(shelved).status() == 204 and pat.erase(ann).status() == 200
+
+    expect cora.restore(cora.restore(empty).text_at("undo_snapshot")).status() == 200
+    power_loss()
+    start([])
+    for title in ["solo", "shelved"] {
+      for reply in [
+        val.record(title, [bo]),
+        val.excerpt(title, "{of_bo}:0-10"),
+        val.compile(title, ["{of_bo}:0-10"]),
+      ] {
+        expect reply.status() == 409 and reply.text_at("error") == "audio_erased"
+      }
+
+      expect becomes_true(2s, () => not is_on_disk(title))
+    }
+
+    // Audio that was only deleted may be uploaded again.
+    expect val.listed("/files") == [of_bo] and cora.delete(of_bo).status() == 204
+    expect val.record("bo", [bo]).status() == 201
   })
 }
 

@@ -71,6 +71,8 @@ pub type State {
   pub snapshots: store.Table<Text, Snapshot> = store.Table(),
   pub consents: store.Table<(Text, Text), Moment> = store.Table(),          // By file and guardian.
   pub erased_files: store.Table<(Text, Text), ErasedFile> = store.Table(),  // By child and file.
+  // The SHA-256 of each erased file's audio, so that it's refused whoever it's said to be of.
+  pub erased_audio: store.Table<Text, ()> = store.Table(),
 }
 
 pub State is store.Tables
@@ -188,8 +190,25 @@ pub fn State.erase(edit self, child: Str, now: Moment) {
     }
   }
 
+  // Their audio is noted, and nobody else's.
+  claim every hash: Text {
+    (@erased_audio.row(hash) is not none)
+      == ((old @erased_audio).row(hash) is not none or any id: Text {
+        (old @files).row(id) is some(file)
+          and file.timeline.includes(child)
+          and file.audio.sha256 == hash
+      })
+  }
+
   affected = @files.all_with_key(it => it.child, child).keys()
   for done, id in affected {
+    invariant every hash: Text {
+      (@erased_audio.row(hash) is not none)
+        == ((old @erased_audio).row(hash) is not none or any other in affected[..done] {
+          (old @files).row(other) is some(file) and file.audio.sha256 == hash
+        })
+    }
+
     invariant every other: Text {
       if affected[..done].has(other) {
         @files.row(other) is none
@@ -198,9 +217,10 @@ pub fn State.erase(edit self, child: Str, now: Moment) {
       }
     }
 
-    AudioFile { kind, uploaded_at, passages, timeline, .. } =
+    AudioFile { kind, uploaded_at, audio, passages, timeline, .. } =
       @files.get(id) else panic("the index only has files that are there")
     @erased_files.insert((child, id), ErasedFile { kind, uploaded_at, passages, timeline })
+    @erased_audio.put(audio.sha256, ())
     @shelve(id)
     @files.remove(id)
   }
@@ -219,7 +239,8 @@ pub State is saved_state.Stored {
   // This runs after every change. If a rule is broken, nothing is saved.
   fn rules(before: State, after: State, edit tx: Tx) {
     // A new table won't compile until it's listed here.
-    State { children, files, collection, snapshots: _, consents, erased_files: _ } = after
+    State { children, files, collection, snapshots: _, consents, erased_files: _, erased_audio } =
+      after
 
     files_are_fixed = files.all_changes(before.files, (_, old_file, new_file) => {
       old_file is none or new_file is none
@@ -263,6 +284,25 @@ pub State is saved_state.Stored {
 
     kept_none_is_heard = tx.keeps_rule("no file has an erased child", none_left and none_added)
     proved require kept_none_is_heard
+
+    // This takes three tests: that erased audio is noted, stays noted, and isn't let in again.
+    audio_is_noted = files.all_changes(before.files, (_, old_file, _) => {
+      file = old_file else return true
+      erased_audio.has(file.audio.sha256)
+        or before.has_erased_child(file.timeline)
+        or not after.has_erased_child(file.timeline)
+    })
+
+    notes_are_kept = erased_audio.all_old_rows(before.erased_audio, _ => false)
+    none_returns = files.all_changes(before.files, (_, _, file) => {
+      not (file is some(added) and erased_audio.has(added.audio.sha256))
+    })
+
+    kept_audio_stays_out = tx.keeps_rule(
+      "erased audio is never stored again",
+      audio_is_noted and notes_are_kept and none_returns,
+    )
+    proved require kept_audio_stays_out
 
     var lost = List<Text>()
     _ = files.all_changes(before.files, (id, old_file, _) => {

@@ -22,6 +22,7 @@ fn sample_state() -> State {
   state.children.put("ann", Child { status: :enrolled("Ann"), guardians: ["pat"] })
   state.children.put("bo", Child { status: :enrolled("Bo"), guardians: ["quinn"] })
   state.children.put("cy", Child { status: :erased(Moment.epoch()), guardians: ["rae"] })
+  state.erased_audio.put(recording_of("cy").audio.sha256, ())
   state.files.put("of ann", recording_of("ann"))
   state.files.put("of bo", recording_of("bo"))
   state.collection.put("of ann", ())
@@ -87,6 +88,21 @@ test "no file has an erased child" {
   erased = Child { status: :erased(Moment.epoch()), guardians: ["pat"] }
   expect broken_rule("pat", :family, state => state.children.put("ann", erased)) == rule
   expect broken_rule("val", :volunteer, state => state.files.put("new", recording_of("cy"))) == rule
+}
+
+test "erased audio is never stored again" {
+  rule = "erased audio is never stored again"
+  of_cy = recording_of("cy").audio
+  misnoted = AudioFile { ..recording_of("bo"), audio: of_cy }
+  expect broken_rule("val", :volunteer, state => state.files.put("new", misnoted)) == rule
+  expect broken_rule("cora", :coordinator, state => state.erased_audio.remove(of_cy.sha256)) == rule
+
+  unnoted = broken_rule("pat", :family, state => {
+    erase_ann(edit state)
+    state.erased_audio.remove(recording_of("ann").audio.sha256)
+  })
+
+  expect unnoted == rule
 }
 
 test "an erasure takes no other child's file" {

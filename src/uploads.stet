@@ -217,6 +217,10 @@ fn save(
     (state, tx, audio) => {
       access.writer_for(tx).require_staff()
       error.check(audio.blob.size > 0, "the audio is empty")
+      if state.erased_audio.has(audio.sha256) {
+        fail error.conflict("a guardian has had this audio erased", code: "audio_erased")
+      }
+
       id = tx.new_id()
       Contents { kind, passages, timeline } = describe(state, id)
       refuse_erased(state, timeline)
