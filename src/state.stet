@@ -146,6 +146,10 @@ pub fn State.set_guardians(edit self, id: Str, guardians: Guardians) {
 
 // Nobody can withdraw a consent to a file that isn't in the collection, so they all end here.
 pub fn State.shelve(edit self, id: Str) {
+  claim every key: (Text, Text) {
+    @consents.row(key) == if key.0 == id { none } else { (old @consents).row(key) }
+  }
+
   @collection.remove(id)
   _ = @consents.remove_range(:under(id))
 }
@@ -179,6 +183,11 @@ pub fn State.restore(edit self, snapshot: Snapshot) {
   }
 }
 
+// Whether there's such a file, and the child is heard in it.
+spec fn State.is_heard_in(self, id: Text, child: Text) -> Bool {
+  @files.row(id) is some(file) and file.timeline.includes(child)
+}
+
 // Removes the child's name, and every file in which they're heard, even one that only a snapshot
 // has.
 pub fn State.erase(edit self, child: Str, now: Moment) {
@@ -187,6 +196,30 @@ pub fn State.erase(edit self, child: Str, now: Moment) {
     match (old @files).row(id) {
       some(file) if not file.timeline.includes(child) => identical(@files.row(id), some(file))
       else => @files.row(id) is none
+    }
+  }
+
+  // Every other file stays in the collection, or out of it, and keeps its consents.
+  claim every id: Text {
+    @collection.row(id)
+      == if (old self).is_heard_in(id, child) { none } else { (old @collection).row(id) }
+  }
+
+  claim every key: (Text, Text) {
+    @consents.row(key)
+      == if (old self).is_heard_in(key.0, child) { none } else { (old @consents).row(key) }
+  }
+
+  // The child is erased, and no other child or snapshot is touched.
+  claim @is_erased(child) and @children.differs_only_at(old @children, child)
+  claim identical(@snapshots, old @snapshots)
+
+  // The report has each file that was taken.
+  claim every id: Text {
+    if (old @files).row(id) is some(file) and file.timeline.includes(child) {
+      @erased_files.row((child, id)) is some(erased)
+        and identical(erased.timeline, file.timeline)
+        and erased.passages == file.passages
     }
   }
 
@@ -202,6 +235,24 @@ pub fn State.erase(edit self, child: Str, now: Moment) {
 
   affected = @files.all_with_key(it => it.child, child).keys()
   for done, id in affected {
+    invariant every other: Text {
+      @collection.row(other)
+        == if affected[..done].has(other) { none } else { (old @collection).row(other) }
+    }
+
+    invariant every key: (Text, Text) {
+      @consents.row(key)
+        == if affected[..done].has(key.0) { none } else { (old @consents).row(key) }
+    }
+
+    invariant every other in affected[..done] {
+      if (old @files).row(other) is some(file) {
+        @erased_files.row((child, other)) is some(erased)
+          and identical(erased.timeline, file.timeline)
+          and erased.passages == file.passages
+      }
+    }
+
     invariant every hash: Text {
       (@erased_audio.row(hash) is not none)
         == ((old @erased_audio).row(hash) is not none or any other in affected[..done] {
@@ -230,6 +281,10 @@ pub fn State.erase(edit self, child: Str, now: Moment) {
   }
 }
 
+fn is_taken_by_erasure(before: State, after: State, id: Str) -> Bool {
+  before.files.get(id) is some(file) and after.has_erased_child(file.timeline)
+}
+
 pub const database = saved_state.Database<State>.new()
 
 pub State is saved_state.Stored {
@@ -239,7 +294,7 @@ pub State is saved_state.Stored {
   // This runs after every change. If a rule is broken, nothing is saved.
   fn rules(before: State, after: State, edit tx: Tx) {
     // A new table won't compile until it's listed here.
-    State { children, files, collection, snapshots: _, consents, erased_files: _, erased_audio } =
+    State { children, files, collection, snapshots, consents, erased_files: _, erased_audio } =
       after
 
     files_are_fixed = files.all_changes(before.files, (_, old_file, new_file) => {
@@ -304,6 +359,28 @@ pub State is saved_state.Stored {
     )
     proved require kept_audio_stays_out
 
+    // This doesn't ask who the caller is, since a coordinator may be the guardian who erases.
+    erases_nobody = children.all_changes(before.children, (id, _, _) => {
+      before.is_erased(id) or not after.is_erased(id)
+    })
+
+    spares_collection = erases_nobody
+      or collection.all_changes(
+        before.collection,
+        (id, _, _) => is_taken_by_erasure(before, after, id),
+      )
+    spares_consents = erases_nobody
+      or consents.all_changes(
+        before.consents,
+        ((id, _), _, _) => is_taken_by_erasure(before, after, id),
+      )
+    spares_snapshots = erases_nobody or snapshots.all_changes(before.snapshots, (_, _, _) => false)
+    kept_spares_the_rest = tx.keeps_rule(
+      "an erasure leaves other files as they were",
+      spares_collection and spares_consents and spares_snapshots,
+    )
+    proved require kept_spares_the_rest
+
     var lost = List<Text>()
     _ = files.all_changes(before.files, (id, old_file, _) => {
       if old_file is some(file)
@@ -334,9 +411,7 @@ pub State is saved_state.Stored {
     tx.guard_rule("only a coordinator says who a child's guardians are", guardians_are_vetted)
 
     only_coordinators_shelve = collection.all_changes(before.collection, (id, _, _) => {
-      is_coordinator
-        or collection.has(id)
-        or (before.files.get(id) is some(file) and after.has_erased_child(file.timeline))
+      is_coordinator or collection.has(id) or is_taken_by_erasure(before, after, id)
     })
 
     tx.guard_rule(

@@ -25,7 +25,10 @@ fn sample_state() -> State {
   state.erased_audio.put(recording_of("cy").audio.sha256, ())
   state.files.put("of ann", recording_of("ann"))
   state.files.put("of bo", recording_of("bo"))
+  state.files.put("more of bo", recording_of("bo"))
   state.collection.put("of ann", ())
+  state.collection.put("more of bo", ())
+  state.consents.put(("more of bo", "quinn"), Moment.epoch())
   state.snapshots.put("old", Snapshot {
     taken_at: Moment.epoch(),
     taken_by: "cora",
@@ -112,6 +115,22 @@ test "an erasure takes no other child's file" {
   })
 
   expect broken == "a file that's held goes only if it has an erased child"
+}
+
+test "an erasure leaves other files as they were, even if the guardian is a coordinator" {
+  role = each(Role.all)
+  expect broken_rule("pat", role, erase_ann) == ""
+  broken = broken_rule("pat", role, state => {
+    erase_ann(edit state)
+    match each(0..4) {
+      0 => state.shelve("more of bo")
+      1 => state.collection.put("of bo", ())
+      2 => state.consents.remove(("more of bo", "quinn"))
+      else => state.snapshots.remove("old")
+    }
+  })
+
+  expect broken == "an erasure leaves other files as they were"
 }
 
 test "only a coordinator or an erasure takes a file out of the collection" {
