@@ -54,29 +54,28 @@ data Taken is Json { id: Text }
 
 fn create(caller: Staff<Text>, request: Request) -> Response {
   database.write(request, caller, (state, tx) => {
-    Created(Taken { id: take_snapshot(edit state, edit tx) }).respond()
+    id = new_snapshot_id(state, edit tx)
+    state.take_snapshot(id, tx.user_id, tx.now)
+    Created(Taken { id }).respond()
   })
 }
 
-fn take_snapshot(edit state: State, edit tx: Tx) -> Text {
+// Fails if there's no room for another snapshot.
+fn new_snapshot_id(state: State, edit tx: Tx) -> Text {
   if state.snapshots.size() >= max_snapshots {
     fail error.conflict("delete an old snapshot first", code: "too_many_snapshots")
   }
 
-  id = tx.new_id()
-  files = Frozen.of(Set.of(state.collection.all().keys()))
-  state.snapshots.insert(id, Snapshot { taken_at: tx.now, taken_by: tx.user_id, files })
-  id
+  tx.new_id()
 }
 
 data Restored is Json { files: Int, left_out_as_erased: Int, undo_snapshot: Text }
 
-// The collection is put in a snapshot first, so that newer files aren't lost.
 fn restore(caller: Staff<Text>, request: Request, id: Str) -> Response {
   database.write(request, caller, (state, tx) => {
     snapshot = error.found(state.snapshots.get(id))
-    undo_snapshot = take_snapshot(edit state, edit tx)
-    state.restore(snapshot)
+    undo_snapshot = new_snapshot_id(state, edit tx)
+    state.restore(snapshot, undo_snapshot, tx.user_id, tx.now)
     files = state.collection.size()
     http.json_of(200, Restored {
       files,

@@ -159,7 +159,21 @@ pub fn State.drop_unheld(edit self, ids: [Text]) {
   for id in @unheld(ids.filter(it => @files.has(it))) { @files.remove(id) }
 }
 
-pub fn State.restore(edit self, snapshot: Snapshot) {
+// Whether the snapshot names every file of the collection, and no other.
+fn State.is_captured_by(self, snapshot: Snapshot) -> Bool {
+  claim result == every id: Text { snapshot.files.has(id) == (@collection.row(id) is not none) }
+
+  snapshot.files.all(id => @collection.has(id))
+    and @collection.all().keys().all(id => snapshot.files.has(id))
+}
+
+pub fn State.take_snapshot(edit self, id: Str, taken_by: Str, taken_at: Moment) {
+  files = Frozen.of(Set.of(@collection.all().keys()))
+  @snapshots.insert(id, Snapshot { taken_at, taken_by, files })
+}
+
+// The collection is first put in a new snapshot, `undo_id`, so that newer files aren't lost.
+pub fn State.restore(edit self, snapshot: Snapshot, undo_id: Str, by: Str, now: Moment) {
   // The collection is then the snapshot's files that are still kept, and no file is added or lost.
   claim every id: Text {
     (@collection.row(id) is not none) == (snapshot.files.has(id) and @files.row(id) is not none)
@@ -167,6 +181,14 @@ pub fn State.restore(edit self, snapshot: Snapshot) {
 
   claim identical(@files, old @files)
 
+  // What was the collection is in a new snapshot, and the others are as they were.
+  claim (old @snapshots).row(undo_id) is none
+    and @snapshots.differs_only_at(old @snapshots, undo_id)
+  claim @snapshots.row(undo_id) is some(undo) and every id: Text {
+    undo.files.has(id) == ((old @collection).row(id) is not none)
+  }
+
+  @take_snapshot(undo_id, by, now)
   in_use = @collection.all().keys()
   for done, id in in_use {
     invariant every other: Text {
@@ -304,6 +326,18 @@ pub State is saved_state.Stored {
     kept_files_are_fixed = tx.keeps_rule("a file never changes", files_are_fixed)
     proved require kept_files_are_fixed
 
+    snapshots_are_true = snapshots.all_changes(
+      before.snapshots,
+      (_, old_snapshot, new_snapshot) => {
+        snapshot = new_snapshot else return true
+        old_snapshot is none and before.is_captured_by(snapshot)
+      },
+    )
+
+    kept_snapshots_are_true =
+      tx.keeps_rule("a snapshot is the collection as it was, and never changes", snapshots_are_true)
+    proved require kept_snapshots_are_true
+
     consent_is_own = consents.all_changes(before.consents, ((_, guardian), _, given) => {
       given is none or guardian == tx.user_id
     })
@@ -402,7 +436,7 @@ pub State is saved_state.Stored {
       }
     }
 
-    // The last two aren't proved, since a proof doesn't know the role of a route's `Staff`.
+    // The last three aren't proved, since a proof doesn't know the role of a route's `Staff`.
     is_coordinator = Role.of(tx.role) is :coordinator
     guardians_are_vetted = children.all_changes(before.children, (_, old_child, new_child) => {
       is_coordinator or old_child?.guardians == new_child?.guardians
@@ -418,5 +452,9 @@ pub State is saved_state.Stored {
       "only a coordinator or an erasure takes a file out of the collection",
       only_coordinators_shelve,
     )
+
+    only_coordinators_snapshot =
+      snapshots.all_changes(before.snapshots, (_, _, _) => is_coordinator)
+    tx.guard_rule("only a coordinator takes or deletes a snapshot", only_coordinators_snapshot)
   }
 }

@@ -17,6 +17,10 @@ fn recording_of(child: Str) -> AudioFile {
   }
 }
 
+fn snapshot_of(files: [Text]) -> Snapshot {
+  Snapshot { taken_at: Moment.epoch(), taken_by: "cora", files: Frozen.of(Set.of(files)) }
+}
+
 fn sample_state() -> State {
   var state = State {}
   state.children.put("ann", Child { status: :enrolled("Ann"), guardians: ["pat"] })
@@ -29,12 +33,7 @@ fn sample_state() -> State {
   state.collection.put("of ann", ())
   state.collection.put("more of bo", ())
   state.consents.put(("more of bo", "quinn"), Moment.epoch())
-  state.snapshots.put("old", Snapshot {
-    taken_at: Moment.epoch(),
-    taken_by: "cora",
-    files: Frozen.of(Set.of<Text>(["of bo"])),
-  })
-
+  state.snapshots.put("old", snapshot_of(["of bo"]))
   state
 }
 
@@ -62,6 +61,33 @@ test "a file never changes" {
   expect broken_rule("val", :volunteer, state => state.files.put("new", recording_of("bo"))) == ""
   expect broken_rule("val", :volunteer, state => state.files.put("of ann", recording_of("bo")))
     == "a file never changes"
+}
+
+fn broken_by_snapshot(id: Str, files: [Text]) -> Text {
+  broken_rule("cora", :coordinator, state => state.snapshots.put(id, snapshot_of(files)))
+}
+
+test "a snapshot is the collection as it was, and never changes" {
+  rule = "a snapshot is the collection as it was, and never changes"
+  expect broken_by_snapshot("new", ["of ann", "more of bo"]) == ""
+  expect broken_by_snapshot("old", ["of ann", "more of bo"]) == rule
+  expect broken_by_snapshot("new", ["of ann"]) == rule
+  expect broken_by_snapshot("new", ["of ann", "more of bo", "of bo"]) == rule
+
+  saved_too_late = broken_rule("cora", :coordinator, state => {
+    state.shelve("of ann")
+    state.take_snapshot("undo", "cora", Moment.epoch())
+  })
+
+  expect saved_too_late == rule
+}
+
+test "only a coordinator takes or deletes a snapshot" {
+  rule = "only a coordinator takes or deletes a snapshot"
+  expect broken_rule("cora", :coordinator, state => state.snapshots.remove("old")) == ""
+  expect broken_rule("val", :volunteer, state => state.snapshots.remove("old")) == rule
+  expect broken_rule("val", :volunteer, state => state.take_snapshot("new", "val", Moment.epoch()))
+    == rule
 }
 
 test "nobody consents for someone else" {
