@@ -68,17 +68,13 @@ fn Viewer.keeps(self, file: AudioFile) -> Bool {
   @role is :coordinator or (@role is :volunteer and file.uploaded_by == @id)
 }
 
-spec fn guards(state: State, member: Text, child_id: Text) -> Bool {
-  state.children.row(child_id) is some(found) and found.guardians.has(member)
-}
-
 // What has to be true of anyone who hears a file, in the guardians' terms.
 pub spec fn is_fair_hearing(state: State, viewer: Viewer, id: Text, heard: AudioFile) -> Bool {
   voices = heard.timeline.voices
   is_keeper =
     viewer.role is :coordinator or (viewer.role is :volunteer and viewer.id == heard.uploaded_by)
   is_outsider = viewer.role is :family
-    and every voice in voices { not guards(state, viewer.id, voice.child) }
+    and every voice in voices { not state.is_guardian_of(viewer.id, voice.child) }
   is_group = any one in voices {
     any other in voices { one.child != other.child }
   }

@@ -120,6 +120,10 @@ pub fn State.has_erased_child(self, heard: Timeline) -> Bool {
   heard.voices.any(voice => @is_erased(voice.child))
 }
 
+pub spec fn State.is_guardian_of(self, member: Text, child: Text) -> Bool {
+  @children.row(child) is some(found) and found.guardians.has(member)
+}
+
 // Whether the member is a guardian of a child who is heard in the file.
 pub fn State.is_guardian_in(self, member: Str, file: AudioFile) -> Bool {
   file.timeline.voices.any(voice => @child(voice.child).guardians.has(member))
@@ -132,12 +136,48 @@ pub fn State.is_shareable(self, id: Str, file: AudioFile) -> Bool {
   })
 }
 
+// Whether the member has consented to any file in which the child is heard.
+fn State.has_consent_for(self, child: Str, member: Str) -> Bool {
+  claim if result {
+    any id: Text {
+      @is_heard_in(id, child) and @consents.row((id, member)) is not none
+    }
+  }
+
+  @files.all_with_key(it => it.child, child).keys().any(id => @consents.has((id, member)))
+}
+
 // Someone who is no longer a guardian couldn't withdraw a consent, so theirs end here.
 pub fn State.set_guardians(edit self, id: Str, guardians: Guardians) {
+  // Just the leavers' consents to this child's files end.
+  claim every key: (Text, Text) {
+    has_left = (old self).is_guardian_of(key.1, id) and not guardians.has(key.1)
+    @consents.row(key)
+      == if has_left and @is_heard_in(key.0, id) { none } else { (old @consents).row(key) }
+  }
+
   var child = @child(id)
   leavers = child.guardians.filter(guardian => not guardians.has(guardian))
-  for file_id in @files.all_with_key(it => it.child, id).keys() {
-    for leaver in leavers { @consents.remove((file_id, leaver)) }
+  heard_in = @files.all_with_key(it => it.child, id).keys()
+  for done, file_id in heard_in {
+    invariant every key: (Text, Text) {
+      @consents.row(key)
+        == if leavers.has(key.1) and heard_in[..done].has(key.0) {
+          none
+        } else {
+          (old @consents).row(key)
+        }
+    }
+
+    for removed, leaver in leavers {
+      invariant every key: (Text, Text) {
+        is_done = (leavers.has(key.1) and heard_in[..done].has(key.0))
+          or (leavers[..removed].has(key.1) and key.0 == file_id)
+        @consents.row(key) == if is_done { none } else { (old @consents).row(key) }
+      }
+
+      @consents.remove((file_id, leaver))
+    }
   }
 
   child.guardians = guardians
@@ -181,6 +221,12 @@ pub fn State.restore(edit self, snapshot: Snapshot, undo_id: Str, by: Str, now: 
 
   claim identical(@files, old @files)
 
+  // A file that stays keeps its consents. One that leaves loses them, and none comes back.
+  claim every key: (Text, Text) {
+    has_left = (old @collection).row(key.0) is not none and @collection.row(key.0) is none
+    @consents.row(key) == if has_left { none } else { (old @consents).row(key) }
+  }
+
   // What was the collection is in a new snapshot, and the others are as they were.
   claim (old @snapshots).row(undo_id) is none
     and @snapshots.differs_only_at(old @snapshots, undo_id)
@@ -191,6 +237,12 @@ pub fn State.restore(edit self, snapshot: Snapshot, undo_id: Str, by: Str, now: 
   @take_snapshot(undo_id, by, now)
   in_use = @collection.all().keys()
   for done, id in in_use {
+    invariant every key: (Text, Text) {
+      has_left = in_use[..done].has(key.0)
+        and not (snapshot.files.has(key.0) and @files.row(key.0) is not none)
+      @consents.row(key) == if has_left { none } else { (old @consents).row(key) }
+    }
+
     invariant every other: Text {
       if @collection.row(other) is not none {
         in_use[done..].has(other) or (snapshot.files.has(other) and @files.row(other) is not none)
@@ -344,6 +396,29 @@ pub State is saved_state.Stored {
 
     kept_consent_is_own = tx.keeps_rule("nobody consents for someone else", consent_is_own)
     proved require kept_consent_is_own
+
+    // This takes three tests, since it could be broken by a consent, a file or a child.
+    given_by_guardian = consents.all_changes(before.consents, ((id, guardian), _, given) => {
+      given is none or (after.file(id) is some(file) and after.is_guardian_in(guardian, file))
+    })
+
+    ends_with_file = collection.all_changes(before.collection, (id, _, _) => {
+      collection.has(id) or consents.count_under(id) == 0
+    })
+
+    ends_with_guardianship = children.all_changes(before.children, (id, old_child, new_child) => {
+      child = old_child else return true
+      child.guardians.all(guardian => {
+        (new_child is some(now) and now.guardians.has(guardian))
+          or not after.has_consent_for(id, guardian)
+      })
+    })
+
+    kept_consent_is_current = tx.keeps_rule(
+      "a consent ends with its file or the guardianship",
+      given_by_guardian and ends_with_file and ends_with_guardianship,
+    )
+    proved require kept_consent_is_current
 
     erasure_is_asked_for = children.all_changes(before.children, (id, old_child, _) => {
       before.is_erased(id)

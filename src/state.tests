@@ -97,6 +97,24 @@ test "nobody consents for someone else" {
     == "nobody consents for someone else"
 }
 
+test "a consent ends with its file or the guardianship" {
+  rule = "a consent ends with its file or the guardianship"
+  for file in ["of ann", "of bo", "nothing"] {
+    expect broken_rule(
+      "quinn",
+      :family,
+      state => state.consents.put((file, "quinn"), Moment.epoch()),
+    ) == rule
+  }
+
+  expect broken_rule("cora", :coordinator, state => state.shelve("more of bo")) == ""
+  expect broken_rule("cora", :coordinator, state => state.collection.remove("more of bo")) == rule
+
+  rehomed = Child { status: :enrolled("Bo"), guardians: ["rae"] }
+  expect broken_rule("cora", :coordinator, state => state.set_guardians("bo", ["rae"])) == ""
+  expect broken_rule("cora", :coordinator, state => state.children.put("bo", rehomed)) == rule
+}
+
 fn erase_ann(edit state: State) { state.erase("ann", Moment.epoch()) }
 
 test "only a guardian has a child erased" {
