@@ -38,7 +38,8 @@
   to an excerpt or a compilation, which needs its own if several children are heard.
 - A consent ends when its file leaves the collection, or its giver stops being a guardian of a child
   in it. A restore never brings one back, and never changes children, guardians or roles.
-- A download is cut off within about a second of its file's erasure or a consent's withdrawal.
+- A download is cut off within about a second once its listener may no longer hear the file, as after
+  an erasure, a consent's withdrawal or a volunteer's dismissal.
 - An upload that's still arriving when one of its children is erased is stopped within about a
   second, with 409 `child_erased`, and what had arrived is deleted.
 - A family sees a shared file's title and how many children are in it, but not who the others are.

@@ -8,9 +8,14 @@ import ./state { AudioFile, Child, State }
 // Who is asking. The fields are private, so that a handler can't test them or make one up.
 pub check Viewer { id: Text, role: Role }
 
+pub spec fn Viewer.stands_for(self, caller: http.SignedIn<Text>) -> Bool {
+  @id == caller.id
+    and (@role is :family) == (caller.role < 1)
+    and (@role is :coordinator) == (caller.role >= 2)
+}
+
 pub fn viewer_for(caller: http.SignedIn<Text>) -> Viewer {
-  claim result.id == caller.id and (result.role is :family) == (caller.role < 1)
-  claim (result.role is :coordinator) == (caller.role >= 2)
+  claim result.stands_for(caller)
 
   Viewer { id: caller.id, role: Role.of(caller.role) }
 }

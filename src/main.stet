@@ -56,6 +56,7 @@ pub fn main() {
     max_body: 65_536,
     staff_role: Role.coordinator.rank,  // So a handler that takes `Staff` is for coordinators.
     logged_params: ["id"],
+    recheck_interval: 1s,  // So a download ends with its listener's role or session.
   }
 
   // Check the settings first, since opening the data may upgrade it, and that can't be undone.

@@ -12,9 +12,15 @@ pub fn add_routes(edit router: http.Router<Text>) {
 }
 
 pub fn listen(caller: SignedIn<Text>, edit out: http.Stream, request: Request, id: Str) {
+  // It sends only the audio of the file that was asked for, and only if this caller may hear it.
   claim before attachments.send(_, _, audio, _, _, _) {
-    any access.file_to_hear(_, _, _) returned allowed { identical(allowed.audio, audio) }
+    any access.file_to_hear(_, viewer, asked) returned allowed {
+      viewer.stands_for(caller) and asked == id and identical(allowed.audio, audio)
+    }
   }
+
+  // Each later check is about them too.
+  claim before access.may_hear(_, viewer, asked) { viewer.stands_for(caller) and asked == id }
 
   file = access.file_to_hear(database.state(), access.viewer_for(caller), id)
 

@@ -1,15 +1,19 @@
 #!/usr/bin/env python3
 """Checks that the built server cuts off a transfer that's under way once it's no longer allowed."""
+import http.client
+import time
+
 from harness import Member, connect, eventually, running, stored_files
 
 MIB = 1 << 20
+AUDIO_BYTES = 48 * MIB  # That's far more than the sockets' buffers hold.
 
 
 def is_on_disk(audio):
     return any(audio in path.read_bytes() for path in stored_files())
 
 
-def erase_during_an_upload(cora, pat):
+def erase_during_an_upload():
     """The uploader sends half of the audio, and then goes quiet."""
     cy = cora.register("Cy", pat)
     upload = connect()
@@ -23,6 +27,58 @@ def erase_during_an_upload(cora, pat):
     assert upload.getresponse().status == 409
 
 
+class Download:
+    """A download of a recording of Pat's child and Quinn's, whose listener has paused."""
+
+    def __init__(self, listener):
+        self.ann, self.bo = cora.register("Ann", pat), cora.register("Bo", quinn)
+        audio = self.ann.encode().ljust(AUDIO_BYTES)
+        id = cora.upload("/recordings", audio, title="t", duration_ms=9, heard=[self.ann, self.bo])
+        self.file = f"/files/{id}"
+        for guardian in pat, quinn:
+            guardian.call("PUT", f"{self.file}/consent")
+        self.response = listener.open("GET", f"{self.file}/audio")
+        assert self.response.status == 200
+
+    def finishes(self):
+        try:
+            return len(self.response.read()) == AUDIO_BYTES
+        except (ConnectionError, http.client.IncompleteRead):
+            return False
+
+
+def set_guardians(child, *guardians):
+    cora.call("PUT", f"/children/{child}/guardians", {"guardians": [it.id for it in guardians]})
+
+
+def set_role(member, role):
+    cora.call("PUT", f"/members/{member.id}/role", {"role": role})
+
+
+def end_permission_during_downloads():
+    val = Member("/join", "val")
+    set_role(val, "volunteer")
+    endings = {
+        "a withdrawal": (pat, lambda it: quinn.call("DELETE", f"{it.file}/consent")),
+        "a new guardian": (pat, lambda it: set_guardians(it.bo, quinn, cora)),
+        "the end of the guardianship": (pat, lambda it: set_guardians(it.ann, quinn)),
+        "a deletion": (pat, lambda it: cora.call("DELETE", it.file)),
+        "an erasure": (pat, lambda it: quinn.call("POST", f"/children/{it.bo}/erasure")),
+        "a volunteer's dismissal": (val, lambda it: set_role(val, "family")),
+    }
+    downloads = {name: Download(listener) for name, (listener, _) in endings.items()}
+    untouched, keepers = Download(pat), Download(cora)
+    for name, (_, end) in endings.items():
+        end(downloads[name])
+    quinn.call("DELETE", f"{keepers.file}/consent")  # A coordinator needs none.
+
+    time.sleep(4)
+    for name, download in downloads.items():
+        assert not download.finishes(), f"a download went on after {name}"
+    assert untouched.finishes() and keepers.finishes()
+
+
 with running():
-    cora, pat = Member("/login", "cora"), Member("/join", "pat")
-    erase_during_an_upload(cora, pat)
+    cora, pat, quinn = Member("/login", "cora"), Member("/join", "pat"), Member("/join", "quinn")
+    erase_during_an_upload()
+    end_permission_during_downloads()
