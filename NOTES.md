@@ -7,6 +7,8 @@
   consents from the title and the date, without hearing it first.
 - **Does a recording of several children go whole when one of them is erased?** Yes. The service
   doesn't edit audio. Excerpts of it that hold only the other children stay.
+- **To whom are the harmless passages listed?** In full, only to staff, who do the remaking. They're
+  mostly other families' files, so a guardian's report has just those in their own children's files.
 - **May one guardian erase a child who has two?** Yes, alone. Staff can't do it for them.
 - **Can a child be recorded again after an erasure?** Not under the same id, so that a late upload
   of an old session is refused. If the family returns, a coordinator registers the child anew.
@@ -32,6 +34,8 @@
    a family never hears a file that none of its children is in.
 6. Only I can give my consent, and only a child's guardian can have the child erased.
 7. A restore brings back every file of its snapshot that wasn't erased, and loses nothing.
+8. No reply tells my family who the other children are, or anything of a file that none of my
+   children is in. What a volunteer writes in a title, or what's said in shared audio, may.
 
 ## Other rules
 - A consent is to one file, and covers all of that guardian's children in it. It doesn't carry over
@@ -42,8 +46,10 @@
   an erasure, a consent's withdrawal or a volunteer's dismissal.
 - An upload that's still arriving when one of its children is erased is stopped within about a
   second, with 409 `child_erased`, and what had arrived is deleted.
-- A family sees a shared file's title and how many children are in it, but not who the others are.
-  Another family's child or file gets 404.
+- Of a file in which its child is heard, a family may learn the id, kind, title, date, length and
+  size, how many children are in it, when its own are heard, whether everyone has consented, and
+  that it has left the collection. It may also learn its passages from other such files. It isn't
+  told who the other children are, or who hasn't consented. Another family's child or file gets 404.
 - An erasure also removes the child's name and the erased files' titles. It keeps the child's id and
   guardians, and each erased file's id, kind, date, passages, who was heard when and the hash of its
   audio. An upload with that hash gets 409 `audio_erased`.

@@ -23,11 +23,21 @@ pub fn viewer_for(caller: http.SignedIn<Text>) -> Viewer {
 // Who a change is for. Use this inside a change, so that a proof of the rules knows it too.
 pub fn writer_for(tx: Tx) -> Viewer { Viewer { id: tx.user_id, role: Role.of(tx.role) } }
 
+pub fn Viewer.is_staff(self) -> Bool {
+  claim result == (@role is not :family)
+
+  @role.is_staff()
+}
+
 // Fails unless the viewer is a volunteer or a coordinator.
 pub fn Viewer.require_staff(self) {
   if not @role.is_staff() {
     fail error.forbidden("this is for the library's staff", code: "staff_only")
   }
+}
+
+pub spec fn Viewer.is_guardian_of(self, state: State, child: Text) -> Bool {
+  state.is_guardian_of(@id, child)
 }
 
 pub fn Viewer.may_see_child(self, child: Child) -> Bool {
@@ -51,6 +61,20 @@ fn guardians_only() -> error.Error {
 
 fn Viewer.may_see_file(self, state: State, file: AudioFile) -> Bool {
   @role.is_staff() or state.is_guardian_in(@id, file)
+}
+
+// Whether a reply to the viewer may name this file of the collection.
+pub fn Viewer.may_know_of(self, state: State, id: Str) -> Bool {
+  claim result == is_fair_mention(state, self, id)
+
+  state.file(id) is some(found) and @may_see_file(state, found)
+}
+
+pub spec fn is_fair_mention(state: State, viewer: Viewer, id: Text) -> Bool {
+  state.collection.row(id) is not none
+    and state.files.row(id) is some(named)
+    and (viewer.role is not :family
+      or any voice in named.timeline.voices { state.is_guardian_of(viewer.id, voice.child) })
 }
 
 // Returns a file that the viewer may know about. Any other gets 404.

@@ -92,15 +92,21 @@ fn show(caller: SignedIn<Text>, request: Request, id: Str) -> Details {
   })
 }
 
-// A family isn't told who the other children are.
 fn details(state: State, viewer: Viewer, id: Str, file: AudioFile) -> Details {
+  // A family is told only of its own children, and of files in which one of them is heard.
+  claim if not viewer.is_staff() {
+    (every voice in result.heard { viewer.is_guardian_of(state, voice.child) })
+      and every passage in result.passages { access.is_fair_mention(state, viewer, passage.file) }
+  }
+
+  passages = file.passages.filter(it => viewer.is_staff() or viewer.may_know_of(state, it.file))
   heard = file.timeline.voices
-    .filter(voice => viewer.may_see_child(state.child(voice.child)))
+    .filter(voice => state.children.get(voice.child) is some(child) and viewer.may_see_child(child))
     .map(voice => VoiceView { child: voice.child, from_ms: voice.span.from, to_ms: voice.span.to })
   Details {
     summary: format.Flat(summary(state, id, file)),
     heard,
-    passages: file.passages.map(passage_view),
+    passages: passages.map(passage_view),
     you_consent: viewer.has_consented(state, id),
   }
 }

@@ -1,5 +1,5 @@
 import server/scenarios
-import ./scenes { created, Library, open_library, with_server }
+import ./scenes { created, Library, open_library, passages_at, with_server }
 
 with scenarios
 
@@ -19,5 +19,18 @@ test "a family sees its own child's files, and isn't told who else is in them" {
     expect seen.int_at("children_heard") == 2 and not seen.contains(ann)
     expect seen.int_at("heard.size") == 1 and seen.int_at("heard.0.from_ms") == 15_000
     expect val.client.get("/files/{duet}").int_at("heard.size") == 3
+  })
+}
+
+test "a family is told only of those sources of a compilation that it may see" {
+  with_server(() => {
+    Library { cora, val, pat, ann, bo, .. } = open_library()
+    (of_ann, of_bo) = (created(val.record("ann", [ann])), created(val.record("bo", [bo])))
+    passages: List<Text> = ["{of_bo}:0-10", "{of_ann}:5-20"]
+    path = "/files/{created(val.compile("keepsake", passages))}"
+    expect passages_at(pat.client.get(path), "passages") == ["{of_ann}:5-20"]
+
+    expect cora.delete(of_bo).status() == 204
+    expect passages_at(val.client.get(path), "passages") == passages
   })
 }

@@ -5,7 +5,7 @@ import json { Json }
 import system
 import server/http { Request, SignedIn }
 import server/verbs { Verbs }
-import ./access
+import ./access { Viewer }
 import ./catalog { passage_view, PassageView }
 import ./paging { Wanted }
 import ./remakes { Holders, Remake }
@@ -34,7 +34,8 @@ fn erase(caller: SignedIn<Text>, request: Request, id: Str) -> Report {
   show(caller, request, id, Wanted {})
 }
 
-data RemakeView is Json { passages: List<PassageView>, lost: List<PassageView> }
+// Only staff get `lost`, which names recordings that may be other families'.
+data RemakeView is Json { passages: List<PassageView>, lost: List<PassageView>? }
 
 // Only a compilation has a `remake`.
 data ErasedView is Json { id: Text, kind: Kind, uploaded_at: Moment, remake: RemakeView? }
@@ -45,25 +46,28 @@ Report is Json { writes_null = true }
 
 fn show(caller: SignedIn<Text>, request: Request, id: Str, wanted: Wanted) -> Report {
   database.read(request, state => {
-    :erased(erased_at) =
-      access.child(state, access.viewer_for(caller), id).status else fail error.not_found()
-    report(state, id, erased_at, wanted)
+    viewer = access.viewer_for(caller)
+    :erased(erased_at) = access.child(state, viewer, id).status else fail error.not_found()
+    report(state, viewer, id, erased_at, wanted)
   })
 }
 
-fn report(state: State, child: Str, erased_at: Moment, wanted: Wanted) -> Report {
+fn report(state: State, viewer: Viewer, child: Str, erased_at: Moment, wanted: Wanted) -> Report {
   rows = state.erased_files.all().under(child)
   page = rows.page(wanted.from, wanted.limit, ((_, id), erased) => (copy id, copy erased))
-  holders = remakes.find_holders(state, page.items.map(((_, erased)) => erased))
-  items = page.items.map(((id, erased)) => view(state, holders, id, erased))
+  holders = remakes.find_holders(state, viewer, page.items.map(((_, erased)) => erased))
+  items = page.items.map(((id, erased)) => view(state, viewer, holders, id, erased))
   Report { erased_at, files_erased: state.erased_files.count_under(child), items, next: page.next }
 }
 
-fn view(state: State, holders: Holders, id: Str, erased: ErasedFile) -> ErasedView {
+fn view(state: State, viewer: Viewer, holders: Holders, id: Str, erased: ErasedFile) -> ErasedView {
   var shown = ErasedView { id, kind: erased.kind, uploaded_at: erased.uploaded_at, remake: none }
   if erased.kind is :compilation {
-    Remake { passages, lost } = remakes.remake(state, holders, erased)
-    shown.remake = RemakeView { passages: passages.map(passage_view), lost: lost.map(passage_view) }
+    Remake { passages, lost } = remakes.remake(state, viewer, holders, erased)
+    shown.remake = RemakeView {
+      passages: passages.map(passage_view),
+      lost: if viewer.is_staff() { lost.map(passage_view) } else { none },
+    }
   }
 
   shown

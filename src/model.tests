@@ -179,6 +179,12 @@ fn Model.check_reports(self) {
         == harmless.filter(it => left.has(it))
       expect play(passages_at(report, "items.{at}.remake.lost"), @uploaded)
         == harmless.filter(it => not left.has(it))
+
+      // A guardian's report has only what's in their own children's files.
+      guardian = @guardians[child][0]
+      own = @collection.filter(it => @guardians_in(it).has(guardian))
+      expect play(passages_at(guardian.client.get(path), "items.{at}.remake.passages"), own)
+        == harmless.filter(it => own.any(kept => kept.instants.has(it)))
     }
   }
 }

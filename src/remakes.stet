@@ -1,5 +1,7 @@
 // Works out what an erased compilation can be remade from. That depends on what the collection
-// holds now, so it's never stored: another erasure would make it wrong.
+// holds now, so it's never stored: another erasure would make it wrong. For a family it's worked
+// out from just the files that they may know of, so that it tells them nothing about the others.
+import ./access { Viewer }
 import ./state { ErasedFile, State }
 import ./timeline { Ms, Origin, Passage, Span }
 
@@ -16,15 +18,17 @@ data Holder { span: Span, file: Text, at: Ms }
 pub type Holders { by_recording: Map<Text, List<Holder>> }
 
 // Finds the holders of every recording that these files drew on.
-pub fn find_holders(state: State, erased_files: [ErasedFile]) -> Holders {
+pub fn find_holders(state: State, viewer: Viewer, erased_files: [ErasedFile]) -> Holders {
   var found = Map<Text, List<Holder>>()
   for erased in erased_files {
     for origin in erased.timeline.origins { found[origin.passage.file] = [] }
   }
 
   for row in state.files.all() {
-    if not state.collection.has(row.key()) { continue }
-    for origin in row.value().timeline.origins {
+    origins = row.value().timeline.origins
+    is_wanted = origins.any(origin => found.has(origin.passage.file))
+    if not (is_wanted and viewer.may_know_of(state, row.key())) { continue }
+    for origin in origins {
       edit holders = found.get(origin.passage.file) else continue
       holders.push(Holder { span: origin.passage.span, file: row.key(), at: origin.at })
     }
@@ -43,8 +47,8 @@ fn outermost(holders: [Holder]) -> List<Holder> {
   kept
 }
 
-// `holders` has to have been found for this compilation.
-pub fn remake(state: State, holders: Holders, compilation: ErasedFile) -> Remake {
+// `holders` has to have been found for this viewer and compilation.
+pub fn remake(state: State, viewer: Viewer, holders: Holders, compilation: ErasedFile) -> Remake {
   barred = compilation.timeline.voices.filter(voice => state.is_erased(voice.child))
   harmless = timeline.gaps(barred.map(voice => voice.span), compilation.timeline.duration)
   var remade = Remake {}, start: Ms = 0
@@ -53,7 +57,7 @@ pub fn remake(state: State, holders: Holders, compilation: ErasedFile) -> Remake
     start = played.to
 
     // No file of the collection has an erased child, so a source that's still there is harmless.
-    if state.collection.has(passage.file) {
+    if viewer.may_know_of(state, passage.file) {
       remade.passages.push(passage)
       continue
     }

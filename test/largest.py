@@ -65,8 +65,11 @@ def erase_the_most_intricate_files(cora, pat):
     # What's kept of these is over the 64 MiB that the store usually allows one change.
     with timed("erasing them"):
         assert pat.call("POST", f"/children/{bo}/erasure")["files_erased"] == 402
+    report = f"/children/{bo}/erasure?limit=200"
     with timed("reading the largest page of the report"):
-        remake = pat.call("GET", f"/children/{bo}/erasure?limit=200")["items"][-1]["remake"]
+        remake = cora.call("GET", report)["items"][-1]["remake"]
+    with timed("reading it as the guardian"):
+        assert pat.call("GET", report)["items"][-1]["remake"] == {"passages": remake["passages"]}
     assert remake["lost"] == [] and {passage["file"] for passage in remake["passages"]} == {only_cy}
     assert sum(passage["to_ms"] - passage["from_ms"] for passage in remake["passages"]) == 1600
 
