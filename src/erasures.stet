@@ -44,6 +44,14 @@ data ErasedView is Json { id: Text, kind: Kind, uploaded_at: Moment, remake: Rem
 data Report { erased_at: Moment, files_erased: Int, items: List<ErasedView>, next: Text? }
 Report is Json { writes_null = true }
 
+spec fn Report.lists_only(self, is_fit: fn(Text) -> Bool) -> Bool {
+  every item in @items {
+    if item.remake is some(remake) {
+      every passage in remake.passages { is_fit(passage.file) }
+    }
+  }
+}
+
 fn show(caller: SignedIn<Text>, request: Request, id: Str, wanted: Wanted) -> Report {
   database.read(request, state => {
     viewer = access.viewer_for(caller)
@@ -53,6 +61,19 @@ fn show(caller: SignedIn<Text>, request: Request, id: Str, wanted: Wanted) -> Re
 }
 
 fn report(state: State, viewer: Viewer, child: Str, erased_at: Moment, wanted: Wanted) -> Report {
+  // No erased child is heard anywhere in a file that's listed for a remake.
+  claim if state.is_valid() {
+    result.lists_only(
+      id => state.files.row(id) is some(file) and every voice in file.timeline.voices {
+        state.children.row(voice.child)?.status is not some(:erased(_))
+      }
+    )
+  }
+
+  // Each is in the collection, and a family is told only of those that have a child of its own.
+  claim result.lists_only(id => access.is_fair_mention(state, viewer, id))
+  claim viewer.is_staff() or every item in result.items { item.remake?.lost is none }
+
   rows = state.erased_files.all().under(child)
   page = rows.page(wanted.from, wanted.limit, ((_, id), erased) => (copy id, copy erased))
   holders = remakes.find_holders(state, viewer, page.items.map(((_, erased)) => erased))
@@ -61,6 +82,8 @@ fn report(state: State, viewer: Viewer, child: Str, erased_at: Moment, wanted: W
 }
 
 fn view(state: State, viewer: Viewer, holders: Holders, id: Str, erased: ErasedFile) -> ErasedView {
+  proved require holders.are_fit_for(state, viewer)
+
   var shown = ErasedView { id, kind: erased.kind, uploaded_at: erased.uploaded_at, remake: none }
   if erased.kind is :compilation {
     Remake { passages, lost } = remakes.remake(state, viewer, holders, erased)

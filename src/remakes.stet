@@ -17,8 +17,16 @@ data Holder { span: Span, file: Text, at: Ms }
 // lies within another, so the last one that starts by a given time reaches furthest past it.
 pub type Holders { by_recording: Map<Text, List<Holder>> }
 
+pub spec fn Holders.are_fit_for(self, state: State, viewer: Viewer) -> Bool {
+  every _, holders in @by_recording {
+    every holder in holders { access.is_fair_mention(state, viewer, holder.file) }
+  }
+}
+
 // Finds the holders of every recording that these files drew on.
 pub fn find_holders(state: State, viewer: Viewer, erased_files: [ErasedFile]) -> Holders {
+  claim result.are_fit_for(state, viewer)
+
   var found = Map<Text, List<Holder>>()
   for erased in erased_files {
     for origin in erased.timeline.origins { found[origin.passage.file] = [] }
@@ -39,6 +47,8 @@ pub fn find_holders(state: State, viewer: Viewer, erased_files: [ErasedFile]) ->
 }
 
 fn outermost(holders: [Holder]) -> List<Holder> {
+  claim every holder in result { holders.has(holder) }
+
   var kept = List<Holder>()
   for holder in holders.sorted_by(it => (it.span.from, -it.span.to)) {
     if holder.span.to > (kept.last()?.span.to else 0) { kept.push(holder) }
@@ -49,6 +59,14 @@ fn outermost(holders: [Holder]) -> List<Holder> {
 
 // `holders` has to have been found for this viewer and compilation.
 pub fn remake(state: State, viewer: Viewer, holders: Holders, compilation: ErasedFile) -> Remake {
+  proved require holders.are_fit_for(state, viewer)
+  claim every passage in result.passages { access.is_fair_mention(state, viewer, passage.file) }
+
+  // A passage whose source is still there is never left out.
+  claim every passage in compilation.passages {
+    if access.is_fair_mention(state, viewer, passage.file) { result.passages.has(passage) }
+  }
+
   barred = compilation.timeline.voices.filter(voice => state.is_erased(voice.child))
   harmless = timeline.gaps(barred.map(voice => voice.span), compilation.timeline.duration)
   var remade = Remake {}, start: Ms = 0

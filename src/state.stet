@@ -359,6 +359,18 @@ fn is_taken_by_erasure(before: State, after: State, id: Str) -> Bool {
   before.files.get(id) is some(file) and after.has_erased_child(file.timeline)
 }
 
+// What's true of the stored data after every change. `rules` has the proof.
+pub spec fn State.is_valid(self) -> Bool {
+  every id: Text {
+    match @files.row(id) {
+      some(file) => not @has_erased_child(file.timeline)
+      none => @collection.row(id) is none
+    }
+  }
+}
+
+pub proof fn new_state_is_valid() { claim State {}.is_valid() }
+
 pub const database = saved_state.Database<State>.new()
 
 pub State is saved_state.Stored {
@@ -504,6 +516,7 @@ pub State is saved_state.Stored {
     loss_is_justified = lost.is_empty() or after.unheld(lost) == lost
     tx.guard_rule("a file that's held goes only if it has an erased child", loss_is_justified)
     if not tx.skips_proof {
+      proved require if before.is_valid() { after.is_valid() }
       proved require every id: Text {
         if before.files.row(id) is some(file) and files.row(id) is none and after.is_held(id) {
           after.has_erased_child(file.timeline)
