@@ -3,7 +3,7 @@
 // out from just the files that they may know of, so that it tells them nothing about the others.
 import ./access { Viewer }
 import ./state { ErasedFile, State }
-import ./timeline { Ms, Origin, Passage, Span }
+import ./timeline { Ms, Origin, Passage, Span, Timeline }
 
 // The parts of a compilation in which no erased child is heard, in the order that they played.
 // - `passages` are in files of the collection, so an upload can name them as they are.
@@ -57,10 +57,22 @@ fn outermost(holders: [Holder]) -> List<Holder> {
   kept
 }
 
+// Whether a file plays this passage of a first recording at a time when no erased child is heard.
+spec fn is_harmless(state: State, played_in: Timeline, part: Passage) -> Bool {
+  any origin in played_in.origins {
+    origin.plays_within(part, 0, played_in.duration) and every voice in played_in.voices {
+      not state.is_erased(voice.child)
+        or origin.plays_within(part, 0, voice.span.from)
+        or origin.plays_within(part, voice.span.to, played_in.duration)
+    }
+  }
+}
+
 // `holders` has to have been found for this viewer and compilation.
 pub fn remake(state: State, viewer: Viewer, holders: Holders, compilation: ErasedFile) -> Remake {
   proved require holders.are_fit_for(state, viewer)
   claim every passage in result.passages { access.is_fair_mention(state, viewer, passage.file) }
+  claim every passage in result.lost { is_harmless(state, compilation.timeline, passage) }
 
   // A passage whose source is still there is never left out.
   claim every passage in compilation.passages {
@@ -71,6 +83,8 @@ pub fn remake(state: State, viewer: Viewer, holders: Holders, compilation: Erase
   harmless = timeline.gaps(barred.map(voice => voice.span), compilation.timeline.duration)
   var remade = Remake {}, start: Ms = 0
   for passage in compilation.passages {
+    invariant every part in remade.lost { is_harmless(state, compilation.timeline, part) }
+
     played = Span { from: start, to: start + passage.span.length() }
     start = played.to
 
@@ -81,7 +95,22 @@ pub fn remake(state: State, viewer: Viewer, holders: Holders, compilation: Erase
     }
 
     for span in harmless.filter_map(gap => gap.overlap(played)) {
-      for wanted in compilation.timeline.trace(span) { remade.add(holders, wanted) }
+      invariant every part in remade.lost { is_harmless(state, compilation.timeline, part) }
+
+      prove span.to <= compilation.timeline.duration
+        and every voice in compilation.timeline.voices {
+          not state.is_erased(voice.child)
+            or voice.span.to <= span.from
+            or span.to <= voice.span.from
+        }
+
+      for wanted in compilation.timeline.trace(span) {
+        invariant every part in remade.lost { is_harmless(state, compilation.timeline, part) }
+
+        prove is_harmless(state, compilation.timeline, wanted)
+
+        remade.add(holders, wanted)
+      }
     }
   }
 
@@ -90,6 +119,20 @@ pub fn remake(state: State, viewer: Viewer, holders: Holders, compilation: Erase
 
 // Adds a passage of a first recording, from as few files as will cover it.
 fn Remake.add(edit self, all_holders: Holders, wanted: Passage) {
+  claim every part in old @passages { @passages.has(part) }
+  claim every part in @passages {
+    (old @passages).has(part)
+      or (all_holders.by_recording.get(wanted.file) is some(found)
+        and any holder in found { holder.file == part.file })
+  }
+
+  claim every part in @lost {
+    (old @lost).has(part)
+      or (part.file == wanted.file
+        and wanted.span.from <= part.span.from
+        and part.span.to <= wanted.span.to)
+  }
+
   holders = all_holders.by_recording.get(wanted.file) else panic("its holders weren't looked for")
   var from = wanted.span.from
   while from < wanted.span.to {

@@ -61,6 +61,16 @@ pub data Voice { child: Text, span: Span }
 // A passage of a first recording, which a file plays from its own time `at`.
 pub data Origin { passage: Passage, at: Ms }
 
+// Whether this has the whole of a passage of its recording, and plays it between these times.
+pub spec fn Origin.plays_within(self, part: Passage, from: Int, to: Int) -> Bool {
+  shift = @at - @passage.span.from
+  part.file == @passage.file
+    and @passage.span.from <= part.span.from
+    and part.span.to <= @passage.span.to
+    and from <= part.span.from + shift
+    and part.span.to + shift <= to
+}
+
 // The origins are in order, and follow one another from the start to `duration`.
 pub data Timeline { duration: Ms, voices: List<Voice>, origins: List<Origin> }
 
@@ -74,6 +84,10 @@ pub fn Timeline.of_recording(id: Str, duration: Ms, take voices: List<Voice>) ->
 
 // Returns the passages of first recordings that play during a span, in order.
 pub fn Timeline.trace(self, span: Span) -> List<Passage> {
+  claim every part in result {
+    any origin in @origins { origin.plays_within(part, span.from, span.to) }
+  }
+
   var passages = List<Passage>()
   passed = @origins.partition_point(it => it.at + it.passage.span.length() <= span.from)
   for Origin { passage, at } in @origins[passed..] {
