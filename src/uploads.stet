@@ -85,6 +85,11 @@ fn refuse_unknown_keys(request: Request, known: [Str]) {
 data Contents { kind: Kind, passages: List<Passage>, timeline: Timeline }
 
 fn describe_recording(state: State, id: Str, new: NewRecording) -> Contents {
+  // No note is dropped, and none is made up.
+  claim if succeeds {
+    result.timeline.voices.map(voice => voice.child) == new.heard.map(note => copy note.cut(':').0)
+  }
+
   voices = new.heard.map(note => {
     error.check_field(
       "heard",
@@ -118,12 +123,33 @@ fn parse_voice(note: Str, duration: Length) -> Voice? {
   if span.to <= duration { Voice { child, span } } else { none }
 }
 
+spec fn is_heard_during(state: State, passage: Passage, child: Text) -> Bool {
+  state.files.row(passage.file) is some(source) and any voice in source.timeline.voices {
+    voice.child == child and voice.span.from < passage.span.to and passage.span.from < voice.span.to
+  }
+}
+
 fn describe_cuts(state: State, kind: Kind, named: [Text]) -> Contents {
+  // No passage is dropped, and it has a child just when a stored file has them during one.
+  claim if succeeds {
+    result.passages.size == named.size and every child: Text {
+      result.timeline.includes(child)
+        == any passage in result.passages { is_heard_during(state, passage, child) }
+    }
+  }
+
   passages = named.map(text => {
     error.check_field("passage", parse_passage(text), "must be FILE:FROM-TO")
   })
 
-  made = timeline.assemble(passages.map(passage => cut_of(state, passage)))
+  cuts = passages.map(passage => cut_of(state, passage))
+  prove every at in 0..cuts.size {
+    every child: Text {
+      cuts[at].includes(child) == is_heard_during(state, passages[at], child)
+    }
+  }
+
+  made = timeline.assemble(cuts)
     else fail error.new(422, "the passages last over a day", code: "too_long")
   if max(made.voices.size, made.origins.size) > max_marks {
     fail error.new(422, "the passages have too many parts to trace", code: "too_many_parts")
@@ -138,6 +164,12 @@ fn parse_passage(text: Str) -> Passage? {
 }
 
 fn cut_of(state: State, passage: Passage) -> Cut {
+  claim if succeeds {
+    result.span == passage.span
+      and state.files.row(passage.file) is some(source)
+      and identical(result.source, source.timeline)
+  }
+
   source = state.file(passage.file)
     else fail error.new(422, "a source isn't in the collection", code: "unknown_source")
   if passage.span.to > source.timeline.duration {
