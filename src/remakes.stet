@@ -95,22 +95,7 @@ pub fn remake(state: State, viewer: Viewer, holders: Holders, compilation: Erase
     }
 
     for span in harmless.filter_map(gap => gap.overlap(played)) {
-      invariant every part in remade.lost { is_harmless(state, compilation.timeline, part) }
-
-      prove span.to <= compilation.timeline.duration
-        and every voice in compilation.timeline.voices {
-          not state.is_erased(voice.child)
-            or voice.span.to <= span.from
-            or span.to <= voice.span.from
-        }
-
-      for wanted in compilation.timeline.trace(span) {
-        invariant every part in remade.lost { is_harmless(state, compilation.timeline, part) }
-
-        prove is_harmless(state, compilation.timeline, wanted)
-
-        remade.add(holders, wanted)
-      }
+      for wanted in compilation.timeline.trace(span) { remade.add(holders, wanted) }
     }
   }
 

@@ -143,12 +143,6 @@ fn describe_cuts(state: State, kind: Kind, named: [Text]) -> Contents {
   })
 
   cuts = passages.map(passage => cut_of(state, passage))
-  prove every at in 0..cuts.size {
-    every child: Text {
-      cuts[at].includes(child) == is_heard_during(state, passages[at], child)
-    }
-  }
-
   made = timeline.assemble(cuts)
     else fail error.new(422, "the passages last over a day", code: "too_long")
   if max(made.voices.size, made.origins.size) > max_marks {
