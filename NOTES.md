@@ -21,6 +21,8 @@
   the erasure keeps. The service doesn't listen, so a copy that was trimmed or encoded again gets in.
   So does a file that had been deleted for good before the erasure, or was erased before the service
   kept these hashes. A copy that's already stored under another child is a wrong note, and stays.
+- **Can rule 1 be kept through a power cut?** Not quite. One that strikes while an upload is being
+  saved can leave its audio on the disk with no record, where no erasure finds it (README.md).
 
 ## Rules that must always hold
 1. Once I've asked for my child's erasure, no file in which my child is heard is kept, in the
@@ -57,6 +59,8 @@
   been done, and asking again finishes it.
 - An erasure's report is worked out afresh each time, so a later erasure or deletion changes what it
   says can be remade.
+- A repeat of an upload under its idempotency key gets the first reply, even after an erasure, and
+  stores nothing.
 - A recording has to note at least one child. A passage has to name a file of the collection.
 - A deleted file's audio goes for good once no snapshot has it. What was made from it stays.
 - A coordinator can't change their own role, so there's always one. Accounts aren't deleted.
