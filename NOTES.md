@@ -37,15 +37,15 @@
 6. Only I can give my consent, and only a child's guardian can have the child erased.
 7. A restore brings back every file of its snapshot that wasn't erased, and loses nothing.
 8. No reply tells my family who the other children are, or anything of a file that none of my
-   children is in. What a volunteer writes in a title, or what's said in shared audio, may.
+   children is in. That leaves out what a volunteer writes in a title, and the shared audio itself.
 
 ## Other rules
 - A consent is to one file, and covers all of that guardian's children in it. It doesn't carry over
   to an excerpt or a compilation, which needs its own if several children are heard.
 - A consent ends when its file leaves the collection, or its giver stops being a guardian of a child
   in it. A restore never brings one back, and never changes children, guardians or roles.
-- A download is cut off within about a second once its listener may no longer hear the file, as after
-  an erasure, a consent's withdrawal or a volunteer's dismissal.
+- A download is cut off within about a second once its listener may no longer hear the file, as
+  after an erasure, a consent's withdrawal or a volunteer's dismissal.
 - An upload that's still arriving when one of its children is erased is stopped within about a
   second, with 409 `child_erased`, and what had arrived is deleted.
 - Of a file in which its child is heard, a family may learn the id, kind, title, date, length and
