@@ -92,6 +92,26 @@ test "erased audio is refused whoever it's said to be of, even after a restore a
   })
 }
 
+test "no restore brings back erased audio that was also uploaded as another child's" {
+  with_server(() => {
+    Library { cora, val, pat, quinn, ann, bo, .. } = open_library()
+    of_bo = created(val.record("bo", [bo]))
+    _ = created(val.record("frog", [ann]))
+
+    // The volunteer picks Ann's audio by mistake, for a file that should have only Bo.
+    _ = match each(0..3) {
+      0 => val.record("frog", [bo])
+      1 => val.excerpt("frog", "{of_bo}:0-10")
+      else => val.compile("frog", ["{of_bo}:0-10", "{of_bo}:20-30"])
+    }
+
+    snapshot = cora.snapshot()
+    expect pat.erase(ann).status() == 200 and cora.restore(snapshot).status() == 200
+    expect quinn.listed("/children/{bo}/files").map(id => quinn.listen(id).body) == [audio_of("bo")]
+    expect becomes_true(2s, () => not is_on_disk("frog"))
+  })
+}
+
 // Uploads a few megabytes, which take this long to arrive.
 fn trickle(uploader: Person, path: Str, title: Str, time: Duration) -> scenarios.Reply {
   client = uploader.client.with_slow_body(time).with_timeout(time + 1m)

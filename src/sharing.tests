@@ -53,3 +53,12 @@ test "a new guardian has to consent too, and so does one who comes back" {
     expect pam.consent(duet).status() == 204 and quinn.listen(duet).status() == 200
   })
 }
+
+test "a recording of several children isn't shared by attaching it to an excerpt of one" {
+  with_server(() => {
+    Library { val, quinn, ann, bo, .. } = open_library()
+    duet = created(val.record("duet", ["{ann}:0-10", "{bo}:10-20"]))
+    _ = val.excerpt("duet", "{duet}:10-20")  // This has the whole duet's audio.
+    for id in quinn.listed("/children/{bo}/files") { expect quinn.listen(id).status() == 403 }
+  })
+}
