@@ -369,7 +369,25 @@ pub spec fn State.is_valid(self) -> Bool {
   }
 }
 
-pub proof fn new_state_is_valid() { claim State {}.is_valid() }
+// No file has the bytes of an erased one. That lasts through the next erasure because files that
+// have the same bytes have the same children.
+spec fn State.is_clear_of_erased_audio(self) -> Bool {
+  every id: Text {
+    if @files.row(id) is some(file) {
+      @erased_audio.row(file.audio.sha256) is none and every other: Text {
+        if @files.row(other) is some(twin) and twin.audio.sha256 == file.audio.sha256 {
+          every child: Text {
+            twin.timeline.includes(child) == file.timeline.includes(child)
+          }
+        }
+      }
+    }
+  }
+}
+
+pub proof fn new_state_is_valid() {
+  claim State {}.is_valid() and State {}.is_clear_of_erased_audio()
+}
 
 pub const database = saved_state.Database<State>.new()
 
@@ -517,6 +535,7 @@ pub State is saved_state.Stored {
     tx.guard_rule("a file that's held goes only if it has an erased child", loss_is_justified)
     if not tx.skips_proof {
       proved require if before.is_valid() { after.is_valid() }
+      proved require if before.is_clear_of_erased_audio() { after.is_clear_of_erased_audio() }
       proved require every id: Text {
         if before.files.row(id) is some(file) and files.row(id) is none and after.is_held(id) {
           after.has_erased_child(file.timeline)
