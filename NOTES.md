@@ -16,19 +16,21 @@
   the data folder that an operator made, or a file that someone has already downloaded.
 - **What if a volunteer's note is wrong?** The spec has no way to correct one, so a file never
   changes. An erasure misses a child who wasn't noted. A coordinator has to delete that file, what
-  was made from it and the snapshots that have them, and the files are then uploaded again.
+  was made from it and the snapshots that have them, and the files are then uploaded again. Until
+  then, the same audio is refused with other children. The alternative is a route that corrects a
+  note and traces what was made from the file again, which would spare the snapshots.
 - **How is erased audio recognized if it's uploaded as another child's?** Only by its SHA-256, which
   the erasure keeps. The service doesn't listen, so a copy that was trimmed or encoded again gets in.
   So does a file that had been deleted for good before the erasure, or was erased before the service
-  kept these hashes. A copy that's already stored under another child is a wrong note, and stays.
+  kept these hashes.
 - **Can rule 1 be kept through a power cut?** Not quite. One that strikes while an upload is being
   saved can leave its audio on the disk with no record, where no erasure finds it (README.md).
 
 ## Rules that must always hold
 1. Once I've asked for my child's erasure, no file in which my child is heard is kept, in the
    collection or in any snapshot, and its bytes leave the disk.
-2. What was erased stays erased. No restore brings it back, and nor does a later upload that notes
-   the child, is cut from an erased file, or has the same bytes as one.
+2. What was erased stays erased. No other file has its bytes, no restore brings it back, and nor does
+   a later upload that notes the child, is cut from an erased file, or has the same bytes as one.
 3. Another family's erasure never takes a file in which their child isn't heard, however many
    excerpts and compilations lie between it and the first recording.
 4. A passage that's listed for remaking a compilation never has an erased child in it.

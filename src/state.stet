@@ -51,7 +51,7 @@ pub data ErasedFile {
 // the consents, which a restore mustn't set back.
 pub data Snapshot { taken_at: Moment, taken_by: Text, files: Frozen<Set<Text>> }
 
-pub data FileIndexes { child: store.Index<Text> }
+pub data FileIndexes { child: store.Index<Text>, sha256: store.Index<Text> }
 
 pub FileIndexes is store.Indexes<Text, AudioFile> {
   fn add_keys(edit self, _id: Text, file: AudioFile) {
@@ -59,7 +59,12 @@ pub FileIndexes is store.Indexes<Text, AudioFile> {
       @child.has(child) == ((old @child).has(child) or file.timeline.includes(child))
     }
 
+    claim every hash: Text {
+      @sha256.has(hash) == ((old @sha256).has(hash) or hash == file.audio.sha256)
+    }
+
     for child in file.timeline.children() { @child.add(child) }
+    @sha256.add(file.audio.sha256)
   }
 }
 
@@ -118,6 +123,25 @@ pub fn State.is_erased(self, child: Str) -> Bool {
 
 pub fn State.has_erased_child(self, heard: Timeline) -> Bool {
   heard.voices.any(voice => @is_erased(voice.child))
+}
+
+// Returns a kept file that has this audio, but not just these children. One of the two notes is
+// then wrong, and an erasure that went by them would take one copy and leave the other.
+pub fn State.contradiction(self, audio: attachments.File, heard: Timeline) -> Text? {
+  claim if @is_clear_of_erased_audio() {
+    (result is none) == every id: Text {
+      if @files.row(id) is some(twin) and twin.audio.sha256 == audio.sha256 {
+        every child: Text { twin.timeline.includes(child) == heard.includes(child) }
+      }
+    }
+  }
+
+  // The copies agree with one another, so the first speaks for them all.
+  for row in @files.all_with_key(it => it.sha256, audio.sha256) {
+    return if row.value().timeline.has_same_children(heard) { none } else { row.key() }
+  }
+
+  none
 }
 
 pub spec fn State.is_guardian_of(self, member: Text, child: Text) -> Bool {
@@ -497,6 +521,13 @@ pub State is saved_state.Stored {
       audio_is_noted and notes_are_kept and none_returns,
     )
     proved require kept_audio_stays_out
+
+    copies_agree = files.all_changes(before.files, (_, _, file) => {
+      not (file is some(added) and before.contradiction(added.audio, added.timeline) is not none)
+    })
+
+    kept_copies_agree = tx.keeps_rule("the same audio has the same children", copies_agree)
+    proved require kept_copies_agree
 
     // This doesn't ask who the caller is, since a coordinator may be the guardian who erases.
     erases_nobody = children.all_changes(before.children, (id, _, _) => {

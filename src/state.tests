@@ -152,6 +152,12 @@ test "erased audio is never stored again" {
   expect unnoted == rule
 }
 
+test "the same audio has the same children" {
+  misnoted = AudioFile { ..recording_of("bo"), audio: recording_of("ann").audio }
+  expect broken_rule("val", :volunteer, state => state.files.put("new", misnoted))
+    == "the same audio has the same children"
+}
+
 test "an erasure takes no other child's file" {
   broken = broken_rule("pat", :family, state => {
     erase_ann(edit state)

@@ -250,6 +250,8 @@ fn save(
       id = tx.new_id()
       Contents { kind, passages, timeline } = describe(state, id)
       refuse_erased(state, timeline)
+      if state.contradiction(audio, timeline) is some(twin) { return contradicted_by(twin) }
+
       state.files.insert(id, AudioFile {
         kind,
         title,
@@ -284,6 +286,14 @@ fn refuse_erased(state: State, heard: Timeline) {
 
 fn child_erased() -> error.Error {
   error.conflict("a child's guardian has had them erased", code: "child_erased")
+}
+
+// This is like any other error, but names the file, so that staff can see which note is wrong.
+data Contradiction is Json { error: Text, message: Text, file: Text }
+
+fn contradicted_by(file: Str) -> http.Response {
+  message = "a stored file has this audio, with other children"
+  http.json(409, json.encode(Contradiction { error: "other_children", message, file }))
 }
 
 // The audio isn't inspected, so any type but a kind of audio is sent back as plain bytes.

@@ -1,3 +1,4 @@
+import tasks
 import server/scenarios { becomes_true, checkpoint, kill, start }
 import ./scenes { audio_of, created, is_on_disk, Library, open_library, Person, with_server }
 
@@ -83,6 +84,48 @@ test "consent to a recording doesn't cover what's made from it" {
     duet = created(val.record("duet", [ann, bo]))
     for guardian in [pat, pam, quinn] { expect guardian.consent(duet).status() == 204 }
     expect pat.listen(created(val.excerpt("part", "{duet}:0-10"))).status() == 403
+  })
+}
+
+test "stored audio may be uploaded again only with the same children" {
+  with_server(() => {
+    Library { val, pat, ann, bo, .. } = open_library()
+    (solo, duet) = (created(val.record("solo", [ann])), created(val.record("duet", [ann, bo])))
+    for (twin, reply) in [
+      (solo, val.record("solo", [ann, bo])),
+      (duet, val.record("duet", [ann])),
+    ] {
+      expect reply.status() == 409 and reply.text_at("error") == "other_children"
+      expect reply.text_at("file") == twin
+    }
+
+    _ = created(val.record("duet", ["{bo}:0-10", "{ann}:10-20", "{bo}:20-30"]))
+    _ = created(val.excerpt("solo", "{solo}:0-60000"))
+    expect pat.erase(ann).int_at("files_erased") == 4
+  })
+}
+
+test "a wrong note can be corrected once no snapshot has its file" {
+  with_server(() => {
+    Library { cora, val, ann, bo, .. } = open_library()
+    wrong = created(val.record("frog", [bo]))
+    snapshot = cora.snapshot()
+    expect cora.delete(wrong).status() == 204
+    expect val.record("frog", [ann]).text_at("error") == "other_children"
+
+    expect cora.client.delete("/snapshots/{snapshot}").status() == 204
+    expect val.record("frog", [ann]).status() == 201
+  })
+}
+
+test "of two uploads at once that differ on who is in the same audio, one is kept" {
+  with_server(() => {
+    Library { cora, val, ann, bo, .. } = open_library()
+    (first, second) = simulate(only: [], () => {
+      tasks.all(() => val.record("frog", [ann]), () => cora.record("frog", [bo]))
+    })
+
+    expect [first.status(), second.status()].sorted() == [201, 409]
   })
 }
 

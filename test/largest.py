@@ -48,12 +48,12 @@ def erase_the_most_intricate_files(cora, pat):
     turns = [f"{cy if n % 5 else bo}:{start + n}-{start + n + 1}" for n in range(400)]
     duet = cora.upload("/recordings", b"duet", title=LONGEST_TITLE, duration_ms=DAY, heard=turns)
 
-    def compile_from(passages):
-        return cora.upload("/compilations", b"mix", title=LONGEST_TITLE, passage=passages)
+    def compile_from(passages, audio=b"mix"):
+        return cora.upload("/compilations", audio, title=LONGEST_TITLE, passage=passages)
 
     beats = [f"{duet}:{start + n}-{start + n + 1}" for n in range(400)]
     chopped = compile_from(beats)
-    only_cy = compile_from([beat for n, beat in enumerate(beats) if n % 5])
+    only_cy = compile_from([beat for n, beat in enumerate(beats) if n % 5], b"mix of Cy")
     with timed("uploading 400 compilations of 2,000 parts"):
         for _ in range(400):
             busy = compile_from([f"{chopped}:{n % 80 * 5}-{n % 80 * 5 + 5}" for n in range(400)])
