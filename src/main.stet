@@ -2,6 +2,7 @@
 // excerpts, compilations and snapshots. NOTES.md lists the rules that must always hold.
 
 import cores
+import logging
 import settings
 import system
 import server/attachments
@@ -68,6 +69,10 @@ pub fn main() {
       database,
       role: Role.coordinator.rank,
     )
+
+    for id in database.state().misnoted() {
+      logging.warn("a file's audio is also noted with other children", [("file", "{id}")])
+    }
 
     cores.each(config.core_count(port), _ => {
       http.serve(

@@ -144,6 +144,19 @@ pub fn State.contradiction(self, audio: attachments.File, heard: Timeline) -> Te
   none
 }
 
+// Returns the files that have erased audio, or that contradict a copy. The rules let in no more of
+// these, but say nothing of the files that are older than they are.
+pub fn State.misnoted(self) -> Set<Text> {
+  var found = Set<Text>()
+  for row in @files.all() {
+    file = row.value()
+    if @erased_audio.has(file.audio.sha256) { found.add(row.key()) }
+    if @contradiction(file.audio, file.timeline) is some(twin) { found.extend([twin, row.key()]) }
+  }
+
+  found
+}
+
 pub spec fn State.is_guardian_of(self, member: Text, child: Text) -> Bool {
   @children.row(child) is some(found) and found.guardians.has(member)
 }

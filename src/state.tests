@@ -158,6 +158,15 @@ test "the same audio has the same children" {
     == "the same audio has the same children"
 }
 
+test "copies that disagreed before that rule are found, even once one is erased" {
+  var state = sample_state()
+  expect state.misnoted().is_empty()
+  state.files.put("wrong", AudioFile { ..recording_of("bo"), audio: recording_of("ann").audio })
+  expect state.misnoted() == Set.of(["of ann", "wrong"])
+  erase_ann(edit state)
+  expect state.misnoted() == Set.of(["wrong"])
+}
+
 test "an erasure takes no other child's file" {
   broken = broken_rule("pat", :family, state => {
     erase_ann(edit state)
