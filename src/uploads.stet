@@ -129,12 +129,30 @@ spec fn is_heard_during(state: State, passage: Passage, child: Text) -> Bool {
   }
 }
 
+spec fn length_of(passages: [Passage]) -> Int { passages.sum(it => it.span.to - it.span.from) }
+
+spec fn plays_at(state: State, made: Timeline, passage: Passage, start: Int) -> Bool {
+  state.files.row(passage.file) is some(source) and every child: Text {
+    every time in passage.span.from..passage.span.to {
+      made.hears_at(child, start + time - passage.span.from)
+        == source.timeline.hears_at(child, time)
+    }
+  }
+}
+
 fn describe_cuts(state: State, kind: Kind, named: [Text]) -> Contents {
   // No passage is dropped, and it has a child just when a stored file has them during one.
   claim if succeeds {
     result.passages.size == named.size and every child: Text {
       result.timeline.includes(child)
         == any passage in result.passages { is_heard_during(state, passage, child) }
+    }
+  }
+
+  // The passages play back to back, each with the children that it had at each millisecond.
+  claim if succeeds {
+    every index in 0..result.passages.size {
+      plays_at(state, result.timeline, result.passages[index], length_of(result.passages[..index]))
     }
   }
 
