@@ -10,6 +10,8 @@
 - **To whom are the harmless passages listed?** In full, only to staff, who do the remaking. They're
   mostly other families' files, so a guardian's report has just those in their own children's files.
 - **May one guardian erase a child who has two?** Yes, alone. Staff can't do it for them.
+- **Is a coordinator trusted to name guardians?** Yes, alone. So one who names themselves as a
+  child's only guardian can then consent or erase, and the real guardians aren't told.
 - **Can a child be recorded again after an erasure?** Not under the same id, so that a late upload
   of an old session is refused. If the family returns, a coordinator registers the child anew.
 - **What is a "backup"?** A snapshot that the service itself keeps. An erasure can't reach a copy of
@@ -23,8 +25,10 @@
   the erasure keeps. The service doesn't listen, so a copy that was trimmed or encoded again gets in.
   So does a file that had been deleted for good before the erasure, or was erased before the service
   kept these hashes.
-- **Can rule 1 be kept through a power cut?** Not quite. One that strikes while an upload is being
-  saved can leave its audio on the disk with no record, where no erasure finds it (README.md).
+- **Can rule 1 be kept through a power cut?** Not quite. One that strikes during an upload can leave
+  its audio on the disk with no record, where no erasure finds it (README.md). The alternative is to
+  delete all such audio at each start, which loses recordings for good if the records are ever older
+  than the audio, as after a botched copy of the data folder.
 
 ## Rules that must always hold
 1. Once I've asked for my child's erasure, no file in which my child is heard is kept, in the
@@ -59,6 +63,9 @@
   audio. An upload with that hash gets 409 `audio_erased`.
 - Erased audio is deleted from the disk just after the reply. If an erasure gets a 5xx, it may have
   been done, and asking again finishes it.
+- The title of a file that stays is kept, even if it names an erased child.
+- A remake may list more passages than one upload takes. It's then compiled in parts, which are
+  compiled in turn.
 - An erasure's report is worked out afresh each time, so a later erasure or deletion changes what it
   says can be remade.
 - A repeat of an upload under its idempotency key gets the first reply, even after an erasure, and
