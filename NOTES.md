@@ -7,11 +7,7 @@
   consents from the title and the date, without hearing it first.
 - **Does a recording of several children go whole when one of them is erased?** Yes. The service
   doesn't edit audio. Excerpts of it that hold only the other children stay.
-- **To whom are the harmless passages listed?** In full, only to staff, who do the remaking. They're
-  mostly other families' files, so a guardian's report has just those in their own children's files.
 - **May one guardian erase a child who has two?** Yes, alone. Staff can't do it for them.
-- **Is a coordinator trusted to name guardians?** Yes, alone. So one who names themselves as a
-  child's only guardian can then consent or erase, and the real guardians aren't told.
 - **Can a child be recorded again after an erasure?** Not under the same id, so that a late upload
   of an old session is refused. If the family returns, a coordinator registers the child anew.
 - **What is a "backup"?** A snapshot that the service itself keeps. An erasure can't reach a copy of
@@ -21,10 +17,6 @@
   was made from it and the snapshots that have them, and the files are then uploaded again. Until
   then, the same audio is refused with other children. The alternative is a route that corrects a
   note and traces what was made from the file again, which would spare the snapshots.
-- **How is erased audio recognized if it's uploaded as another child's?** Only by its SHA-256, which
-  the erasure keeps. The service doesn't listen, so a copy that was trimmed or encoded again gets in.
-  So does a file that had been deleted for good before the erasure, or was erased before the service
-  kept these hashes.
 - **Can rule 1 be kept through a power cut?** Not quite. One that strikes during an upload can leave
   its audio on the disk with no record, where no erasure finds it (README.md). The alternative is to
   delete all such audio at each start, which loses recordings for good if the records are ever older
@@ -63,9 +55,6 @@
   audio. An upload with that hash gets 409 `audio_erased`.
 - Erased audio is deleted from the disk just after the reply. If an erasure gets a 5xx, it may have
   been done, and asking again finishes it.
-- The title of a file that stays is kept, even if it names an erased child.
-- A remake may list more passages than one upload takes. It's then compiled in parts, which are
-  compiled in turn.
 - An erasure's report is worked out afresh each time, so a later erasure or deletion changes what it
   says can be remade.
 - A repeat of an upload under its idempotency key gets the first reply, even after an erasure, and
@@ -77,3 +66,14 @@
   which may trace to 2,000 parts. A title or a name has up to 200 characters, and a child has 1 to
   20 guardians. The service keeps up to 50,000 files and 200 snapshots. A restore takes a snapshot,
   so it needs room for one.
+
+The owner has decided these:
+- A coordinator is trusted to name guardians alone. So one who names themselves as a child's only
+  guardian can then consent or erase, and the real guardians aren't told.
+- Erased audio is recognized only by its very bytes, and only if the service held it at the erasure.
+  So a copy that was trimmed or encoded again gets in as another child's. So does a file that had
+  been deleted for good before the erasure, or was erased before the service kept hashes.
+- An erasure doesn't change the title of a file that stays, even if it names the erased child.
+- A remake may list more passages than one upload takes. It's then compiled in parts, which are
+  compiled in turn.
+- Staff get all the harmless passages, and a guardian gets only those in their own children's files.
