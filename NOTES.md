@@ -61,6 +61,8 @@
   stores nothing.
 - A recording has to note at least one child. A passage has to name a file of the collection.
 - A deleted file's audio goes for good once no snapshot has it. What was made from it stays.
+- If the data folder has audio but no records, the service refuses to start and says why, until the
+  records are put back or the audio is removed. Records without a single account count as none.
 - A coordinator can't change their own role, so there's always one. Accounts aren't deleted.
 - The limits: a file has up to 1 GiB, lasts up to a day, and names up to 400 notes or passages,
   which may trace to 2,000 parts. A title or a name has up to 200 characters, and a child has 1 to

@@ -19,6 +19,7 @@ import ./roles { Role }
 import ./sharing
 import ./snapshots
 import ./state { database }
+import ./sweep
 import ./uploads
 
 // Audio leaves by one handler, and only if access.stet has let the caller hear it.
@@ -52,6 +53,7 @@ pub fn main() {
   system.private_file_modes()  // so that this machine's other users can't read what it saves
   host = settings.host("HOST") else "127.0.0.1"
   port = settings.port("PORT") else 8080
+  data = settings.path("DATA") else "data"
 
   http_config = http.Config {
     max_body: 65_536,
@@ -62,7 +64,11 @@ pub fn main() {
 
   // Check the settings first, since opening the data may upgrade it, and that can't be undone.
   http_config.validate(host)
-  with saved_state.Store = database.open(store_options) {
+  audio = sweep.list_audio(data)
+  sweep.require_record_files(data, audio)
+  with saved_state.Store = database.open_in(data, store_options) {
+    // This comes before the coordinator is added, who would make empty records pass for real ones.
+    sweep.require_records(data, audio)
     members.add_admin_from_env(
       "COORDINATOR_NAME",
       "COORDINATOR_PASSWORD",
