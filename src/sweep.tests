@@ -1,7 +1,11 @@
+import tasks
 import server/scenarios {
-  main_host, read_file_bytes, remove_file, run_command, send_sigterm, start, write_file,
+  becomes_true, checkpoint, kill, main_host, read_file_bytes, remove_file, run_command,
+  send_sigterm, set_disk_fault, start, stored_rows, write_file,
 }
-import ./scenes { audio_of, created, is_on_disk, Library, log_in, open_library, with_server }
+import ./scenes {
+  audio_of, created, is_on_disk, Library, log_in, open_library, Person, with_server,
+}
 
 with scenarios
 
@@ -61,5 +65,55 @@ test "with neither audio nor records, it starts an empty library" {
 
     start([])
     expect log_in("cora").listed("/children").is_empty()
+  })
+}
+
+const deletion_notice = "deleted audio that no saved file has"
+
+// Kills the server once Ann's audio is on the disk, and before its record is.
+fn kill_during_upload(library: Library, uploader: Person) {
+  set_disk_fault(:slow(1s))
+  _ = tasks.all(
+    () => uploader.record("frog", [library.ann]),
+    () => {
+      expect becomes_true(10s, () => is_on_disk("frog"))
+      kill()
+    },
+  )
+
+  set_disk_fault(:ok)
+  expect is_on_disk("frog") and stored_rows("files").is_empty()
+}
+
+test "a start deletes the audio of the very first upload, if a kill left it with no record" {
+  with_server(() => {
+    library = open_library()
+    Library { val, pat, ann, .. } = library
+    kill_during_upload(library, val)
+
+    since = checkpoint()
+    start([])
+    expect not is_on_disk("frog") and since.was_logged(deletion_notice)
+    expect val.listed("/files").is_empty()
+    report = pat.erase(ann)
+    expect report.status() == 200 and report.int_at("files_erased") == 0
+  })
+}
+
+test "a start deletes the audio that's newer than the records" {
+  with_server(() => {
+    Library { val, ann, bo, .. } = open_library()
+    toad = created(val.record("toad", [bo]))
+    send_sigterm()
+    older = copy_records()
+    start([])
+    _ = created(val.record("frog", [ann]))
+    send_sigterm()
+    replace_records(older)
+
+    since = checkpoint()
+    start([])
+    expect not is_on_disk("frog") and since.was_logged(deletion_notice)
+    expect val.listen(toad).body == audio_of("toad")
   })
 }
