@@ -1,7 +1,7 @@
 import tasks
 import server/scenarios {
-  becomes_true, checkpoint, kill, main_host, read_file_bytes, remove_file, run_command,
-  send_sigterm, set_disk_fault, start, stored_rows, write_file,
+  becomes_true, checkpoint, kill, main_host, power_loss, read_file_bytes, remove_file, run_command,
+  send_sigterm, set_disk_fault, start, stored_rows, wait, write_file,
 }
 import ./scenes {
   audio_of, created, is_on_disk, Library, log_in, open_library, Person, with_server,
@@ -115,5 +115,86 @@ test "a start deletes the audio that's newer than the records" {
     start([])
     expect not is_on_disk("frog") and since.was_logged(deletion_notice)
     expect val.listen(toad).body == audio_of("toad")
+  })
+}
+
+// What has to be true of the disk after any start, whatever came before it.
+fn expect_just_the_saved_audio(titles: [Text]) {
+  saved = stored_rows("files")
+  for title in titles {
+    expect is_on_disk(title) == saved.any(row => row.value.contains("\"{title}\""))
+  }
+}
+
+test "whatever fails in an upload, one start leaves it whole or gone" {
+  with_server(() => {
+    Library { val, pat, ann, bo, .. } = open_library()
+    is_first_upload = each(true, false)
+    toad = if is_first_upload { none } else { created(val.record("toad", [bo])) }
+    reply = simulate(() => val.record("frog", [ann]))
+    start([])
+    expect_just_the_saved_audio(["frog", "toad"])
+
+    listed = val.listed("/children/{ann}/files")
+    if reply.end is :status(201) { expect listed == [reply.text_at("id")] }
+    for id in listed { expect val.listen(id).body == audio_of("frog") }
+    expect pat.erase(ann).int_at("files_erased") == listed.size
+    expect becomes_true(2s, () => not is_on_disk("frog"))
+    if toad is some(id) { expect val.listen(id).body == audio_of("toad") }
+  })
+}
+
+type Action = upload(is_of_ann: Bool) | delete_oldest | snapshot | delete_snapshot | erase_ann
+type Ending = kill | power_loss | sigterm
+
+type Tenths = Int where 0 <= it <= 60
+
+// An action, and perhaps the server's end, so many tenths of a second into it.
+data Turn { action: Action, ending: (Ending, Tenths)? }
+type Turns = List<Turn> where it.size <= 10
+
+// Each sync takes a second, so that the end can come between any two.
+fn play(library: Library, turn: Turn, title: Str) {
+  Library { cora, val, pat, ann, bo, .. } = library
+  (files, snapshots) = (cora.listed("/files"), cora.listed("/snapshots"))
+  set_disk_fault(:slow(1s), optional: true)
+  _ = tasks.all(
+    () => match turn.action {
+      :upload(is_of_ann) => _ = val.record(title, [if is_of_ann { ann } else { bo }])
+      :delete_oldest => if files.first() is some(id) { _ = cora.delete(id) }
+      :snapshot => _ = cora.client.post("/snapshots", "")
+      :delete_snapshot => if snapshots.first() is some(id) {
+        _ = cora.client.delete("/snapshots/{id}")
+      }
+      :erase_ann => _ = pat.erase(ann)
+    },
+    () => if turn.ending is some((ending, tenths)) {
+      wait(100ms * tenths)
+      match ending {
+        :kill => kill()
+        :power_loss => power_loss()
+        :sigterm => send_sigterm()
+      }
+    },
+  )
+  set_disk_fault(:ok)
+}
+
+test "however the server ends, a start leaves just the audio that saved files have" (turns: Turns) {
+  with_server(() => {
+    library = open_library()
+    titles = List.filled_by(turns.size, index => "tape{index}")
+    for index, turn in turns {
+      play(library, turn, titles[index])
+      if turn.ending is not none {
+        start([])
+        expect_just_the_saved_audio(titles)
+      }
+    }
+
+    for file in library.cora.listed("/files") {
+      title = library.cora.client.get("/files/{file}").text_at("title")
+      expect library.cora.listen(file).body == audio_of(title)
+    }
   })
 }

@@ -185,18 +185,16 @@ test "whatever fails, an acknowledged upload is kept and a retry doesn't save it
   })
 }
 
-// A power cut is left out of these two, since the library can then lose track of the audio of the
-// upload that it was saving. README.md tells operators so.
-test "a crash during an upload leaves no audio that an erasure would miss" {
+// The next test has the other faults, after which the server goes on running.
+test "a crash or a power cut during an upload leaves no audio that an erasure would miss" {
   with_server(() => {
     library = open_library()
-
-    // A store that has never saved a file doesn't tidy up as it starts. The next test has that
-    // case.
-    _ = created(library.val.record("toad", [library.bo]))
-    reply = simulate(except: [:power_loss, :error, :task_panic], () => record_with_key(library))
+    is_first_upload = each(true, false)
+    toad = if is_first_upload { none } else { created(library.val.record("toad", [library.bo])) }
+    reply = simulate(except: [:error, :task_panic], () => record_with_key(library))
     retry_and_erase(library, reply)
     expect becomes_true(2s, () => not is_on_disk("frog"))
+    if toad is some(id) { expect library.val.listen(id).body == audio_of("toad") }
   })
 }
 
@@ -205,7 +203,7 @@ test "a crash during an upload leaves no audio that an erasure would miss" {
 test "a restart deletes any audio that a failed upload left behind" {
   with_server(() => {
     (library, since) = (open_library(), checkpoint())
-    reply = simulate(except: [:power_loss], () => record_with_key(library))
+    reply = simulate(() => record_with_key(library))
     retry_and_erase(library, reply)
     if becomes_true(2s, () => not is_on_disk("frog")) { return }
 
@@ -213,6 +211,6 @@ test "a restart deletes any audio that a failed upload left behind" {
     expect since.was_logged("Restart to delete it") or reply.end is not :status(503)
     kill()
     start([])
-    expect becomes_true(2s, () => not is_on_disk("frog"))
+    expect not is_on_disk("frog")
   })
 }
