@@ -17,14 +17,11 @@
   was made from it and the snapshots that have them, and the files are then uploaded again. Until
   then, the same audio is refused with other children. The alternative is a route that corrects a
   note and traces what was made from the file again, which would spare the snapshots.
-- **Can rule 1 be kept through a power cut?** Not quite. One that strikes during an upload can leave
-  its audio on the disk with no record, where no erasure finds it (README.md). The alternative is to
-  delete all such audio at each start, which loses recordings for good if the records are ever older
-  than the audio, as after a botched copy of the data folder.
 
 ## Rules that must always hold
 1. Once I've asked for my child's erasure, no file in which my child is heard is kept, in the
-   collection or in any snapshot, and its bytes leave the disk.
+   collection or in any snapshot, and its bytes leave the disk. No crash or power cut, before or
+   after, leaves them there once the service has started again.
 2. What was erased stays erased. No other file has its bytes, no restore brings it back, and nor does
    a later upload that notes the child, is cut from an erased file, or has the same bytes as one.
 3. Another family's erasure never takes a file in which their child isn't heard, however many
@@ -36,6 +33,8 @@
 7. A restore brings back every file of its snapshot that wasn't erased, and loses nothing.
 8. No reply tells my family who the other children are, or anything of a file that none of my
    children is in. That leaves out what a volunteer writes in a title, and the shared audio itself.
+9. A file in the collection or in a snapshot never loses its audio to a start, even if the power
+   goes during it.
 
 ## Other rules
 - A consent is to one file, and covers all of that guardian's children in it. It doesn't carry over
@@ -61,6 +60,14 @@
   stores nothing.
 - A recording has to note at least one child. A passage has to name a file of the collection.
 - A deleted file's audio goes for good once no snapshot has it. What was made from it stays.
+- Each start deletes all audio that no saved file has, whole or partial, before it answers any
+  request, and logs how many files that was. A file that's only in a snapshot is a saved file. Any
+  file directly in `DATA/blobs` counts as audio, unless its name begins with a hyphen. If any can't
+  be deleted, the start fails.
+- After a disk error or a 500 in an upload, its audio may stay until the next start, even through an
+  erasure.
+- A start that can't open the records deletes nothing. Records that are merely older than the audio
+  do open, and the newer audio is deleted.
 - If the data folder has audio but no records, the service refuses to start and says why, until the
   records are put back or the audio is removed. Records without a single account count as none.
 - A coordinator can't change their own role, so there's always one. Accounts aren't deleted.

@@ -64,11 +64,10 @@ pub fn main() {
 
   // Check the settings first, since opening the data may upgrade it, and that can't be undone.
   http_config.validate(host)
-  audio = sweep.list_audio(data)
-  sweep.require_record_files(data, audio)
+  audio = sweep.prepare(data)
   with saved_state.Store = database.open_in(data, store_options) {
     // This comes before the coordinator is added, who would make empty records pass for real ones.
-    sweep.require_records(data, audio)
+    sweep.finish(data, audio)
     members.add_admin_from_env(
       "COORDINATOR_NAME",
       "COORDINATOR_PASSWORD",
