@@ -2,7 +2,9 @@ import tasks
 import server/scenarios {
   becomes_true, checkpoint, count_files_containing, power_loss, set_disk_fault, start, wait,
 }
-import ./scenes { audio_of, created, is_on_disk, Library, open_library, Person, with_server }
+import ./scenes {
+  audio_of, created, is_on_disk, Library, open_library, Person, trickle, with_server,
+}
 
 with scenarios
 
@@ -110,12 +112,6 @@ test "no restore brings back erased audio that was also uploaded as another chil
     expect quinn.listed("/children/{bo}/files").map(id => quinn.listen(id).body) == [audio_of("bo")]
     expect becomes_true(2s, () => not is_on_disk("frog"))
   })
-}
-
-// Uploads a few megabytes, which take this long to arrive.
-fn trickle(uploader: Person, path: Str, title: Str, time: Duration) -> scenarios.Reply {
-  client = uploader.client.with_slow_body(time).with_timeout(time + 1m)
-  client.call_with_bytes("POST", "{path}&title={title}", audio_of(title).repeat(200_000))
 }
 
 test "an erasure stops the uploads of that child that are still arriving, and no others" {

@@ -86,6 +86,14 @@ pub fn Person.upload(self, path: Str, title: Str) -> Reply {
   @client.with_header("content-type", "audio/ogg").call_with_bytes("POST", path, audio_of(title))
 }
 
+pub fn long_audio_of(title: Str) -> Text { audio_of(title).repeat(200_000) }
+
+// Uploads a few megabytes, which take this long to arrive.
+pub fn trickle(uploader: Person, path: Str, title: Str, time: Duration) -> Reply {
+  client = uploader.client.with_slow_body(time).with_timeout(time + 1m)
+  client.call_with_bytes("POST", "{path}&title={title}", long_audio_of(title))
+}
+
 pub fn Person.listen(self, file: Str) -> Reply { @client.get("/files/{file}/audio") }
 pub fn Person.consent(self, file: Str) -> Reply { @client.put("/files/{file}/consent", "") }
 pub fn Person.withdraw(self, file: Str) -> Reply { @client.delete("/files/{file}/consent") }
