@@ -214,3 +214,15 @@ test "a restart deletes any audio that a failed upload left behind" {
     expect not is_on_disk("frog")
   })
 }
+
+test "the log asks for a restart if a failed upload's audio couldn't be deleted" {
+  with_server(() => {
+    (library, since) = (open_library(), checkpoint())
+    reply = simulate(
+      replay: "error(FileInfo.stat_of, 1, failed(other)), error(FileControl.remove_in, 1, failed(other))",
+      () => record_with_key(library),
+    )
+
+    expect reply.status() == 503 and is_on_disk("frog") and since.was_logged("Restart to delete it")
+  })
+}
