@@ -3,6 +3,7 @@
 import error
 import json { Json }
 import logging
+import tasks
 import url
 import server/attachments
 import server/http { Created, Reply, Request, SignedIn }
@@ -285,9 +286,9 @@ fn save(
       Created(Uploaded { id }).respond()
     },
   ) catch e {
-    // If the disk fails so that the store can't tell whether the row was saved, the library keeps
-    // the audio until it next starts. No row leads to that audio, so an erasure can't remove it.
-    if not e.had_no_effect() {
+    // If the disk fails so that the store can't tell whether the row was saved, or can't delete the
+    // audio, that stays until the next start. No row leads to it, so an erasure can't remove it.
+    if not e.had_no_effect() or (e.status >= 500 and not tasks.is_canceled()) {
       logging.warn(
         "an upload may have left audio that no erasure reaches. Restart to delete it",
         [],
