@@ -50,6 +50,10 @@ fn sign_in(request: http.SignInRequest) -> auth.SignIn<Text> {
 }
 
 pub fn main() {
+  // No request is answered until the audio has been checked against the records.
+  claim before saved_state.Database.open_in(_, folder, _) { sweep.prepare(folder) returned _ }
+  claim before http.serve(_) { sweep.finish returned _ }
+
   system.private_file_modes()  // so that this machine's other users can't read what it saves
   host = settings.host("HOST") else "127.0.0.1"
   port = settings.port("PORT") else 8080

@@ -6,7 +6,8 @@
 // mark. So `prepare` marks them all, and `finish` deals with what the library passes over.
 import io
 import logging
-import ./state { database }
+import server/saved_state
+import ./state { database, State }
 
 // Returns the names of the audio files in the data folder, whole or partial.
 fn list_audio(data: Path) -> List<Text> {
@@ -25,8 +26,10 @@ RecordsMissing is Shown {
   }
 }
 
-// Call this before opening the store. It deletes nothing, and returns the audio that's there.
+// Call this before opening the store. It returns the audio that's there.
 pub fn prepare(data: Path) -> List<Text> {
+  claim never uses files except [files.read, io.make_folders, io.create_new]
+
   audio = list_audio(data)
   if audio.is_empty() { return [] }
 
@@ -64,6 +67,14 @@ AudioLeft is Shown {
 // Call this once the store is open, which keeps other servers out of the folder, and before any
 // upload can begin. `found` is what `prepare` returned.
 pub fn finish(data: Path, found: [Text]) {
+  // While any file is saved, only the library deletes an upload.
+  claim never uses files except [files.read, remove_audio, io.sync]
+  claim before remove_audio(_, name) {
+    not is_upload_name(name) or any saved_state.Database<State>.state(_) returned state {
+      every id: Text { state.files.row(id) is none }
+    }
+  }
+
   audio = list_audio(data)
 
   // Emptied files open as a new store. Audio only comes from a member, and members aren't deleted.
@@ -74,7 +85,7 @@ pub fn finish(data: Path, found: [Text]) {
   // The library deletes nothing until a file has been saved, nor what it didn't name itself.
   saved_files = database.state().files.size()
   passed_over = audio.filter(name => saved_files == 0 or not is_upload_name(name))
-  for name in passed_over { io.remove("{data}/blobs/{name}", durable: false) }
+  for name in passed_over { remove_audio(data, name) }
 
   left = Set.of(audio).difference(Set.of(passed_over))
   deleted = Set.of(found + audio).difference(left).size
@@ -85,3 +96,5 @@ pub fn finish(data: Path, found: [Text]) {
 
   if left.size > saved_files { fail AudioLeft { data } }
 }
+
+fn remove_audio(data: Path, name: Text) { io.remove("{data}/blobs/{name}", durable: false) }
