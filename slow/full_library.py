@@ -5,10 +5,11 @@ It takes some minutes. Run it in an empty folder, with PROGRAM and PORT set.
 """
 import sys
 from concurrent.futures import ThreadPoolExecutor
+from contextlib import ExitStack
 from pathlib import Path
 
 sys.path.insert(0, str(Path(__file__).resolve().parent.parent / "test"))
-from harness import Member, eventually, running, stored_files, timed
+from harness import Member, eventually, is_on_disk, running, stored_files, timed
 
 FILES, SNAPSHOTS = 50_000, 200
 
@@ -61,6 +62,15 @@ with running():
     with ThreadPoolExecutor(16) as pool:
         upload = lambda n: cora.upload("/recordings", b"audio", title=n, duration_ms=9, heard=cy)
         list(pool.map(upload, range(FILES)))
+
+for number in range(FILES):
+    Path(f"data/blobs/{number:032x}").write_bytes(b"unrecorded")
+
+with ExitStack() as stack:
+    with timed(f"starting with {FILES} files, and as many that have no record"):
+        stack.enter_context(running())
+    assert sum(path.read_bytes().startswith(b"audio") for path in stored_files()) == FILES
+    assert not is_on_disk(b"unrecorded")
 
     # Only one snapshot has these files, so deleting it has to search all the others for each.
     oldest = cora.call("GET", "/snapshots")["items"][0]["id"]

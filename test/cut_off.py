@@ -3,14 +3,10 @@
 import http.client
 import time
 
-from harness import Member, connect, eventually, running, stored_files
+from harness import Member, connect, eventually, is_on_disk, running
 
 MIB = 1 << 20
 AUDIO_BYTES = 48 * MIB  # That's far more than the sockets' buffers hold.
-
-
-def is_on_disk(audio):
-    return any(audio in path.read_bytes() for path in stored_files())
 
 
 def erase_during_an_upload():

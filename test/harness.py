@@ -63,8 +63,12 @@ class Member:
         return self.call("POST", "/children", {"name": name, "guardians": [guardian.id]})["id"]
 
 
-def stored_files():
-    return [path for path in Path("data").rglob("*") if path.is_file()]
+def stored_files(folder="data"):
+    return [path for path in Path(folder).rglob("*") if path.is_file()]
+
+
+def is_on_disk(audio, folder="data"):
+    return any(audio in path.read_bytes() for path in stored_files(folder))
 
 
 def eventually(test, seconds):
