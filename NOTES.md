@@ -62,10 +62,10 @@
 - A deleted file's audio goes for good once no snapshot has it. What was made from it stays.
 - Each start deletes all audio that no saved file has, whole or partial, before it answers any
   request, and logs how many files that was. A file that's only in a snapshot is a saved file. Any
-  file directly in `DATA/blobs` counts as audio, unless its name begins with a hyphen. If any can't
-  be deleted, the start fails.
+  file directly in `DATA/blobs` counts as audio, unless its name begins with a hyphen. If more of
+  them are left than there are saved files, as after a disk error, the start fails.
 - After a disk error or a 500 in an upload, its audio may stay until the next start, even through an
-  erasure.
+  erasure. The log then asks for a restart, unless the request was stopped partway.
 - A start that can't open the records deletes nothing. Records that are merely older than the audio
   do open, and the newer audio is deleted.
 - If the data folder has audio but no records, the service refuses to start and says why, until the
