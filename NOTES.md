@@ -1,22 +1,11 @@
 # Notes
 
 ## Open questions about the spec
-- **Who is a recording "shared" with?** Taken to mean everyone but the coordinators and the
-  volunteer who uploaded it. So a child's own guardian, and other volunteers, hear a file of several
-  children only once every guardian of every child in it has consented. A guardian therefore
-  consents from the title and the date, without hearing it first.
-- **Does a recording of several children go whole when one of them is erased?** Yes. The service
-  doesn't edit audio. Excerpts of it that hold only the other children stay.
-- **May one guardian erase a child who has two?** Yes, alone. Staff can't do it for them.
-- **Can a child be recorded again after an erasure?** Not under the same id, so that a late upload
-  of an old session is refused. If the family returns, a coordinator registers the child anew.
-- **What is a "backup"?** A snapshot that the service itself keeps. An erasure can't reach a copy of
-  the data folder that an operator made, or a file that someone has already downloaded.
-- **What if a volunteer's note is wrong?** The spec has no way to correct one, so a file never
-  changes. An erasure misses a child who wasn't noted. A coordinator has to delete that file, what
-  was made from it and the snapshots that have them, and the files are then uploaded again. Until
-  then, the same audio is refused with other children. The alternative is a route that corrects a
-  note and traces what was made from the file again, which would spare the snapshots.
+- **What if copies block a correction from both sides?** Only the named file's copies are corrected
+  with it. Say that a recording and a clip of it were each uploaded twice, and the second clip was
+  said to come from some third file. Giving a child to either pair then gets 409 `other_children`
+  for the other, even if the child is erased. A coordinator has to delete a copy first, and the
+  snapshots that have it. The alternative is to carry a correction on through every copy.
 
 ## Rules that must always hold
 1. Once I've asked for my child's erasure, no file in which my child is heard is kept, in the
@@ -35,30 +24,50 @@
    children is in. That leaves out what a volunteer writes in a title, and the shared audio itself.
 9. A file in the collection or in a snapshot never loses its audio to a start, even if the power
    goes during it.
+10. Each moment of a recording has the same children in every kept file that plays it, and a
+    correction changes no moment but those it names. No restore undoes one.
+11. Once a correction shows that my erased child is in a file, that file is gone for good. A
+    correction erases no other file.
+12. A file is never shared on a consent that was given before one of its children was added to it.
+13. Who is heard in a file changes only by a coordinator's correction. Its audio, title, length and
+    passages never change.
 
 ## Other rules
 - A consent is to one file, and covers all of that guardian's children in it. It doesn't carry over
   to an excerpt or a compilation, which needs its own if several children are heard.
 - A consent ends when its file leaves the collection, or its giver stops being a guardian of a child
-  in it. A restore never brings one back, and never changes children, guardians or roles.
+  in it. All of a file's consents end when a correction gives it a child that it didn't have. A
+  restore never brings one back, and never changes children, guardians or roles.
 - A download is cut off within about a second once its listener may no longer hear the file, as
-  after an erasure, a consent's withdrawal or a volunteer's dismissal.
+  after an erasure, a correction, a consent's withdrawal or a volunteer's dismissal.
 - An upload that's still arriving when one of its children is erased is stopped within about a
-  second, with 409 `child_erased`, and what had arrived is deleted.
+  second, with 409 `child_erased`, and what had arrived is deleted. That goes by the corrected
+  notes, even if its sources have gone meanwhile.
 - Of a file in which its child is heard, a family may learn the id, kind, title, date, length and
   size, how many children are in it, when its own are heard, whether everyone has consented, and
-  that it has left the collection. It may also learn its passages from other such files. It isn't
-  told who the other children are, or who hasn't consented. Another family's child or file gets 404.
+  that it has left the collection. It may also learn its passages from other such files, and that
+  a correction has ended its consent. It isn't told who the other children are, or who hasn't
+  consented. Another family's child or file gets 404.
 - An erasure also removes the child's name and the erased files' titles. It keeps the child's id and
   guardians, and each erased file's id, kind, date, passages, who was heard when and the hash of its
   audio. An upload with that hash gets 409 `audio_erased`.
 - Erased audio is deleted from the disk just after the reply. If an erasure gets a 5xx, it may have
   been done, and asking again finishes it.
-- An erasure's report is worked out afresh each time, so a later erasure or deletion changes what it
-  says can be remade.
+- An erasure's report is worked out afresh each time, so a later erasure, deletion or correction
+  changes what it says can be remade.
+- A correction's `CHILD` with no times means the whole of the named file. So in a copy that's said
+  to be longer, it stops where the named file does.
+- A file that gains several erased children joins each one's report. One that was already erased
+  joins no more reports, and isn't in a correction's reply.
+- A correction that erases files is finished like an erasure, by asking again after a 5xx. Without
+  an idempotency key, that may get 404 because the file has gone.
+- A correction joins up the stretches of each child whose times it changes in a file, and leaves the
+  other children's as they were. Each stretch is a part, in a recording too.
+- A correction's `other_children` names the copy that it would have left as it was, if there's one.
+  Copies that already disagreed, or already had erased bytes, don't stop it.
 - A repeat of an upload under its idempotency key gets the first reply, even after an erasure, and
   stores nothing.
-- A recording has to note at least one child. A passage has to name a file of the collection.
+- A recording always notes at least one child. A passage has to name a file of the collection.
 - A deleted file's audio goes for good once no snapshot has it. What was made from it stays.
 - Each start deletes all audio that no saved file has, whole or partial, before it answers any
   request, and logs how many files that was. A file that's only in a snapshot is a saved file. Any
@@ -77,6 +86,17 @@
   so it needs room for one.
 
 The owner has decided these:
+- A recording is "shared" with everyone but the coordinators and the volunteer who uploaded it. So a
+  child's own guardian, and other volunteers, hear a file of several children only once every
+  guardian of every child in it has consented. A guardian therefore consents from the title and the
+  date, without hearing it first.
+- A recording of several children goes whole when one of them is erased. The service doesn't edit
+  audio. Excerpts of it that hold only the other children stay.
+- One guardian may erase a child who has two, alone. Staff can't do it for them.
+- An erased child can't be recorded again under the same id, so that a late upload of an old session
+  is refused. If the family returns, a coordinator registers the child anew.
+- A "backup" is a snapshot that the service itself keeps. An erasure can't reach a copy of the data
+  folder that an operator made, or a file that someone has already downloaded.
 - A coordinator is trusted to name guardians alone. So one who names themselves as a child's only
   guardian can then consent or erase, and the real guardians aren't told.
 - Erased audio is recognized only by its very bytes, and only if the service held it at the erasure.
