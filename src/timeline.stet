@@ -17,7 +17,7 @@ pub fn Span.overlap(self, other: Span) -> Span? {
 }
 
 // Where this span of a source lands, when the source's `taken` is copied to the time `at`.
-fn Span.carried(self, taken: Span, at: Ms) -> Span? {
+pub fn Span.carried(self, taken: Span, at: Ms) -> Span? {
   require at + taken.length() <= max_duration
 
   common = try @overlap(taken)
