@@ -3,6 +3,9 @@
 
 pub const max_duration = 86_400_000  // A day, in milliseconds.
 
+// Compilations of compilations could otherwise multiply a timeline's size without end.
+const max_parts = 2_000
+
 pub type Ms = Int where 0 <= it <= max_duration
 
 // The milliseconds from `from` up to, but not including, `to`.
@@ -98,6 +101,8 @@ pub fn Timeline.trace(self, span: Span) -> List<Passage> {
 
   passages
 }
+
+pub fn Timeline.has_too_many_parts(self) -> Bool { max(@voices.size, @origins.size) > max_parts }
 
 pub fn Timeline.includes(self, child: Str) -> Bool { @voices.any(voice => voice.child == child) }
 

@@ -15,9 +15,6 @@ import ./timeline { Cut, Ms, Passage, Span, Timeline, Voice }
 
 const max_audio_bytes = 1 << 30  // That's over an hour and a half of uncompressed CD audio.
 
-// Compilations of compilations could otherwise multiply a timeline's size without end.
-const max_marks = 2_000
-
 pub fn add_routes(edit router: http.Router<Text>) {
   options = http.Options { max_body: max_audio_bytes, stream_body: true, time_limit: 2h, cpu: 5s }
   router.with(options, group => {
@@ -164,7 +161,7 @@ fn describe_cuts(state: State, kind: Kind, named: [Text]) -> Contents {
   cuts = passages.map(passage => cut_of(state, passage))
   made = timeline.assemble(cuts)
     else fail error.new(422, "the passages last over a day", code: "too_long")
-  if max(made.voices.size, made.origins.size) > max_marks {
+  if made.has_too_many_parts() {
     fail error.new(422, "the passages have too many parts to trace", code: "too_many_parts")
   }
 
