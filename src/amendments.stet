@@ -31,6 +31,14 @@ fn joined(spans: [Span]) -> List<Span> { outside(outside(spans)) }
 
 fn outside(spans: [Span]) -> List<Span> { timeline.gaps(spans, timeline.max_duration) }
 
+// Whether this adds a child who passes the test to any moment that the file plays.
+pub fn Amendment.adds_to(self, file: Timeline, test: fn(Text) -> Bool) -> Bool {
+  file.origins.any(origin => {
+    @added.get(origin.passage.file) is some(voices)
+      and voices.any(it => it.span.overlap(origin.passage.span) is not none and test(it.child))
+  })
+}
+
 // Stretches of one file, by child.
 type Stretches = Map<Text, List<Span>>
 

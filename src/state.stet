@@ -3,6 +3,8 @@ import json { Json }
 import server/attachments
 import server/saved_state { Tx }
 import server/store
+import ./amendments { Amendment }
+import ./plans { Plan }
 import ./roles { Role }
 import ./timeline { Passage, Timeline }
 
@@ -37,6 +39,16 @@ pub data AudioFile {
   timeline: Frozen<Timeline>,
 }
 
+fn AudioFile.has_child_beyond(self, other: AudioFile) -> Bool {
+  not other.timeline.children().has_all(@timeline.children())
+}
+
+fn AudioFile.differs_only_in_voices(self, other: AudioFile) -> Bool {
+  self == AudioFile { ..other, timeline: @timeline }
+    and @timeline.duration == other.timeline.duration
+    and @timeline.origins == other.timeline.origins
+}
+
 // All that's kept of an erased file. That's enough to say how a compilation can be remade. A title
 // may name the child, so it isn't here.
 pub data ErasedFile {
@@ -50,6 +62,18 @@ pub data ErasedFile {
 // snapshot at once, and leaves a restore nothing to bring back. Nor does it have the children or
 // the consents, which a restore mustn't set back.
 pub data Snapshot { taken_at: Moment, taken_by: Text, files: Frozen<Set<Text>> }
+
+// `add` and `remove` are as they were sent. `amendment` is what they came to in the first
+// recordings, which an upload that was already arriving has to catch up with.
+pub data Correction {
+  id: Text,
+  file: Text,
+  by: Text,
+  at: Moment,
+  add: List<Text>,
+  remove: List<Text>,
+  amendment: Frozen<Amendment>,
+}
 
 pub data FileIndexes { child: store.Index<Text>, sha256: store.Index<Text> }
 
@@ -78,6 +102,8 @@ pub type State {
   pub erased_files: store.Table<(Text, Text), ErasedFile> = store.Table(),  // By child and file.
   // The SHA-256 of each erased file's audio, so that it's refused whoever it's said to be of.
   pub erased_audio: store.Table<Text, ()> = store.Table(),
+  // Those that changed or erased a file, numbered from 0 in the order that they were made.
+  pub corrections: store.Table<Int, Correction> = store.Table(),
 }
 
 pub State is store.Tables
@@ -299,6 +325,13 @@ spec fn State.is_heard_in(self, id: Text, child: Text) -> Bool {
   @files.row(id) is some(file) and file.timeline.includes(child)
 }
 
+// Removes an erased file, and bars its audio.
+fn State.destroy(edit self, id: Str, audio: attachments.File) {
+  @erased_audio.put(audio.sha256, ())
+  @shelve(id)
+  @files.remove(id)
+}
+
 // Removes the child's name, and every file in which they're heard, even one that only a snapshot
 // has.
 pub fn State.erase(edit self, child: Str, now: Moment) {
@@ -382,14 +415,71 @@ pub fn State.erase(edit self, child: Str, now: Moment) {
     AudioFile { kind, uploaded_at, audio, passages, timeline, .. } =
       @files.get(id) else panic("the index only has files that are there")
     @erased_files.insert((child, id), ErasedFile { kind, uploaded_at, passages, timeline })
-    @erased_audio.put(audio.sha256, ())
-    @shelve(id)
-    @files.remove(id)
+    @destroy(id, audio)
   }
 
   if not @is_erased(child) {
     @children.put(child, Child { ..@child(child), status: :erased(now) })
   }
+}
+
+// Corrects every file that plays the correction's moments, even one that only a snapshot has. It
+// fails with a `plans.Refusal`, or returns what it did.
+pub fn State.correct(edit self, correction: Correction) -> Plan {
+  plan = plans.plan(self, correction.amendment)
+  if plan.changed.is_empty() and plan.erased.is_empty() { return plan }
+
+  @amend_reports(correction.amendment)
+  for id, timeline in plan.changed { @renote(id, timeline) }
+  for id, timeline in plan.erased { @erase_late(id, timeline) }
+  @corrections.insert(@corrections.size(), correction)
+  plan
+}
+
+// A remake is worked out from who was heard when in the erased compilation.
+fn State.amend_reports(edit self, amendment: Amendment) {
+  for key in @erased_files.all().keys() {
+    erased = @erased_files.get(key) else panic("the key was just listed")
+    amended = amendment.applied_to(erased.timeline) else continue
+    @erased_files.put(key, ErasedFile { ..erased, timeline: Frozen.of(amended) })
+  }
+}
+
+// Gives a file its corrected timeline, and ends the consents that no longer stand.
+fn State.renote(edit self, id: Str, timeline: Frozen<Timeline>) {
+  was = @files.get(id) else panic("a plan only has files that are there")
+  file = AudioFile { ..was, timeline }
+  has_gained = file.has_child_beyond(was)
+  for key in @consents.keys_in(:under(id)) {
+    if has_gained or not @is_guardian_in(key.1, file) { @consents.remove(key) }
+  }
+
+  @files.put(id, file)
+}
+
+// Does to a file what the erasures of its children would have done, had it been noted like this.
+fn State.erase_late(edit self, id: Str, timeline: Frozen<Timeline>) {
+  AudioFile { kind, uploaded_at, audio, passages, .. } =
+    @files.get(id) else panic("a plan only has files that are there")
+  for child in timeline.children() {
+    if @is_erased(child) {
+      @erased_files.put((child, id), ErasedFile { kind, uploaded_at, passages, timeline })
+    }
+  }
+
+  @destroy(id, audio)
+}
+
+// Returns the correction that a change makes, if it makes one.
+fn correction_between(before: State, after: State) -> Correction? {
+  number = before.corrections.size()
+  if before.corrections.has(number) { none } else { after.corrections.get(number) }
+}
+
+// Whether the change is a correction that shows an erased child to be in this file.
+fn gains_erased_child(before: State, after: State, file: AudioFile) -> Bool {
+  correction_between(before, after) is some(correction)
+    and correction.amendment.adds_to(file.timeline, child => after.is_erased(child))
 }
 
 fn is_taken_by_erasure(before: State, after: State, id: Str) -> Bool {
@@ -435,15 +525,44 @@ pub State is saved_state.Stored {
   // This runs after every change. If a rule is broken, nothing is saved.
   fn rules(before: State, after: State, edit tx: Tx) {
     // A new table won't compile until it's listed here.
-    State { children, files, collection, snapshots, consents, erased_files: _, erased_audio } =
-      after
+    State {
+      children,
+      files,
+      collection,
+      snapshots,
+      consents,
+      erased_files: _,
+      erased_audio,
+      corrections,
+    } = after
 
+    is_correction = correction_between(before, after) is not none
     files_are_fixed = files.all_changes(before.files, (_, old_file, new_file) => {
-      old_file is none or new_file is none
+      (some(was), some(file)) = (old_file, new_file) else return true
+      is_correction and file.differs_only_in_voices(was)
     })
 
-    kept_files_are_fixed = tx.keeps_rule("a file never changes", files_are_fixed)
+    kept_files_are_fixed = tx.keeps_rule(
+      "only who is heard in a file changes, and only by a correction",
+      files_are_fixed,
+    )
     proved require kept_files_are_fixed
+
+    log_only_grows = corrections.all_changes(before.corrections, (number, old_entry, _) => {
+      old_entry is none and number == before.corrections.size()
+    })
+
+    kept_log_only_grows = tx.keeps_rule("the list of corrections only grows", log_only_grows)
+    proved require kept_log_only_grows
+
+    consent_is_informed = files.all_changes(before.files, (id, old_file, new_file) => {
+      (some(was), some(file)) = (old_file, new_file) else return true
+      consents.count_under(id) == 0 or not file.has_child_beyond(was)
+    })
+
+    kept_consent_is_informed =
+      tx.keeps_rule("a file that gains a child loses its consents", consent_is_informed)
+    proved require kept_consent_is_informed
 
     snapshots_are_true = snapshots.all_changes(
       before.snapshots,
@@ -464,13 +583,19 @@ pub State is saved_state.Stored {
     kept_consent_is_own = tx.keeps_rule("nobody consents for someone else", consent_is_own)
     proved require kept_consent_is_own
 
-    // This takes three tests, since it could be broken by a consent, a file or a child.
+    // This takes four tests, since it could be broken by a consent, the collection, a file's notes
+    // or a child.
     given_by_guardian = consents.all_changes(before.consents, ((id, guardian), _, given) => {
       given is none or (after.file(id) is some(file) and after.is_guardian_in(guardian, file))
     })
 
     ends_with_file = collection.all_changes(before.collection, (id, _, _) => {
       collection.has(id) or consents.count_under(id) == 0
+    })
+
+    ends_with_notes = files.all_changes(before.files, (id, old_file, new_file) => {
+      (some(_), some(file)) = (old_file, new_file) else return true
+      consents.keys_in(:under(id)).all(key => after.is_guardian_in(key.1, file))
     })
 
     ends_with_guardianship = children.all_changes(before.children, (id, old_child, new_child) => {
@@ -483,7 +608,7 @@ pub State is saved_state.Stored {
 
     kept_consent_is_current = tx.keeps_rule(
       "a consent ends with its file or the guardianship",
-      given_by_guardian and ends_with_file and ends_with_guardianship,
+      given_by_guardian and ends_with_file and ends_with_notes and ends_with_guardianship,
     )
     proved require kept_consent_is_current
 
@@ -504,7 +629,7 @@ pub State is saved_state.Stored {
     kept_erasure_is_final = tx.keeps_rule("an erased child stays erased", erasure_is_final)
     proved require kept_erasure_is_final
 
-    // This takes two tests, since it could be broken by erasing a child or by adding a file.
+    // This takes two tests, since it could be broken by erasing a child or by saving a file.
     none_left = children.all_changes(before.children, (id, _, _) => {
       before.is_erased(id) or not after.is_erased(id) or files.count_by(it => it.child, id) == 0
     })
@@ -519,14 +644,15 @@ pub State is saved_state.Stored {
     // This takes three tests: that erased audio is noted, stays noted, and isn't let in again.
     audio_is_noted = files.all_changes(before.files, (_, old_file, _) => {
       file = old_file else return true
-      erased_audio.has(file.audio.sha256)
-        or before.has_erased_child(file.timeline)
-        or not after.has_erased_child(file.timeline)
+      is_newly_erased = gains_erased_child(before, after, file)
+        or (after.has_erased_child(file.timeline) and not before.has_erased_child(file.timeline))
+      erased_audio.has(file.audio.sha256) or not is_newly_erased
     })
 
     notes_are_kept = erased_audio.all_old_rows(before.erased_audio, _ => false)
-    none_returns = files.all_changes(before.files, (_, _, file) => {
-      not (file is some(added) and erased_audio.has(added.audio.sha256))
+    none_returns = files.all_changes(before.files, (_, old_file, new_file) => {
+      (none, some(added)) = (old_file, new_file) else return true
+      not erased_audio.has(added.audio.sha256)
     })
 
     kept_audio_stays_out = tx.keeps_rule(
@@ -535,8 +661,10 @@ pub State is saved_state.Stored {
     )
     proved require kept_audio_stays_out
 
-    copies_agree = files.all_changes(before.files, (_, _, file) => {
-      not (file is some(added) and before.contradiction(added.audio, added.timeline) is not none)
+    // For a correction, that's up to plans.stet, and the proof of `is_clear_of_erased_audio` below.
+    copies_agree = files.all_changes(before.files, (_, old_file, new_file) => {
+      (none, some(added)) = (old_file, new_file) else return true
+      before.contradiction(added.audio, added.timeline) is none
     })
 
     kept_copies_agree = tx.keeps_rule("the same audio has the same children", copies_agree)
@@ -568,7 +696,8 @@ pub State is saved_state.Stored {
     _ = files.all_changes(before.files, (id, old_file, _) => {
       if old_file is some(file)
           and not files.has(id)
-          and not after.has_erased_child(file.timeline) {
+          and not after.has_erased_child(file.timeline)
+          and not gains_erased_child(before, after, file) {
         lost.push(id)
       }
 
@@ -582,12 +711,12 @@ pub State is saved_state.Stored {
       proved require if before.is_clear_of_erased_audio() { after.is_clear_of_erased_audio() }
       proved require every id: Text {
         if before.files.row(id) is some(file) and files.row(id) is none and after.is_held(id) {
-          after.has_erased_child(file.timeline)
+          after.has_erased_child(file.timeline) or gains_erased_child(before, after, file)
         }
       }
     }
 
-    // The last three aren't proved, since a proof doesn't know the role of a route's `Staff`.
+    // The last four aren't proved, since a proof doesn't know the role of a route's `Staff`.
     is_coordinator = Role.of(tx.role) is :coordinator
     guardians_are_vetted = children.all_changes(before.children, (_, old_child, new_child) => {
       is_coordinator or old_child?.guardians == new_child?.guardians
@@ -607,5 +736,6 @@ pub State is saved_state.Stored {
     only_coordinators_snapshot =
       snapshots.all_changes(before.snapshots, (_, _, _) => is_coordinator)
     tx.guard_rule("only a coordinator takes or deletes a snapshot", only_coordinators_snapshot)
+    tx.guard_rule("only a coordinator makes a correction", is_coordinator or not is_correction)
   }
 }

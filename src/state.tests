@@ -33,6 +33,7 @@ fn sample_state() -> State {
   state.collection.put("of ann", ())
   state.collection.put("more of bo", ())
   state.consents.put(("more of bo", "quinn"), Moment.epoch())
+  state.corrections.put(0, correction_of("bo", ["bo"], []))
   state.snapshots.put("old", snapshot_of(["of bo"]))
   state
 }
@@ -57,10 +58,98 @@ test "only a coordinator says who a child's guardians are" {
   expect broken_rule("pat", :family, add_guardian) == rule
 }
 
-test "a file never changes" {
+// A correction of the whole of a child's recording.
+fn correction_of(of: Str, add: [Text], remove: [Text]) -> Correction {
+  whole = Span { from: 0, to: 9 }
+  named = [recording_of(of).timeline]
+  amendment = Frozen.of(Amendment {
+    added: amendments.moments_of(named, add.map(child => Voice { child, span: whole })),
+    removed: amendments.moments_of(named, remove.map(child => Voice { child, span: whole })),
+  })
+
+  Correction { id: "c", file: of, by: "cora", at: Moment.epoch(), add, remove, amendment }
+}
+
+fn correct(edit state: State, of: Str, add: [Text], remove: [Text] = []) {
+  _ = state.correct(correction_of(of, add, remove)) catch _ { panic("it was refused") }
+}
+
+fn add_ann(edit state: State) { correct(edit state, "bo", ["ann"]) }
+
+test "only who is heard in a file changes, and only by a correction" {
+  rule = "only who is heard in a file changes, and only by a correction"
   expect broken_rule("val", :volunteer, state => state.files.put("new", recording_of("bo"))) == ""
   expect broken_rule("val", :volunteer, state => state.files.put("of ann", recording_of("bo")))
-    == "a file never changes"
+    == rule
+  expect broken_rule("cora", :coordinator, add_ann) == ""
+
+  unlisted = broken_rule("cora", :coordinator, state => {
+    add_ann(edit state)
+    state.corrections.remove(1)
+  })
+
+  expect unlisted == rule
+
+  overreaching = broken_rule("cora", :coordinator, state => {
+    add_ann(edit state)
+    _ = state.files.update("of bo", file => match each(0..5) {
+      0 => file.title = "Toad"
+      1 => file.audio = attachments.fake_file("other")
+      2 => file.passages.push(Passage { file: "of ann", span: Span { from: 0, to: 9 } })
+      3 => file.timeline.edit_value(it => it.duration = 10)
+      else => file.timeline.edit_value(it => it.origins.clear())
+    })
+  })
+
+  expect overreaching == rule
+}
+
+test "only a coordinator makes a correction" {
+  expect broken_rule("val", :volunteer, add_ann) == "only a coordinator makes a correction"
+}
+
+test "the list of corrections only grows" {
+  rule = "the list of corrections only grows"
+  expect broken_rule("cora", :coordinator, state => state.corrections.remove(0)) == rule
+  for number in [0, 2] {
+    forged = correction_of("ann", ["ann"], [])
+    expect broken_rule("cora", :coordinator, state => state.corrections.put(number, forged)) == rule
+  }
+}
+
+test "a file that gains a child loses its consents" {
+  broken = broken_rule("quinn", :coordinator, state => {
+    add_ann(edit state)
+    state.consents.put(("more of bo", "quinn"), Moment.epoch())
+  })
+
+  expect broken == "a file that gains a child loses its consents"
+}
+
+test "a consent ends when a correction takes its giver's child out of the file" {
+  broken = broken_rule("cora", :coordinator, state => {
+    state.corrections.put(1, correction_of("bo", [], ["bo"]))
+    _ = state.files.update("more of bo", file => file.timeline.edit_value(it => it.voices.clear()))
+  })
+
+  expect broken == "a consent ends with its file or the guardianship"
+}
+
+test "a correction erases just the files that gain an erased child, and notes their audio" {
+  expect broken_rule("cora", :coordinator, state => correct(edit state, "bo", ["cy"])) == ""
+  too_many = broken_rule("cora", :coordinator, state => {
+    correct(edit state, "ann", [each("bo", "cy")])
+    state.files.remove("of bo")
+  })
+
+  expect too_many == "a file that's held goes only if it has an erased child"
+
+  unnoted = broken_rule("cora", :coordinator, state => {
+    correct(edit state, "bo", ["cy"])
+    state.erased_audio.remove(recording_of("bo").audio.sha256)
+  })
+
+  expect unnoted == "erased audio is never stored again"
 }
 
 fn broken_by_snapshot(id: Str, files: [Text]) -> Text {
