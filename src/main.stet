@@ -14,6 +14,7 @@ import server/saved_state
 import ./accounts
 import ./catalog
 import ./children
+import ./corrections
 import ./erasures
 import ./roles { Role }
 import ./sharing
@@ -41,6 +42,7 @@ fn add_routes(edit router: http.Router<Text>) {
   catalog.add_routes(edit router)
   sharing.add_routes(edit router)
   erasures.add_routes(edit router)
+  corrections.add_routes(edit router)
   snapshots.add_routes(edit router)
   router.health("/healthz", () => true)
 }
@@ -61,6 +63,7 @@ pub fn main() {
 
   http_config = http.Config {
     max_body: 65_536,
+    max_kept_response: 2 << 20,         // A repeated correction's reply may name every file.
     staff_role: Role.coordinator.rank,  // So a handler that takes `Staff` is for coordinators.
     logged_params: ["id"],
     recheck_interval: 1s,  // So a download ends with its listener's role or session.

@@ -22,17 +22,23 @@ fn set_up_family(name: Str) -> Customer {
     and guardian.withdraw(recording).status() == 204
 
   sibling = created(cora.client.post("/children", child_json("{name} minor", [guardian.id])))
+  (add, remove) = (["{sibling}:0-2", "{sibling}:4-6"], ["{child}:0-2", "{child}:4-6"])
+  expect cora.preview(excerpt, add, remove).status() == 200
+  expect cora.correct(excerpt, add, remove).status() == 200
+  expect cora.correct(recording, remove: [sibling]).status() == 200
   _ = created(volunteer.record("{name}-erased", [sibling]))
   expect guardian.erase(sibling).status() == 200
 
   coordinator_routes: List<Text> = [
     "/members/*", "POST /children", "/children/:id/guardians", "DELETE /files/:id", "/snapshots/*",
+    "/files/:id/corrections/*",
   ]
   Customer {
     people: [guardian.client],
     staff: [cora.client, volunteer.client],
-    staff_only: coordinator_routes
-      + ["POST /recordings", "POST /excerpts", "POST /compilations", "GET /files"],
+    staff_only: coordinator_routes + [
+      "POST /recordings", "POST /excerpts", "POST /compilations", "GET /files", "GET /corrections",
+    ],
     refused: coordinator_routes.map(route => (volunteer.client, route)),
     leavers: [(leaver.client, cora.client.new_request("PUT", path, guardians_json([guardian.id])))],
   }

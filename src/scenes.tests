@@ -118,3 +118,25 @@ pub fn Person.restore(self, snapshot: Str) -> Reply {
 }
 
 pub fn Person.delete(self, file: Str) -> Reply { @client.delete("/files/{file}") }
+
+pub fn correction_json(add: [Text], remove: [Text]) -> Text {
+  json.object().put("add", add).put("remove", remove).finish()
+}
+
+pub fn Person.correct(self, file: Str, add: [Text] = [], remove: [Text] = []) -> Reply {
+  @client.post("/files/{file}/corrections", correction_json(add, remove))
+}
+
+pub fn Person.preview(self, file: Str, add: [Text] = [], remove: [Text] = []) -> Reply {
+  @client.post("/files/{file}/corrections/preview", correction_json(add, remove))
+}
+
+pub fn texts_at(reply: Reply, path: Str) -> List<Text> {
+  List.filled_by(reply.int_at("{path}.size"), at => reply.text_at("{path}.{at}"))
+}
+
+// Returns the files that a correction changed, and those that it erased.
+pub fn outcome(reply: Reply) -> (List<Text>, List<Text>) {
+  expect reply.status() == 200
+  (texts_at(reply, "changed"), texts_at(reply, "erased"))
+}

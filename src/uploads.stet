@@ -25,7 +25,7 @@ pub fn add_routes(edit router: http.Router<Text>) {
 }
 
 type Entries = List<Text> where 1 <= it.size <= 400  // So many fit in the limit on headers.
-type Length = Ms where it > 0
+pub type Length = Ms where it > 0
 
 data NewRecording is http.Query { title: Title, duration_ms: Length, heard: Entries }
 
@@ -88,24 +88,30 @@ fn describe_recording(state: State, id: Str, new: NewRecording) -> Contents {
     result.timeline.voices.map(voice => voice.child) == new.heard.map(note => copy note.cut(':').0)
   }
 
-  voices = new.heard.map(note => {
-    error.check_field(
-      "heard",
-      parse_voice(note, new.duration_ms),
-      "must be CHILD or CHILD:FROM-TO, within the duration",
-    )
-  })
-
-  for voice in voices {
-    if not state.children.has(voice.child) {
-      fail error.new(422, "a child isn't registered", code: "unknown_child")
-    }
-  }
-
+  voices = parse_voices("heard", new.heard, new.duration_ms)
+  refuse_unregistered(state, voices)
   Contents {
     kind: :recording,
     passages: [],
     timeline: Timeline.of_recording(id, new.duration_ms, voices),
+  }
+}
+
+pub fn parse_voices(field: Str, notes: [Text], duration: Length) -> List<Voice> {
+  notes.map(note => {
+    error.check_field(
+      field,
+      parse_voice(note, duration),
+      "must be CHILD or CHILD:FROM-TO, within the duration",
+    )
+  })
+}
+
+pub fn refuse_unregistered(state: State, voices: [Voice]) {
+  for voice in voices {
+    if not state.children.has(voice.child) {
+      fail error.new(422, "a child isn't registered", code: "unknown_child")
+    }
   }
 }
 
@@ -307,7 +313,7 @@ fn child_erased() -> error.Error {
 // This is like any other error, but names the file, so that staff can see which note is wrong.
 data Contradiction is Json { error: Text, message: Text, file: Text }
 
-fn contradicted_by(file: Str) -> http.Response {
+pub fn contradicted_by(file: Str) -> http.Response {
   message = "a stored file has this audio, with other children"
   http.json(409, json.encode(Contradiction { error: "other_children", message, file }))
 }

@@ -1,0 +1,220 @@
+import server/scenarios { Reply, becomes_true, count_files_containing, kill, start }
+import ./scenes {
+  audio_of, child_json, correction_json, created, is_on_disk, join, log_in, outcome, passages_at,
+  Person, texts_at, with_server,
+}
+
+with scenarios
+
+// Ann's guardian is Pat, Bo's is Quinn and Cy's is Rae. R is a recording of Ann and then Bo, E is
+// an excerpt of Bo in R, F is the end of E, and K is a compilation of Ann in R and then E.
+data Shelf {
+  cora: Person,
+  pat: Person,
+  quinn: Person,
+  rae: Person,
+  ann: Text,
+  bo: Text,
+  cy: Text,
+  r: Text,
+  e: Text,
+  f: Text,
+  k: Text,
+}
+
+fn record_duet(cora: Person, ann: Str, bo: Str) -> Reply {
+  notes = "heard={ann}:0-10000&heard={bo}:10000-20000"
+  cora.upload("/recordings?title=duet&duration_ms=20000&{notes}", "duet")
+}
+
+fn fill_shelf() -> Shelf {
+  (cora, pat, quinn, rae) = (log_in("cora"), join("pat"), join("quinn"), join("rae"))
+  ann = created(cora.client.post("/children", child_json("Ann", [pat.id])))
+  bo = created(cora.client.post("/children", child_json("Bo", [quinn.id])))
+  cy = created(cora.client.post("/children", child_json("Cy", [rae.id])))
+  r = created(record_duet(cora, ann, bo))
+  e = created(cora.excerpt("boreadstoad", "{r}:12000-18000"))
+  f = created(cora.excerpt("ending", "{e}:4000-6000"))
+  k = created(cora.compile("keepsake", ["{r}:0-5000", "{e}:0-6000"]))
+  Shelf { cora, pat, quinn, rae, ann, bo, cy, r, e, f, k }
+}
+
+// Returns when a child is heard in a file, such as "0-5 8-9".
+fn times(viewer: Person, file: Str, child: Str) -> Text {
+  reply = viewer.client.get("/files/{file}")
+  var stretches = List<Text>()
+  for at in 0..reply.int_at("heard.size") {
+    if reply.text_at("heard.{at}.child") != child { continue }
+    stretches.push("{reply.int_at("heard.{at}.from_ms")}-{reply.int_at("heard.{at}.to_ms")}")
+  }
+
+  stretches.join(" ")
+}
+
+fn is_true(viewer: Person, file: Str, field: Str) -> Bool {
+  viewer.client.get("/files/{file}").json_at(field) == "true"
+}
+
+fn refusal(reply: Reply) -> Text { "{reply.status()} {reply.text_at("error")}" }
+
+test "a missed child is added to every file that plays those moments" {
+  with_server(() => {
+    Shelf { cora, quinn, rae, cy, r, e, f, k, .. } = fill_shelf()
+    add: List<Text> = ["{cy}:13000-14000"]
+    previewed = cora.preview(r, add)
+    expect outcome(previewed) == ([r, e, k], [])
+    expect quinn.listen(e).status() == 200 and cora.listed("/corrections").is_empty()
+
+    expect cora.correct(r, add).body == previewed.body
+    expect times(cora, e, cy) == "1000-2000" and times(cora, k, cy) == "6000-7000"
+    expect refusal(quinn.listen(e)) == "403 consent_needed" and quinn.listen(f).status() == 200
+    expect rae.listed("/children/{cy}/files") == [r, e, k]
+    expect outcome(cora.correct(r, add)) == ([], []) and cora.listed("/corrections").size == 1
+
+    kill()
+    start([])
+    expect rae.erase(cy).status() == 200 and rae.listed("/children/{cy}/erasure") == [r, e, k]
+    expect cora.listed("/files") == [f]
+  })
+}
+
+test "a wrong child who is found in a clip is corrected in a snapshot too" {
+  with_server(() => {
+    Shelf { cora, quinn, rae, ann, bo, cy, r, e, f, k, .. } = fill_shelf()
+    expect cora.delete(e).status() == 204
+    snapshot = cora.snapshot()
+    expect cora.delete(r).status() == 204
+
+    expect outcome(cora.correct(f, [cy], [bo])) == ([r, f, k], [])
+    expect quinn.listen(f).status() == 404 and rae.listen(f).body == audio_of("ending")
+    expect times(cora, k, bo) == "5000-9000" and times(cora, k, cy) == "9000-11000"
+
+    expect cora.restore(snapshot).status() == 200
+    expect [ann, bo, cy].map(child => times(cora, r, child))
+      == ["0-10000", "10000-16000 18000-20000", "16000-18000"]
+    expect [ann, bo, cy].map(child => times(cora, f, child)) == ["", "", "0-2000"]
+  })
+}
+
+test "a file in which an erased child turns up is erased" {
+  with_server(() => {
+    Shelf { cora, pat, ann, bo, r, e, f, k, .. } = fill_shelf()
+    (snapshot, report) = (cora.snapshot(), "/children/{ann}/erasure")
+    expect pat.erase(ann).status() == 200 and cora.listed(report) == [r, k]
+    expect passages_at(cora.client.get(report), "items.1.remake.passages") == ["{e}:0-6000"]
+
+    expect outcome(cora.preview(e, ["{ann}:1000-2000"])) == ([], [e])
+    expect outcome(cora.correct(e, ["{ann}:1000-2000"])) == ([], [e])
+    expect count_files_containing("boreadstoad") == 0
+    expect becomes_true(2s, () => not is_on_disk("boreadstoad"))
+    expect cora.restore(snapshot).status() == 200 and cora.listed("/files") == [f]
+    expect refusal(cora.record("boreadstoad", [bo])) == "409 audio_erased"
+
+    expect pat.client.get(report).int_at("files_erased") == 3 and pat.listed(report) == [r, e, k]
+    remade = cora.client.get(report)
+    expect passages_at(remade, "items.2.remake.passages") == ["{f}:0-2000"]
+    expect passages_at(remade, "items.2.remake.lost") == ["{r}:12000-13000", "{r}:14000-16000"]
+  })
+}
+
+test "a file loses all its consents if it gains a child, and otherwise only a leaver's" {
+  with_server(() => {
+    Shelf { cora, pat, quinn, rae, ann, bo, cy, r, k, .. } = fill_shelf()
+    for guardian in [pat, quinn] {
+      expect [r, k].all(it => guardian.consent(it).status() == 204)
+    }
+
+    expect outcome(cora.correct(r, ["{ann}:10000-11000"], ["{bo}:10000-11000"])) == ([r], [])
+    expect is_true(cora, r, "is_shareable")
+
+    expect outcome(cora.correct(r, ["{cy}:0-1000"])) == ([r, k], [])
+    for guardian in [pat, quinn] {
+      expect not [r, k].any(it => is_true(guardian, it, "you_consent"))
+    }
+
+    for guardian in [pat, quinn, rae] { expect guardian.consent(r).status() == 204 }
+    expect outcome(cora.correct(r, remove: [cy])) == ([r, k], [])
+    expect is_true(cora, r, "is_shareable") and not is_true(cora, k, "is_shareable")
+    expect [r, k].all(it => rae.client.get("/files/{it}").status() == 404)
+
+    expect cora.correct(r, ["{cy}:0-1000"]).status() == 200
+    expect not [pat, quinn, rae].any(guardian => is_true(guardian, r, "you_consent"))
+  })
+}
+
+test "where one moment is played twice, adding wins" {
+  with_server(() => {
+    Shelf { cora, cy, r, e, f, k, .. } = fill_shelf()
+    t = created(cora.compile("twice", ["{f}:0-2000", "{f}:0-2000"]))
+    expect outcome(cora.correct(t, ["{cy}:0-500"], ["{cy}:2000-2500"])) == ([r, e, f, k, t], [])
+    expect [t, r, k].map(file => times(cora, file, cy))
+      == ["0-500 2000-2500", "16000-16500", "9000-9500"]
+  })
+}
+
+test "a second copy is corrected with the named file, and is never left behind" {
+  with_server(() => {
+    Shelf { cora, ann, bo, cy, r, e, k, .. } = fill_shelf()
+    r2 = created(record_duet(cora, ann, bo))
+    for reply in [cora.preview(e, [cy]), cora.correct(e, [cy])] {
+      expect refusal(reply) == "409 other_children" and reply.text_at("file") == r2
+    }
+
+    expect cora.listed("/children/{cy}/files").is_empty() and cora.listed("/corrections").is_empty()
+    expect outcome(cora.correct(r2, ["{cy}:13000-14000"])) == ([r, e, k, r2], [])
+    expect refusal(record_duet(cora, ann, bo)) == "409 other_children"
+  })
+}
+
+test "a correction and its preview are refused alike, and change nothing" {
+  with_server(() => {
+    Shelf { cora, pat, ann, bo, cy, r, e, f, k, .. } = fill_shelf()
+    val = join("val")
+    expect cora.set_role(val, "volunteer").status() == 204
+    for person in [val, pat] {
+      expect person.correct(r, [cy]).status() == 403 and person.preview(r, [cy]).status() == 403
+    }
+
+    expect pat.client.get("/corrections").status() == 403
+    for route in ["corrections", "corrections/preview"] {
+      path = "/files/{r}/{route}"
+      expect refusal(cora.client.post(path, correction_json([], [ann, bo]))) == "422 no_child"
+      expect refusal(cora.client.post(path, `{"add":["nobody"]}`)) == "422 unknown_child"
+      expect refusal(cora.client.post(path, `{"remove":["nobody"]}`)) == "422 unknown_child"
+      expect cora.client.post("/files/nothing/{route}", correction_json([cy], [])).status() == 404
+      malformed: List<Text> = [
+        correction_json(["{cy}:0-20001"], []),
+        correction_json(["nobody"], ["{cy}:9-9"]),
+        correction_json(List.filled(200, cy), List.filled(201, cy)),
+        correction_json([], []),
+        `{}`,
+        correction_json([cy], [bo]).replace(`"add"`, `"ad"`),
+        correction_json([cy], [bo]).replace(`"remove"`, `"add"`),
+      ]
+      for body in malformed { expect cora.client.post(path, body).status() == 400 }
+    }
+
+    expect val.listed("/corrections").is_empty()
+    expect outcome(cora.correct(e, remove: [bo])) == ([r, e, f, k], [])
+    expect [e, f].all(it => cora.client.get("/files/{it}").int_at("children_heard") == 0)
+  })
+}
+
+test "staff can page through the corrections, oldest first" {
+  with_server(() => {
+    Shelf { cora, bo, cy, e, f, .. } = fill_shelf()
+    expect cora.correct(f, ["{cy}:0-5"], [bo]).status() == 200
+    expect cora.correct(e, [cy]).status() == 200
+
+    first = cora.client.get("/corrections?limit=1")
+    expect first.text_at("items.0.file") == f and first.text_at("items.0.by") == cora.id
+    expect first.text_at("items.0.at").starts_with("2027-03-01T09:")
+    expect texts_at(first, "items.0.add") == ["{cy}:0-5"]
+      and texts_at(first, "items.0.remove") == [bo]
+
+    second = cora.client.get("/corrections?from={first.text_at("next")}")
+    expect second.text_at("items.0.file") == e and second.json_at("items.0.remove") == "[]"
+    expect second.text_at("items.0.id") != first.text_at("items.0.id")
+    expect second.json_at("next") == "null"
+  })
+}
