@@ -83,7 +83,7 @@ pub fn Amendment.applied_to(self, file: Timeline) -> Timeline? {
     for span in spans { voices.push(Voice { child, span }) }
   }
 
-  Timeline { ..file, voices }
+  Timeline { ..copy file, voices }
 }
 
 fn times(stretches: Stretches, child: Str) -> List<Span> { stretches.get(child) else [] }

@@ -1,7 +1,8 @@
-import server/scenarios { Reply, becomes_true, count_files_containing, kill, start }
+import tasks
+import server/scenarios { Reply, becomes_true, count_files_containing, kill, start, wait }
 import ./scenes {
   audio_of, child_json, correction_json, created, is_on_disk, join, log_in, outcome, passages_at,
-  Person, texts_at, with_server,
+  Person, texts_at, trickle, with_server,
 }
 
 with scenarios
@@ -216,5 +217,61 @@ test "staff can page through the corrections, oldest first" {
     expect second.text_at("items.0.file") == e and second.json_at("items.0.remove") == "[]"
     expect second.text_at("items.0.id") != first.text_at("items.0.id")
     expect second.json_at("next") == "null"
+  })
+}
+
+// Uploads an excerpt of F over a minute, and does something when it's half sent.
+fn cut_slowly(shelf: Shelf, meanwhile: fn()) -> Reply {
+  (reply, _) = tasks.all(
+    () => trickle(shelf.cora, "/excerpts?passage={shelf.f}:0-2000", "late", 60s),
+    () => {
+      wait(30s)
+      expect is_on_disk("late")
+      meanwhile()
+    },
+  )
+
+  reply
+}
+
+test "an upload that's under way gets the corrected notes" {
+  with_server(() => {
+    shelf = fill_shelf()
+    Shelf { cora, bo, cy, f, .. } = shelf
+    late = created(cut_slowly(shelf, () => { expect cora.correct(f, [cy]).status() == 200 }))
+    expect times(cora, late, bo) == "0-2000" and times(cora, late, cy) == "0-2000"
+  })
+}
+
+type Order = correction_first | erasure_first | source_deleted_first
+
+test "an upload that's under way is stopped if it turns out to have an erased child" {
+  with_server(() => {
+    shelf = fill_shelf()
+    Shelf { cora, rae, cy, r, f, .. } = shelf
+    order = each(Order.all)
+    reply = cut_slowly(shelf, () => {
+      if order is :erasure_first { expect rae.erase(cy).status() == 200 }
+      if order is :source_deleted_first { expect cora.delete(f).status() == 204 }
+      expect cora.correct(r, ["{cy}:17999-19000"]).status() == 200
+      if order is not :erasure_first { expect rae.erase(cy).status() == 200 }
+      expect becomes_true(2s, () => not is_on_disk("late"))
+    })
+
+    expect refusal(reply) == "409 child_erased"
+  })
+}
+
+test "an upload that's under way isn't stopped for a child who was corrected out of it" {
+  with_server(() => {
+    shelf = fill_shelf()
+    Shelf { cora, quinn, rae, bo, cy, r, f, .. } = shelf
+    reply = cut_slowly(shelf, () => {
+      expect cora.correct(r, ["{cy}:15000-19000"]).status() == 200
+      expect cora.correct(f, remove: [bo, cy]).status() == 200
+      expect quinn.erase(bo).status() == 200 and rae.erase(cy).status() == 200
+    })
+
+    expect cora.listed("/files") == [f, created(reply)]
   })
 }

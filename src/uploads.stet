@@ -207,27 +207,35 @@ fn receive(
   describe: pure fn(State, Str) -> Contents fails error.Error,
 ) {
   access.viewer_for(caller).require_staff()
-  watched = children_to_watch(database.state(), describe)
+  watched = watch(database.state(), describe)
   out.abort_unless(
     1s,
-    () => not any_is_erased(watched),
-    stream => save(caller, edit stream, request, title, watched, describe),
+    () => not any_is_erased(database.state(), watched),
+    stream => save(caller, edit stream, request, title, watched is not none, describe),
   ) catch e {
-    fail if any_is_erased(watched) { child_erased() } else { e }
+    fail if any_is_erased(database.state(), watched) { child_erased() } else { e }
   }
 }
 
-fn any_is_erased(children: Set<Text>) -> Bool {
-  children.any(child => database.state().is_erased(child))
+// Who was heard in an upload as it began, and how many corrections there had been. Its sources may
+// be gone by the time that it matters, so it can't just be described again.
+data Watched { timeline: Timeline, corrections_seen: Int }
+
+// There's nothing to watch in an upload that `save` will refuse unread, or answer as a repeat.
+fn watch(state: State, describe: pure fn(State, Str) -> Contents fails error.Error) -> Watched? {
+  Contents { timeline, .. } = describe(state, "") catch _ { return none }
+  if state.has_erased_child(timeline) { return none }
+  Watched { timeline, corrections_seen: state.corrections.size() }
 }
 
-// There are none for an upload that `save` will refuse unread, or answer as a repeat.
-fn children_to_watch(
-  state: State,
-  describe: pure fn(State, Str) -> Contents fails error.Error,
-) -> Set<Text> {
-  Contents { timeline, .. } = describe(state, "") catch _ { return Set() }
-  if state.has_erased_child(timeline) { Set() } else { timeline.children() }
+fn any_is_erased(state: State, watched: Watched?) -> Bool {
+  began = watched else return false
+  var heard = copy began.timeline
+  for row in state.corrections.all().from(began.corrections_seen) {
+    heard = row.value().amendment.applied_to(heard) else continue
+  }
+
+  state.has_erased_child(heard)
 }
 
 // `describe` is asked before the body is read, to refuse early. The state may change while a long
@@ -237,7 +245,7 @@ fn save(
   edit out: http.Stream,
   request: Request,
   title: Title,
-  watched: Set<Text>,
+  is_watched: Bool,
   describe: pure fn(State, Str) -> Contents fails error.Error,
 ) {
   media_type = media_type_of(request.header("content-type") else "")
@@ -252,7 +260,7 @@ fn save(
       access.writer_for(tx).require_staff()
       Contents { timeline, .. } = describe(state, "")
       refuse_erased(state, timeline)
-      if not watched.has_all(timeline.children()) {
+      if not is_watched {
         fail error.conflict("a source was restored just now, so try again", code: "source_changed")
       }
 
