@@ -3,8 +3,8 @@
 import sim
 import server/scenarios { Reply, kill, start, wait }
 import ./scenes {
-  audio_of, child_json, created, is_on_disk, join, Library, open_library, passages_at, Person,
-  with_server,
+  audio_of, child_json, created, is_on_disk, join, Library, open_library, outcome, passages_at,
+  Person, with_server,
 }
 
 const recording_length = 8
@@ -78,6 +78,111 @@ fn Model.cut(edit self) {
   @keep(reply, title, passages.size > 1, instants)
 }
 
+// Uploads a file's bytes again, as a recording of its own that may be noted as shorter or longer.
+fn Model.record_again(edit self) {
+  if @collection.is_empty() { return }
+  tape = copy @collection[pick(@collection.size)]
+  children = tape.children()
+  if children.is_empty() { return }
+
+  length = max(1, tape.instants.size - 1 + pick(3))
+  notes = children.keys().map(child => "&heard={@children[child]}").join("")
+  path = "/recordings?title={tape.title}&duration_ms={length}{notes}"
+  instants = List.filled_by(length, time => Instant { recording: "", time, children })
+  @keep(@library.val.upload(path, tape.title), tape.title, false, instants)
+}
+
+// A child, in one millisecond of a first recording.
+type Marks = Set<(Int, Text, Int)>
+
+fn Tape.corrected(self, added: Marks, removed: Marks) -> Tape {
+  var tape = copy self
+  for edit instant in tape.instants {
+    for child in 0..3 {
+      mark = (child, copy instant.recording, instant.time)
+      if removed.has(mark) { _ = instant.children.swap_remove(child) }
+      if added.has(mark) { instant.children.add(child) }
+    }
+  }
+
+  tape
+}
+
+// Makes up some entries for a file, and returns them with what they name in it and its copies.
+fn Model.pick_entries(self, named: Tape, count: Int) -> (List<Text>, Marks) {
+  var entries = List<Text>(), marks = Set<(Int, Text, Int)>()
+  for _ in 0..count {
+    (child, is_throughout) = (pick(3), pick(3) == 0)
+    (from, to) = if is_throughout {
+      (0, named.instants.size)
+    } else {
+      pick_span(named.instants.size)
+    }
+
+    entries.push(if is_throughout { @children[child] } else { "{@children[child]}:{from}-{to}" })
+    for tape in @uploaded.filter(it => @holds(it.id) and it.title == named.title) {
+      for time, instant in tape.instants {
+        if from <= time < to { marks.add((child, instant.recording, instant.time)) }
+      }
+    }
+  }
+
+  (entries, marks)
+}
+
+fn Model.correct(edit self) {
+  kept = @uploaded.filter(it => @holds(it.id))
+  if kept.is_empty() { return }
+  (named, adds) = (copy kept[pick(kept.size)], pick(3))
+  (add, added) = @pick_entries(named, adds)
+  (remove, removed) = @pick_entries(named, if adds == 0 { 1 + pick(3) } else { pick(3) })
+  previewed = @library.cora.preview(named.id, add, remove)
+  reply = @library.cora.correct(named.id, add, remove)
+  expect reply.status() == previewed.status() and reply.body == previewed.body
+
+  after = kept.map(it => it.corrected(added, removed))
+  going = after.filter(it => it.children().any(child => @erased.has(child)))
+  staying = after.filter(it => not going.has(it))
+  if staying.any(it => it.instants[0].recording == it.id and it.children().is_empty()) {
+    expect reply.text_at("error") == "no_child"
+    return
+  }
+
+  at_odds = staying.filter(one => {
+    after.any(other => other.title == one.title and other.children() != one.children())
+  })
+
+  if not at_odds.is_empty() {
+    expect reply.text_at("error") == "other_children"
+    expect at_odds.any(it => it.id == reply.text_at("file"))
+    return
+  }
+
+  changed = staying.filter(it => not kept.has(it))
+  expect outcome(reply) == (changed.map(it => it.id), going.map(it => it.id))
+  for at, tape in after {
+    if not kept[at].children().has_all(tape.children()) {
+      @consents.retain(((file, _)) => file != tape.id)
+    }
+
+    guardians = @guardians_in(tape).map(it => it.id)
+    @consents.retain(((file, giver)) => file != tape.id or guardians.has(giver))
+  }
+
+  gone = going.map(it => it.id)
+  amend(edit @uploaded, added, removed, [])
+  amend(edit @collection, added, removed, gone)
+  for edit snapshot in @snapshots { amend(edit snapshot.1, added, removed, gone) }
+  for child, edit tapes in @erased {
+    ids = (tapes + going.filter(it => it.children().has(child))).map(it => it.id)
+    tapes = @uploaded.filter(it => ids.has(it.id))
+  }
+}
+
+fn amend(edit tapes: List<Tape>, added: Marks, removed: Marks, gone: [Text]) {
+  tapes = tapes.filter(it => not gone.has(it.id)).map(it => it.corrected(added, removed))
+}
+
 fn Model.holds(self, id: Str) -> Bool {
   @collection.any(it => it.id == id) or @snapshots.any(((_, tapes)) => tapes.any(it => it.id == id))
 }
@@ -128,7 +233,7 @@ fn Model.ask_guardians(edit self) {
 }
 
 fn Model.step(edit self) {
-  match pick(20) {
+  match pick(27) {
     0..=2 => @record()
     3..=10 => @cut()
     11 | 12 => @snapshots.push((@library.cora.snapshot(), @collection))
@@ -136,6 +241,8 @@ fn Model.step(edit self) {
     14 => @delete_snapshot()
     15 | 16 => @delete_file()
     17 | 18 => @ask_guardians()
+    19 => @record_again()
+    20..=25 => @correct()
     else => @erase(pick(3))
   }
 
@@ -189,11 +296,33 @@ fn Model.check_reports(self) {
   }
 }
 
+fn Model.check_notes(self) {
+  for tape in @collection {
+    reply = @library.val.client.get("/files/{tape.id}")
+    var heard = List.filled(tape.instants.size, Set<Int>())
+    for at in 0..reply.int_at("heard.size") {
+      child = @children.find(reply.text_at("heard.{at}.child")) else panic("not a child")
+      for time in reply.int_at("heard.{at}.from_ms")..reply.int_at("heard.{at}.to_ms") {
+        heard[time].add(child)
+      }
+    }
+
+    expect heard == tape.instants.map(it => it.children)
+    for guardian in @guardians_in(tape) {
+      has_consented = guardian.client.get("/files/{tape.id}").json_at("you_consent") == "true"
+      expect has_consented == @consents.has((tape.id, guardian.id))
+    }
+  }
+}
+
 fn Model.check_all(self) {
+  @check_notes()
   @check_reports()
   @check_listening(@guardians[pick(3)][0])
   wait(2s)
-  for tape in @uploaded { expect is_on_disk(tape.title) == @holds(tape.id) }
+  for tape in @uploaded {
+    expect is_on_disk(tape.title) == @uploaded.any(it => it.title == tape.title and @holds(it.id))
+  }
 }
 
 test "the server agrees with a plain model" (_run: u32) with scenarios {
@@ -212,13 +341,13 @@ test "the server agrees with a plain model" (_run: u32) with scenarios {
     }
 
     for _ in 0..3 { model.record() }
-    for _ in 0..25 { model.step() }
+    for _ in 0..34 { model.step() }
     model.check_all()
 
     model.erase(pick(3))
     kill()
     start([])
-    for _ in 0..5 { model.step() }
+    for _ in 0..8 { model.step() }
     model.check_all()
   })
 }
