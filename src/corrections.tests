@@ -275,3 +275,88 @@ test "an upload that's under way isn't stopped for a child who was corrected out
     expect cora.listed("/files") == [f, created(reply)]
   })
 }
+
+test "a file that gains two erased children joins both reports, and one that was erased joins none" {
+  with_server(() => {
+    Shelf { cora, pat, rae, ann, cy, r, e, f, k, .. } = fill_shelf()
+    expect pat.erase(ann).status() == 200 and rae.erase(cy).status() == 200
+    expect outcome(cora.correct(e, remove: [ann])) == ([], [])
+    expect outcome(cora.correct(e, ["{ann}:0-1", "{cy}:3999-4000"])) == ([], [e])
+    expect pat.listed("/children/{ann}/erasure") == [r, e, k]
+    expect rae.listed("/children/{cy}/erasure") == [e] and cora.listed("/files") == [f]
+    expect cora.correct(e, remove: [ann, cy]).status() == 404
+  })
+}
+
+fn Person.with_key(self) -> Person {
+  Person { ..self, client: @client.with_header("idempotency-key", "k") }
+}
+
+test "a repeat under an idempotency key gets the first reply, and a preview uses up no key" {
+  with_server(() => {
+    Shelf { cora, cy, r, e, f, k, .. } = fill_shelf()
+    expect cora.with_key().preview(f, [cy]).status() == 200
+    expect outcome(cora.with_key().correct(f, [cy])) == ([r, e, f, k], [])
+    expect cora.correct(f, remove: [cy]).status() == 200
+
+    kill()
+    start([])
+    expect outcome(cora.with_key().correct(f, [cy])) == ([r, e, f, k], [])
+    expect cora.listed("/children/{cy}/files").is_empty() and cora.listed("/corrections").size == 2
+  })
+}
+
+test "whatever fails, a correction is all or nothing, and asking again finishes it" {
+  with_server(() => {
+    Shelf { cora, pat, ann, cy, e, f, .. } = fill_shelf()
+    expect pat.erase(ann).status() == 200
+    (add, is_keyed) = (["{ann}:1000-2000", copy cy], each(true, false))
+    sender = if is_keyed { cora.with_key() } else { cora }
+    reply = simulate(() => sender.correct(e, add))
+
+    is_done = not cora.listed("/corrections").is_empty()
+    expect is_done or reply.end is not :status(200)
+    expect cora.listed("/files") == if is_done { [f] } else { [e, f] }
+    expect times(cora, f, cy) == if is_done { "0-2000" } else { "" }
+
+    again = sender.correct(e, add)
+    if is_done and not is_keyed {
+      expect again.status() == 404
+    } else {
+      expect outcome(again) == ([f], [e])
+    }
+
+    expect count_files_containing("boreadstoad") == 0 and cora.listed("/corrections").size == 1
+    expect becomes_true(2s, () => not is_on_disk("boreadstoad"))
+    expect cora.listen(f).body == audio_of("ending")
+  })
+}
+
+test "a correction, an erasure and an upload at once leave no file that has the erased child" {
+  with_server(() => {
+    Shelf { cora, rae, cy, r, f, .. } = fill_shelf()
+    (corrected, erased, _) = simulate(only: [], () => {
+      tasks.all(
+        () => cora.correct(f, ["{cy}:0-1"]),
+        () => rae.erase(cy),
+        () => cora.excerpt("late", "{r}:16000-16001"),
+      )
+    })
+
+    expect corrected.status() == 200 and erased.status() == 200 and cora.listed("/files").is_empty()
+    expect becomes_true(2s, () => not is_on_disk("late"))
+  })
+}
+
+test "two corrections at once both take effect" {
+  with_server(() => {
+    Shelf { cora, ann, bo, cy, e, f, k, .. } = fill_shelf()
+    _ = simulate(only: [], () => {
+      tasks.all(() => cora.correct(f, [cy], [bo]), () => cora.correct(e, ["{ann}:3000-5000"]))
+    })
+
+    expect [ann, bo, cy].map(child => times(cora, k, child))
+      == ["0-5000 8000-10000", "5000-9000", "9000-11000"]
+    expect cora.listed("/corrections").size == 2
+  })
+}

@@ -51,7 +51,22 @@ test "a family can't tell which other family's files a compilation has, even fro
   })
 }
 
-type Event = registration | excerpt | deletion | erasure
+test "a family can't tell that the other child's times in its own file were corrected" {
+  set_time_limit(5m)
+  two_worlds.run(with_server, worlds => {
+    Library { cora, val, pat, ann, bo, .. } = open_library()
+    duet = created(val.record("duet", ["{ann}:10-20", "{bo}:20-40", "{ann}:0-10"]))
+    expect pat.consent(duet).status() == 204
+    _ = worlds.secretly(
+      owner: val.client,
+      outsiders: [pat.client],
+      () => cora.correct(duet, ["{bo}:5-15"], ["{bo}:30-35"]),
+    )
+    try_to_cut(pat, duet)
+  })
+}
+
+type Event = registration | excerpt | deletion | correction | erasure
 
 // Pat has Ann erased, and still has Di. Staff can see each of these events.
 test "a family can't tell what happens to another family's child or files" {
@@ -71,6 +86,7 @@ test "a family can't tell what happens to another family's child or files" {
       :registration => cora.client.post("/children", child_json("Cy", [quinn.id]))
       :excerpt => val.excerpt("dog", "{trio}:40-50")
       :deletion => cora.delete(of_bo)
+      :correction => cora.correct(of_bo, ["{bo}:10-12"])
       :erasure => quinn.erase(bo)
     })
 

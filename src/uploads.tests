@@ -105,7 +105,7 @@ test "stored audio may be uploaded again only with the same children" {
   })
 }
 
-test "a wrong note can be corrected once no snapshot has its file" {
+test "audio may be uploaded with other children once no snapshot has its file" {
   with_server(() => {
     Library { cora, val, ann, bo, .. } = open_library()
     wrong = created(val.record("frog", [bo]))
