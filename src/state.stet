@@ -148,7 +148,9 @@ pub fn State.is_erased(self, child: Str) -> Bool {
 }
 
 pub fn State.has_erased_child(self, heard: Timeline) -> Bool {
-  heard.voices.any(voice => @is_erased(voice.child))
+  claim result == any voice in heard.voices { @is_erased(voice.child) }
+
+  heard.children().any(child => @is_erased(child))
 }
 
 // Returns a kept file that has this audio, but not just these children. One of the two notes is
@@ -642,8 +644,8 @@ pub State is saved_state.Stored {
     proved require kept_none_is_heard
 
     // This takes three tests: that erased audio is noted, stays noted, and isn't let in again.
-    audio_is_noted = files.all_changes(before.files, (_, old_file, _) => {
-      file = old_file else return true
+    audio_is_noted = files.all_changes(before.files, (_, old_file, new_file) => {
+      (some(file), none) = (old_file, new_file) else return true
       is_newly_erased = gains_erased_child(before, after, file)
         or (after.has_erased_child(file.timeline) and not before.has_erased_child(file.timeline))
       erased_audio.has(file.audio.sha256) or not is_newly_erased

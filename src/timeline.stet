@@ -118,7 +118,12 @@ pub fn Timeline.has_several_children(self) -> Bool {
 pub fn Timeline.children(self) -> Set<Text> {
   claim every child: Text { result.has(child) == @includes(child) }
 
-  Set.of(@voices.map(voice => voice.child))
+  var found = Set<Text>()
+  for voice in @voices {
+    if not found.has(voice.child) { found.add(voice.child) }  // Most names then aren't copied.
+  }
+
+  found
 }
 
 pub fn Timeline.has_same_children(self, other: Timeline) -> Bool {

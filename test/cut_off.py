@@ -9,18 +9,32 @@ MIB = 1 << 20
 AUDIO_BYTES = 48 * MIB  # That's far more than the sockets' buffers hold.
 
 
-def erase_during_an_upload():
+def send_half(path):
     """The uploader sends half of the audio, and then goes quiet."""
-    cy = cora.register("Cy", pat)
     upload = connect()
     headers = cora.headers | {"Content-Length": str(16 * MIB)}
-    path = f"/recordings?title=t&duration_ms=9&heard={cy}"
     upload.request("POST", path, b"Cy reads" * MIB, headers)
     eventually(lambda: is_on_disk(b"Cy reads"), 30)
+    return upload
 
-    pat.call("POST", f"/children/{cy}/erasure")
+
+def stop_by_erasure(upload, child):
+    pat.call("POST", f"/children/{child}/erasure")
     eventually(lambda: not is_on_disk(b"Cy reads"), 10)
     assert upload.getresponse().status == 409
+
+
+def erase_during_an_upload():
+    cy = cora.register("Cy", pat)
+    stop_by_erasure(send_half(f"/recordings?title=t&duration_ms=9&heard={cy}"), cy)
+
+
+def correct_and_erase_during_an_upload():
+    bo, cy = cora.register("Bo", quinn), cora.register("Cy", pat)
+    source = cora.upload("/recordings", b"Bo reads", title="t", duration_ms=9, heard=bo)
+    upload = send_half(f"/excerpts?title=t&passage={source}:0-9")
+    correct(f"/files/{source}", add=[cy])
+    stop_by_erasure(upload, cy)
 
 
 class Download:
@@ -51,6 +65,10 @@ def set_role(member, role):
     cora.call("PUT", f"/members/{member.id}/role", {"role": role})
 
 
+def correct(file, **entries):
+    cora.call("POST", f"{file}/corrections", entries)
+
+
 def end_permission_during_downloads():
     val = Member("/join", "val")
     set_role(val, "volunteer")
@@ -59,6 +77,8 @@ def end_permission_during_downloads():
         "a new guardian": (pat, lambda it: set_guardians(it.bo, quinn, cora)),
         "the end of the guardianship": (pat, lambda it: set_guardians(it.ann, quinn)),
         "a deletion": (pat, lambda it: cora.call("DELETE", it.file)),
+        "a missed child": (pat, lambda it: correct(it.file, add=[cora.register("Di", val)])),
+        "a wrong child": (pat, lambda it: correct(it.file, remove=[it.ann])),
         "an erasure": (pat, lambda it: quinn.call("POST", f"/children/{it.bo}/erasure")),
         "a volunteer's dismissal": (val, lambda it: set_role(val, "family")),
     }
@@ -77,4 +97,5 @@ def end_permission_during_downloads():
 with running():
     cora, pat, quinn = Member("/login", "cora"), Member("/join", "pat"), Member("/join", "quinn")
     erase_during_an_upload()
+    correct_and_erase_during_an_upload()
     end_permission_during_downloads()

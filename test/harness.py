@@ -43,7 +43,7 @@ class Member:
 
     def open(self, method, path, body=None, headers={}):
         if isinstance(body, dict):
-            body, headers = json.dumps(body), {"Content-Type": "application/json"}
+            body, headers = json.dumps(body), headers | {"Content-Type": "application/json"}
         connection = connect()
         connection.request(method, path, body, self.headers | headers)
         return connection.getresponse()

@@ -74,10 +74,36 @@ def erase_the_most_intricate_files(cora, pat):
     assert sum(passage["to_ms"] - passage["from_ms"] for passage in remake["passages"]) == 1600
 
 
+def correct_the_most_intricate_files(cora, pat):
+    """Many copies of a compilation with as many parts as there can be, and the most entries."""
+    di, ed, flo = (cora.register(name, pat) for name in ["Di", "Ed", "Flo"])
+    beats = [f"{2 * n}-{2 * n + 1}" for n in range(400)]
+    solo = cora.upload("/recordings", b"solo", title="t", duration_ms=DAY, heard=di)
+    passages = [f"{solo}:{beat}" for beat in beats]
+    chopped = cora.upload("/compilations", b"chopped", title="t", passage=passages)
+    for _ in range(200):
+        busy = cora.upload("/compilations", b"busy", title="t", passage=[f"{chopped}:0-400"] * 5)
+    path = f"/files/{solo}/corrections"
+
+    crowd = [cora.register("Kid", pat) for _ in range(400)]
+    with timed("refusing 400 more children"):
+        assert cora.open("POST", path, {"add": crowd}).status == 422
+    with timed("correcting them with 400 entries"):
+        add, remove = ([f"{child}:{beat}" for beat in beats[::2]] for child in (ed, di))
+        assert len(cora.call("POST", path, {"add": add, "remove": remove})["changed"]) == 202
+    assert len(cora.call("GET", f"/files/{busy}")["heard"]) == 2000
+
+    pat.call("POST", f"/children/{flo}/erasure")
+    with timed("erasing them by a correction of one copy"):
+        reply = cora.call("POST", f"/files/{busy}/corrections", {"add": [flo], "remove": [di, ed]})
+    assert reply["changed"] == [] and len(reply["erased"]) == 202
+
+
 with running():
     cora, pat = Member("/login", "cora"), Member("/join", "pat")
     snapshot = erase_the_largest_file(cora, pat)
     erase_the_most_intricate_files(cora, pat)
+    correct_the_most_intricate_files(cora, pat)
 
 with running() as server:
     restored = cora.call("POST", f"/snapshots/{snapshot}/restore")
