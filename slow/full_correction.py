@@ -54,3 +54,12 @@ with running():
     assert pat.call("GET", f"/children/{cy}/erasure")["files_erased"] == FILES
     eventually(lambda: len(stored_files()) < 100, 600)
     assert not is_on_disk(b"Ann and Cy")
+
+with running():
+    def record(_):
+        return cora.upload("/recordings", b"same", title="t", duration_ms=1000, heard=ann)
+
+    with ThreadPoolExecutor(16) as pool:
+        copies = sorted(pool.map(record, range(FILES)))
+    reply = correct("adding 400 stretches to every copy", copies[0], add=stretches)
+    assert reply == {"changed": copies, "erased": []}

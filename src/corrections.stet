@@ -63,18 +63,11 @@ fn preview(_: Staff<Text>, request: Request, id: Str, new: NewCorrection) -> Res
 
 fn correct(caller: Staff<Text>, request: Request, id: Str, new: NewCorrection) -> Response {
   response = database.write(request, caller, (state, tx) => {
-    correction = Correction {
-      id: tx.new_id(),
-      file: id,
-      by: tx.user_id,
-      at: tx.now,
-      add: new.add,
-      remove: new.remove,
-      amendment: Frozen.of(amendment_of(state, id, new)),
-    }
-
+    amendment = Frozen.of(amendment_of(state, id, new))
+    NewCorrection { add, remove } = new
+    correction = Correction { id: tx.new_id(), file: id, by: tx.user_id, at: tx.now, add, remove }
     tx.allow_when_full()
-    reply(state.correct(correction) catch refusal { return refuse(refusal) })
+    reply(state.correct(correction, amendment) catch refusal { return refuse(refusal) })
   }) catch e {
     // This may be a retry, of a correction that erased the file and was then cut short.
     if e.status == 404 { finish_erasing(new) }
@@ -102,7 +95,7 @@ data CorrectionView is Json {
 }
 
 fn view(correction: Correction) -> CorrectionView {
-  Correction { id, file, by, at, add, remove, .. } = correction
+  Correction { id, file, by, at, add, remove } = correction
   CorrectionView { id, file, by, at, add, remove }
 }
 

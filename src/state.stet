@@ -63,8 +63,7 @@ pub data ErasedFile {
 // the consents, which a restore mustn't set back.
 pub data Snapshot { taken_at: Moment, taken_by: Text, files: Frozen<Set<Text>> }
 
-// `add` and `remove` are as they were sent. `amendment` is what they came to in the first
-// recordings, which an upload that was already arriving has to catch up with.
+// `add` and `remove` are as they were sent.
 pub data Correction {
   id: Text,
   file: Text,
@@ -72,7 +71,6 @@ pub data Correction {
   at: Moment,
   add: List<Text>,
   remove: List<Text>,
-  amendment: Frozen<Amendment>,
 }
 
 pub data FileIndexes { child: store.Index<Text>, sha256: store.Index<Text> }
@@ -104,6 +102,9 @@ pub type State {
   pub erased_audio: store.Table<Text, ()> = store.Table(),
   // Those that changed or erased a file, numbered from 0 in the order that they were made.
   pub corrections: store.Table<Int, Correction> = store.Table(),
+  // What each of those since the start came to in the first recordings, so that an upload that was
+  // already arriving can catch up. With many copies of a file, it's too large for a saved row.
+  pub amendments: store.Table<Int, Frozen<Amendment>, store.Unsaved> = store.Table(),
 }
 
 pub State is store.Tables
@@ -427,14 +428,16 @@ pub fn State.erase(edit self, child: Str, now: Moment) {
 
 // Corrects every file that plays the correction's moments, even one that only a snapshot has. It
 // fails with a `plans.Refusal`, or returns what it did.
-pub fn State.correct(edit self, correction: Correction) -> Plan {
-  plan = plans.plan(self, correction.amendment)
+pub fn State.correct(edit self, correction: Correction, amendment: Frozen<Amendment>) -> Plan {
+  plan = plans.plan(self, amendment)
   if plan.changed.is_empty() and plan.erased.is_empty() { return plan }
 
-  @amend_reports(correction.amendment)
+  @amend_reports(amendment)
   for id, timeline in plan.changed { @renote(id, timeline) }
   for id, timeline in plan.erased { @erase_late(id, timeline) }
-  @corrections.insert(@corrections.size(), correction)
+  number = @corrections.size()
+  @corrections.insert(number, correction)
+  @amendments.put(number, amendment)
   plan
 }
 
@@ -472,16 +475,17 @@ fn State.erase_late(edit self, id: Str, timeline: Frozen<Timeline>) {
   @destroy(id, audio)
 }
 
-// Returns the correction that a change makes, if it makes one.
-fn correction_between(before: State, after: State) -> Correction? {
+// Whether a change adds to the list of corrections.
+fn is_correction(before: State, after: State) -> Bool {
   number = before.corrections.size()
-  if before.corrections.has(number) { none } else { after.corrections.get(number) }
+  after.corrections.has(number) and not before.corrections.has(number)
 }
 
 // Whether the change is a correction that shows an erased child to be in this file.
 fn gains_erased_child(before: State, after: State, file: AudioFile) -> Bool {
-  correction_between(before, after) is some(correction)
-    and correction.amendment.adds_to(file.timeline, child => after.is_erased(child))
+  is_correction(before, after)
+    and after.amendments.get(before.corrections.size()) is some(amendment)
+    and amendment.adds_to(file.timeline, child => after.is_erased(child))
 }
 
 fn is_taken_by_erasure(before: State, after: State, id: Str) -> Bool {
@@ -536,12 +540,12 @@ pub State is saved_state.Stored {
       erased_files: _,
       erased_audio,
       corrections,
+      amendments: _,
     } = after
 
-    is_correction = correction_between(before, after) is not none
     files_are_fixed = files.all_changes(before.files, (_, old_file, new_file) => {
       (some(was), some(file)) = (old_file, new_file) else return true
-      is_correction and file.differs_only_in_voices(was)
+      is_correction(before, after) and file.differs_only_in_voices(was)
     })
 
     kept_files_are_fixed = tx.keeps_rule(
@@ -738,6 +742,9 @@ pub State is saved_state.Stored {
     only_coordinators_snapshot =
       snapshots.all_changes(before.snapshots, (_, _, _) => is_coordinator)
     tx.guard_rule("only a coordinator takes or deletes a snapshot", only_coordinators_snapshot)
-    tx.guard_rule("only a coordinator makes a correction", is_coordinator or not is_correction)
+    tx.guard_rule(
+      "only a coordinator makes a correction",
+      is_coordinator or not is_correction(before, after),
+    )
   }
 }

@@ -58,20 +58,16 @@ test "only a coordinator says who a child's guardians are" {
   expect broken_rule("pat", :family, add_guardian) == rule
 }
 
-// A correction of the whole of a child's recording.
-fn correction_of(of: Str, add: [Text], remove: [Text]) -> Correction {
-  whole = Span { from: 0, to: 9 }
-  named = [recording_of(of).timeline]
-  amendment = Frozen.of(Amendment {
-    added: amendments.moments_of(named, add.map(child => Voice { child, span: whole })),
-    removed: amendments.moments_of(named, remove.map(child => Voice { child, span: whole })),
-  })
-
-  Correction { id: "c", file: of, by: "cora", at: Moment.epoch(), add, remove, amendment }
+fn correction_of(file: Str, add: [Text], remove: [Text]) -> Correction {
+  Correction { id: "c", file, by: "cora", at: Moment.epoch(), add, remove }
 }
 
-fn correct(edit state: State, of: Str, add: [Text], remove: [Text] = []) {
-  _ = state.correct(correction_of(of, add, remove)) catch _ { panic("it was refused") }
+// Adds children to the whole of a child's recording.
+fn correct(edit state: State, of: Str, add: [Text]) {
+  voices = add.map(child => Voice { child, span: Span { from: 0, to: 9 } })
+  added = amendments.moments_of([recording_of(of).timeline], voices)
+  amendment = Frozen.of(Amendment { added, removed: Map() })
+  _ = state.correct(correction_of(of, add, []), amendment) catch _ { panic("it was refused") }
 }
 
 fn add_ann(edit state: State) { correct(edit state, "bo", ["ann"]) }
