@@ -1,5 +1,5 @@
 // What a correction says of the first recordings, and what that does to a file that plays them.
-import ./timeline { Span, Timeline, Voice }
+import ./timeline { Origin, Span, Timeline, Voice }
 
 // Stretches of first recordings, by recording and in its own times.
 pub type Moments = Map<Text, List<Voice>>
@@ -9,21 +9,29 @@ pub data Amendment { added: Moments, removed: Moments }
 
 // Returns the moments that these files play during these stretches, as far as each file lasts.
 pub fn moments_of(files: [Frozen<Timeline>], stretches: [Voice]) -> Moments {
-  var moments = Map<Text, List<Voice>>()
-  for Voice { child, span: stretch } in stretches {
-    var traced = Map<Text, List<Span>>()
-    for file in files {
-      for part in file.trace(stretch) { traced.get_or_insert(part.file, []).push(part.span) }
-    }
-
-    // A moment that's played many times is listed once.
-    for recording, spans in traced {
-      edit voices = moments.get_or_insert(recording, [])
-      for span in joined(spans) { voices.push(Voice { child, span }) }
+  var by_recording = Map<Text, List<Origin>>()
+  for file in files {
+    for origin in file.origins {
+      by_recording.get_or_insert(origin.passage.file, []).push(origin)
     }
   }
 
+  var moments = Map<Text, List<Voice>>()
+  for recording, origins in by_recording { moments[recording] = traced(origins, stretches) }
   moments
+}
+
+// Returns what the stretches come to in the one recording that these origins are from.
+fn traced(origins: [Origin], stretches: [Voice]) -> List<Voice> {
+  var found = List<Voice>()
+  for stretch in stretches {
+    spans = origins.filter_map(it => stretch.span.carried(it.played(), it.passage.span.from))
+
+    // A moment that's played many times is listed once.
+    for span in joined(spans) { found.push(Voice { child: stretch.child, span }) }
+  }
+
+  found
 }
 
 // Returns the time that the spans cover, in order and in as few stretches as can be.

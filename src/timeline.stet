@@ -64,6 +64,9 @@ pub data Voice { child: Text, span: Span }
 // A passage of a first recording, which a file plays from its own time `at`.
 pub data Origin { passage: Passage, at: Ms }
 
+// When the file plays it.
+pub fn Origin.played(self) -> Span { Span { from: @at, to: @at + @passage.span.length() } }
+
 // Whether this has the whole of a passage of its recording, and plays it between these times.
 pub spec fn Origin.plays_within(self, part: Passage, from: Int, to: Int) -> Bool {
   shift = @at - @passage.span.from
@@ -93,10 +96,9 @@ pub fn Timeline.trace(self, span: Span) -> List<Passage> {
 
   var passages = List<Passage>()
   passed = @origins.partition_point(it => it.at + it.passage.span.length() <= span.from)
-  for Origin { passage, at } in @origins[passed..] {
-    played = Span { from: at, to: at + passage.span.length() }
-    recorded = span.carried(played, passage.span.from) else break
-    passages.push(Passage { file: passage.file, span: recorded })
+  for origin in @origins[passed..] {
+    recorded = span.carried(origin.played(), origin.passage.span.from) else break
+    passages.push(Passage { file: origin.passage.file, span: recorded })
   }
 
   passages
