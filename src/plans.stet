@@ -1,27 +1,144 @@
 // Works out what a correction would do to the kept files, or why it can't be made.
 import ./amendments { Amendment }
-import ./state { State }
+import ./state { AudioFile, State }
 import ./timeline { Timeline }
+
+pub type Timelines = Map<Text, Frozen<Timeline>>  // By file.
 
 // The corrected timelines of the files that would stay, and of those that would be erased. Each
 // map is oldest first, and neither has a file whose notes would be as they were.
-pub data Plan { changed: Map<Text, Frozen<Timeline>>, erased: Map<Text, Frozen<Timeline>> }
+pub data Plan { changed: Timelines, erased: Timelines }
 
 pub type Refusal = no_child | too_many_parts | other_children(file: Text)
 
+// Whether every kept file is corrected just as the amendment says, and is to be erased just if it
+// would then have an erased child.
+pub spec fn Plan.follows(self, state: State, amendment: Amendment) -> Bool {
+  every id: Text {
+    if state.files.row(id) is some(file) {
+      @is_right_for(state, amendment, id, file)
+    } else {
+      not @reaches(id)
+    }
+  }
+}
+
+spec fn Plan.reaches(self, id: Text) -> Bool { @changed.has(id) or @erased.has(id) }
+
+spec fn Plan.is_right_for(
+  self,
+  state: State,
+  amendment: Amendment,
+  id: Text,
+  file: AudioFile,
+) -> Bool {
+  match (@changed.get(id), @erased.get(id)) {
+    (none, none) => amendment.turns(file.timeline, file.timeline)
+    (some(kept), none) => amendment.turns(file.timeline, kept)
+      and not state.hears_erased_child(kept)
+      and (file.kind is not :recording or kept.voices.size > 0)
+      and kept.voices.size <= 2_000
+    (none, some(gone)) => amendment.turns(file.timeline, gone) and state.hears_erased_child(gone)
+    else => false
+  }
+}
+
+pub spec fn same_children(one: Timeline, other: Timeline) -> Bool {
+  every child: Text { one.includes(child) == other.includes(child) }
+}
+
+// Whether no file would stay while a copy is erased, unless those bytes were erased already.
+pub spec fn Plan.erases_whole_copies(self, state: State) -> Bool {
+  every id: Text {
+    every other: Text {
+      if state.files.row(id) is some(file)
+          and state.files.row(other) is some(twin)
+          and file.audio.sha256 == twin.audio.sha256
+          and @erased.has(other) {
+        @erased.has(id) or state.erased_audio.row(file.audio.sha256) is not none
+      }
+    }
+  }
+}
+
+// Whether the copies that would stay, and have the same children, would still have.
+pub spec fn Plan.keeps_copies_alike(self, state: State) -> Bool {
+  every id: Text {
+    every other: Text {
+      if state.files.row(id) is some(file)
+          and state.files.row(other) is some(twin)
+          and file.audio.sha256 == twin.audio.sha256
+          and not @erased.has(id)
+          and not @erased.has(other)
+          and same_children(file.timeline, twin.timeline) {
+        same_children(@changed.get(id) else file.timeline, @changed.get(other) else twin.timeline)
+      }
+    }
+  }
+}
+
+// Whether a file would be erased just if an erased child is added to a moment that it plays.
+pub spec fn Plan.erases_fairly(self, state: State, amendment: Amendment) -> Bool {
+  every id: Text {
+    if state.files.row(id) is some(file) and not state.hears_erased_child(file.timeline) {
+      @erased.has(id) == any child: Text {
+        state.is_erased(child) and amendment.adds(child, file.timeline)
+      }
+    }
+  }
+}
+
+proof fn follower_erases_fairly(made: Plan, state: State, amendment: Amendment) {
+  require made.follows(state, amendment)
+  claim made.erases_fairly(state, amendment)
+
+  prove every id: Text {
+    if state.files.row(id) is some(file) and not state.hears_erased_child(file.timeline) {
+      made.erased.has(id) == any child: Text {
+        state.is_erased(child) and amendment.adds(child, file.timeline)
+      }
+    }
+  } by {
+    if state.files.row(id) is some(file) {
+      amendments.gains_just_the_added(
+        amendment,
+        file.timeline,
+        made.erased.get(id) else made.changed.get(id) else file.timeline,
+      )
+    }
+  }
+}
+
 pub fn plan(state: State, amendment: Amendment) -> Plan {
+  claim if succeeds {
+    result.follows(state, amendment) and result.erases_fairly(state, amendment)
+  }
+
+  claim if succeeds {
+    result.erases_whole_copies(state) and result.keeps_copies_alike(state)
+  }
+
   var made = Plan { changed: Map(), erased: Map() }, has_too_many_parts = false
-  for row in state.files.all() {
-    file = row.value()
+  ids = state.files.all().keys()
+  for done, id in ids {
+    invariant every other: Text {
+      if ids[..done].has(other) and state.files.row(other) is some(file) {
+        has_too_many_parts or made.is_right_for(state, amendment, other, file)
+      } else {
+        not made.reaches(other)
+      }
+    }
+
+    file = state.files.get(id) else panic("the key was just listed")
     amended = amendment.applied_to(file.timeline) else continue
     if state.has_erased_child(amended) {
-      made.erased[row.key()] = Frozen.of(amended)
+      made.erased[id] = Frozen.of(amended)
     } else if file.kind is :recording and amended.voices.is_empty() {
       fail Refusal.no_child
     } else if amended.has_too_many_parts() {
       has_too_many_parts = true  // A later file's `no_child` would come first.
     } else {
-      made.changed[row.key()] = Frozen.of(amended)
+      made.changed[id] = Frozen.of(amended)
     }
   }
 
@@ -30,21 +147,74 @@ pub fn plan(state: State, amendment: Amendment) -> Plan {
     fail Refusal.other_children(id)
   }
 
+  proof follower_erases_fairly(made, state, amendment)
   made
+}
+
+// Returns the hashes of these files' audio, each once.
+fn hashes_of(state: State, files: Timelines) -> List<Text> {
+  claim every id: Text {
+    if files.has(id) and state.files.row(id) is some(file) { result.has(file.audio.sha256) }
+  }
+
+  Set.of(files.keys().filter_map(id => state.files.get(id)?.audio.sha256)).keys()
+}
+
+// Returns the files that have this audio and would stay, oldest first.
+fn Plan.staying(self, state: State, hash: Text) -> List<Text> {
+  claim every id: Text {
+    result.has(id)
+      == (state.files.row(id) is some(file) and file.audio.sha256 == hash and not @erased.has(id))
+  }
+
+  state.files.all_with_key(it => it.sha256, hash).keys().filter(id => not @erased.has(id))
 }
 
 // Returns a file that would stay, though its bytes would be newly erased.
 fn Plan.copy_of_erased(self, state: State) -> Text? {
-  var hashes = Set<Text>()
-  for row in state.files.all() {
-    if @erased.has(row.key()) { hashes.add(row.value().audio.sha256) }
+  claim if result is none { @erases_whole_copies(state) }
+
+  hashes = hashes_of(state, @erased)
+  for done, hash in hashes {
+    invariant every id: Text {
+      if state.files.row(id) is some(file) and hashes[..done].has(file.audio.sha256) {
+        @erased.has(id) or state.erased_audio.row(file.audio.sha256) is not none
+      }
+    }
+
+    if state.erased_audio.has(hash) { continue }
+    if @staying(state, hash).first() is some(id) { return id }
   }
 
-  for row in state.files.all() {
-    hash = row.value().audio.sha256
-    if hashes.has(hash) and not @erased.has(row.key()) and not state.erased_audio.has(hash) {
-      return row.key()
+  none
+}
+
+// Returns one of two files that have the same bytes, and would stop having the same children.
+fn Plan.copy_that_parts(self, state: State) -> Text? {
+  claim if result is none { @keeps_copies_alike(state) }
+
+  hashes = hashes_of(state, @changed)
+  for done, hash in hashes {
+    invariant every id: Text {
+      every other: Text {
+        if state.files.row(id) is some(file)
+            and state.files.row(other) is some(twin)
+            and file.audio.sha256 == twin.audio.sha256
+            and hashes[..done].has(file.audio.sha256)
+            and not @erased.has(id)
+            and not @erased.has(other)
+            and same_children(file.timeline, twin.timeline) {
+          same_children(@changed.get(id) else file.timeline, @changed.get(other) else twin.timeline)
+        }
+      }
     }
+
+    copies = @staying(state, hash).map(id => {
+      before = state.files.get(id)?.timeline else panic("the index only has files that are there")
+      Stayer { id, before, after: @changed.get(id) else before }
+    })
+
+    if first_to_part(copies) is some(id) { return id }
   }
 
   none
@@ -53,24 +223,27 @@ fn Plan.copy_of_erased(self, state: State) -> Text? {
 // A file that would stay, with its timeline before and after.
 data Stayer { id: Text, before: Frozen<Timeline>, after: Frozen<Timeline> }
 
-// Returns one of two files that have the same bytes, and would stop having the same children. If
-// one of them would keep its children, it's that one.
-fn Plan.copy_that_parts(self, state: State) -> Text? {
-  // Each file is compared with the first that had the same bytes and children. Only data from an
-  // earlier release has several of those for one hash.
-  var firsts = Map<Text, List<Stayer>>()
-  for row in state.files.all() {
-    (id, file) = (row.key(), row.value())
-    if @erased.has(id) { continue }
-    stayer = Stayer { id, before: file.timeline, after: @changed.get(id) else file.timeline }
-    edit copies = firsts.get_or_insert(file.audio.sha256, [])
-    first = copies.first_where(it => it.before.has_same_children(stayer.before)) else {
-      copies.push(stayer)
-      continue
+spec fn stay_alike(one: Stayer, other: Stayer) -> Bool {
+  if same_children(one.before, other.before) { same_children(one.after, other.after) }
+}
+
+// If one of the two that part would keep its children, this returns that one.
+fn first_to_part(copies: [Stayer]) -> Text? {
+  claim if result is none {
+    every one in copies {
+      every other in copies { stay_alike(one, other) }
+    }
+  }
+
+  for done, next in copies {
+    invariant every one in copies[..done] {
+      every other in copies[..done] { stay_alike(one, other) }
     }
 
-    if not first.after.has_same_children(stayer.after) {
-      return if first.after.has_same_children(first.before) { first.id } else { id }
+    // This is the very first, except in data from an earlier release.
+    first = copies[..done].first_where(it => it.before.has_same_children(next.before)) else continue
+    if not first.after.has_same_children(next.after) {
+      return if first.after.has_same_children(first.before) { first.id } else { next.id }
     }
   }
 

@@ -1,10 +1,12 @@
 // The stored data, and the rules that every change to it has to pass.
+part correcting
+
 import json { Json }
 import server/attachments
 import server/saved_state { Tx }
 import server/store
 import ./amendments { Amendment }
-import ./plans { Plan }
+import ./plans { Plan, Timelines }
 import ./roles { Role }
 import ./timeline { Passage, Timeline }
 
@@ -40,7 +42,12 @@ pub data AudioFile {
 }
 
 fn AudioFile.has_child_beyond(self, other: AudioFile) -> Bool {
-  not other.timeline.children().has_all(@timeline.children())
+  claim result == any child: Text {
+    @timeline.includes(child) and not other.timeline.includes(child)
+  }
+
+  known = other.timeline.children()
+  @timeline.voices.any(voice => not known.has(voice.child))
 }
 
 fn AudioFile.differs_only_in_voices(self, other: AudioFile) -> Bool {
@@ -148,9 +155,14 @@ pub fn State.is_erased(self, child: Str) -> Bool {
   @children.get(child)?.status is some(:erased(_))
 }
 
-pub fn State.has_erased_child(self, heard: Timeline) -> Bool {
-  claim result == any voice in heard.voices { @is_erased(voice.child) }
+pub spec fn State.hears_erased_child(self, heard: Timeline) -> Bool {
+  any voice in heard.voices { @is_erased(voice.child) }
+}
 
+pub fn State.has_erased_child(self, heard: Timeline) -> Bool {
+  claim result == @hears_erased_child(heard)
+
+  prove every voice in heard.voices { heard.includes(voice.child) }
   heard.children().any(child => @is_erased(child))
 }
 
@@ -255,6 +267,8 @@ pub fn State.shelve(edit self, id: Str) {
   claim every key: (Text, Text) {
     @consents.row(key) == if key.0 == id { none } else { (old @consents).row(key) }
   }
+
+  claim @collection.row(id) is none and @collection.differs_only_at(old @collection, id)
 
   @collection.remove(id)
   _ = @consents.remove_range(:under(id))
@@ -426,55 +440,6 @@ pub fn State.erase(edit self, child: Str, now: Moment) {
   }
 }
 
-// Corrects every file that plays the correction's moments, even one that only a snapshot has. It
-// fails with a `plans.Refusal`, or returns what it did.
-pub fn State.correct(edit self, correction: Correction, amendment: Frozen<Amendment>) -> Plan {
-  plan = plans.plan(self, amendment)
-  if plan.changed.is_empty() and plan.erased.is_empty() { return plan }
-
-  @amend_reports(amendment)
-  for id, timeline in plan.changed { @renote(id, timeline) }
-  for id, timeline in plan.erased { @erase_late(id, timeline) }
-  number = @corrections.size()
-  @corrections.insert(number, correction)
-  @amendments.put(number, amendment)
-  plan
-}
-
-// A remake is worked out from who was heard when in the erased compilation.
-fn State.amend_reports(edit self, amendment: Amendment) {
-  for key in @erased_files.all().keys() {
-    erased = @erased_files.get(key) else panic("the key was just listed")
-    amended = amendment.applied_to(erased.timeline) else continue
-    @erased_files.put(key, ErasedFile { ..erased, timeline: Frozen.of(amended) })
-  }
-}
-
-// Gives a file its corrected timeline, and ends the consents that no longer stand.
-fn State.renote(edit self, id: Str, timeline: Frozen<Timeline>) {
-  was = @files.get(id) else panic("a plan only has files that are there")
-  file = AudioFile { ..was, timeline }
-  has_gained = file.has_child_beyond(was)
-  for key in @consents.keys_in(:under(id)) {
-    if has_gained or not @is_guardian_in(key.1, file) { @consents.remove(key) }
-  }
-
-  @files.put(id, file)
-}
-
-// Does to a file what the erasures of its children would have done, had it been noted like this.
-fn State.erase_late(edit self, id: Str, timeline: Frozen<Timeline>) {
-  AudioFile { kind, uploaded_at, audio, passages, .. } =
-    @files.get(id) else panic("a plan only has files that are there")
-  for child in timeline.children() {
-    if @is_erased(child) {
-      @erased_files.put((child, id), ErasedFile { kind, uploaded_at, passages, timeline })
-    }
-  }
-
-  @destroy(id, audio)
-}
-
 // Whether a change adds to the list of corrections.
 fn is_correction(before: State, after: State) -> Bool {
   number = before.corrections.size()
@@ -483,9 +448,21 @@ fn is_correction(before: State, after: State) -> Bool {
 
 // Whether the change is a correction that shows an erased child to be in this file.
 fn gains_erased_child(before: State, after: State, file: AudioFile) -> Bool {
+  claim result == is_shown_an_erased_child(before, after, file)
+
   is_correction(before, after)
     and after.amendments.get(before.corrections.size()) is some(amendment)
     and amendment.adds_to(file.timeline, child => after.is_erased(child))
+}
+
+spec fn is_shown_an_erased_child(before: State, after: State, file: AudioFile) -> Bool {
+  number = before.corrections.size()
+  before.corrections.row(number) is none
+    and after.corrections.row(number) is not none
+    and after.amendments.row(number) is some(amendment)
+    and any child: Text {
+      after.is_erased(child) and amendment.adds(child, file.timeline)
+    }
 }
 
 fn is_taken_by_erasure(before: State, after: State, id: Str) -> Bool {
@@ -496,7 +473,7 @@ fn is_taken_by_erasure(before: State, after: State, id: Str) -> Bool {
 pub spec fn State.is_valid(self) -> Bool {
   every id: Text {
     match @files.row(id) {
-      some(file) => not @has_erased_child(file.timeline)
+      some(file) => not @hears_erased_child(file.timeline)
       none => @collection.row(id) is none
     }
   }
@@ -563,7 +540,7 @@ pub State is saved_state.Stored {
 
     consent_is_informed = files.all_changes(before.files, (id, old_file, new_file) => {
       (some(was), some(file)) = (old_file, new_file) else return true
-      consents.count_under(id) == 0 or not file.has_child_beyond(was)
+      consents.keys_in(:under(id)).first() is none or not file.has_child_beyond(was)
     })
 
     kept_consent_is_informed =
@@ -717,7 +694,7 @@ pub State is saved_state.Stored {
       proved require if before.is_clear_of_erased_audio() { after.is_clear_of_erased_audio() }
       proved require every id: Text {
         if before.files.row(id) is some(file) and files.row(id) is none and after.is_held(id) {
-          after.has_erased_child(file.timeline) or gains_erased_child(before, after, file)
+          after.hears_erased_child(file.timeline) or is_shown_an_erased_child(before, after, file)
         }
       }
     }

@@ -35,16 +35,27 @@ pub fn parse_span(text: Str) -> Span? {
   if from < to { Span { from, to } } else { none }
 }
 
+pub spec fn covers(spans: [Span], time: Int) -> Bool {
+  any span in spans { span.from <= time < span.to }
+}
+
 // Returns the stretches of the first `duration` that none of the spans touches, in order.
 pub fn gaps(spans: [Span], duration: Ms) -> List<Span> {
   claim every gap in result {
     gap.to <= duration and every span in spans { span.to <= gap.from or gap.to <= span.from }
   }
 
+  claim every time: Int {
+    covers(result, time) == (0 <= time < duration and not covers(spans, time))
+  }
+
   var found = List<Span>(), from: Ms = 0
   in_order = spans.sorted_by(it => it.from)
   for done, span in in_order {
     invariant every earlier in in_order[..done] { earlier.to <= from }
+    invariant every time: Int {
+      if 0 <= time < min(from, duration) { covers(found, time) or covers(in_order[..done], time) }
+    }
 
     to = min(span.from, duration)
     if from < to { found.push(Span { from, to }) }
@@ -139,9 +150,11 @@ spec fn Voice.is_of(self, child: Text, time: Int) -> Bool {
   @child == child and @span.from <= time < @span.to
 }
 
-pub spec fn Timeline.hears_at(self, child: Text, time: Int) -> Bool {
-  any voice in @voices { voice.is_of(child, time) }
+pub spec fn hears(voices: [Voice], child: Text, time: Int) -> Bool {
+  any voice in voices { voice.is_of(child, time) }
 }
+
+pub spec fn Timeline.hears_at(self, child: Text, time: Int) -> Bool { hears(@voices, child, time) }
 
 // A passage, with the timeline of the file that it's cut from.
 pub data Cut { source: Frozen<Timeline>, span: Span }
