@@ -64,15 +64,7 @@ fn origins_by_recording(files: [Frozen<Timeline>]) -> Map<Text, List<Origin>> {
   }
 
   var groups = Map<Text, List<Origin>>()
-  for done, file in files {
-    invariant every recording: Text {
-      every origin: Origin {
-        lists(groups, recording, origin)
-          == (origin.passage.file == recording
-            and any earlier in files[..done] { earlier.origins.has(origin) })
-      }
-    }
-
+  for file in files {
     spec before = groups
     for at, next in file.origins {
       invariant every recording: Text {
@@ -100,14 +92,7 @@ fn traced(origins: [Origin], stretches: [Voice]) -> List<Voice> {
   }
 
   var found = List<Voice>()
-  for done, stretch in stretches {
-    invariant every child: Text {
-      every moment: Int {
-        hears(found, child, moment)
-          == any origin in origins { plays_during(origin, moment, stretches[..done], child) }
-      }
-    }
-
+  for stretch in stretches {
     add_voices(edit found, stretch.child, recorded_during(origins, stretch.span))
   }
 
@@ -190,13 +175,7 @@ fn played_in(file: Timeline, moments: Moments) -> Stretches {
   }
 
   var found = Map<Text, List<Span>>()
-  for done, origin in file.origins {
-    invariant every child: Text {
-      every time: Int {
-        has_at(found, child, time) == is_named_at(file.origins[..done], moments, child, time)
-      }
-    }
-
+  for origin in file.origins {
     voices = moments.get(origin.passage.file) else continue
     add_carried(edit found, voices, origin.passage.span, origin.at)
   }
@@ -215,16 +194,7 @@ fn add_carried(edit stretches: Stretches, voices: [Voice], taken: Span, at: Ms) 
     }
   }
 
-  for done, voice in voices {
-    invariant every child: Text {
-      every time: Int {
-        moment = taken.from + time - at
-        has_at(stretches, child, time)
-          == (has_at(old stretches, child, time)
-            or (taken.from <= moment < taken.to and hears(voices[..done], child, moment)))
-      }
-    }
-
+  for voice in voices {
     span = voice.span.carried(taken, at) else continue
     add_stretch(edit stretches, voice.child, span)
   }

@@ -148,7 +148,6 @@ fn State.renote_all(edit self, changed: Timelines) {
   }
 
   for next, timeline in changed {
-    invariant identical(@children, old @children)
     invariant every id: Text {
       if _rest.has(id) {
         identical(@files.row(id), (old @files).row(id))
@@ -188,7 +187,6 @@ fn State.end_strangers_consents(edit self, id: Str, file: AudioFile) {
 
   given = @consents.keys_in(:under(id))
   for done, next in given {
-    invariant identical(@children, old @children)
     invariant every key: (Text, Text) {
       is_stranger = every voice in file.timeline.voices {
         not (old self).is_guardian_of(key.1, voice.child)
@@ -230,7 +228,6 @@ fn State.erase_late(edit self, erased: Timelines) {
   }
 
   for next, timeline in erased {
-    invariant identical(@children, old @children)
     invariant every key: (Text, Text) {
       if (old self).joins_report(erased, key) and not _rest.has(key.1) {
         identical(@erased_files.row(key)?.timeline, erased.get(key.1))
@@ -282,7 +279,6 @@ fn State.add_to_reports(edit self, id: Str, erased: ErasedFile) {
 
   children = erased.timeline.children().keys()
   for done, child in children {
-    invariant identical(@children, old @children)
     invariant every key: (Text, Text) {
       if key.1 == id and children[..done].has(key.0) and (old self).is_erased(key.0) {
         identical(@erased_files.row(key), some(erased))
