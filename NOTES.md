@@ -1,11 +1,15 @@
 # Notes
 
 ## Open questions about the spec
-- **What if copies block a correction from both sides?** Only the named file's copies are corrected
-  with it. Say that a recording and a clip of it were each uploaded twice, and the second clip was
-  said to come from some third file. Giving a child to either pair then gets 409 `other_children`
-  for the other, even if the child is erased. A coordinator has to delete a copy first, and the
-  snapshots that have it. The alternative is to carry a correction on through every copy.
+- **Should a family's `waiting_for` have other families' children?** The ticket asks for an entry
+  for each child in the file, but rule 8 forbids telling a family who they are. So a family gets
+  only its own children's entries, and its list can be empty while the file isn't shareable. Staff
+  get them all.
+- **Should a consent last while its giver is still a guardian of another child in the file?** It
+  now does, since the ticket's case 4 needs that: pat stops being Bo's guardian, is still Ann's, and
+  isn't waited for. Before, that ended pat's consent, and the case would have ended with Ann (pat)
+  and Bo (quinn). The ticket also says that who may hear a file stays as it is, and such a file can
+  now be shared without pat being asked again.
 
 ## Rules that must always hold
 1. Once I've asked for my child's erasure, no file in which my child is heard is kept, in the
@@ -31,13 +35,16 @@
 12. A file is never shared on a consent that was given before one of its children was added to it.
 13. Who is heard in a file changes only by a coordinator's correction. Its audio, title, length and
     passages never change.
+14. A file never lists me as someone it's waiting for if I've already consented to it, or if it
+    doesn't need my consent.
+15. A file that lists anyone as waited for isn't shareable.
 
 ## Other rules
 - A consent is to one file, and covers all of that guardian's children in it. It doesn't carry over
   to an excerpt or a compilation, which needs its own if several children are heard.
-- A consent ends when its file leaves the collection, or its giver stops being a guardian of a child
-  in it. All of a file's consents end when a correction gives it a child that it didn't have. A
-  restore never brings one back, and never changes children, guardians or roles.
+- A consent ends when its file leaves the collection, or its giver is no longer a guardian of any
+  child in it. All of a file's consents end when a correction gives it a child that it didn't have.
+  A restore never brings one back, and never changes children, guardians or roles.
 - A download is cut off within about a second once its listener may no longer hear the file, as
   after an erasure, a correction, a consent's withdrawal or a volunteer's dismissal.
 - An upload that's still arriving when one of its children is erased is stopped within about a
@@ -45,9 +52,10 @@
   notes, even if its sources have gone meanwhile.
 - Of a file in which its child is heard, a family may learn the id, kind, title, date, length and
   size, how many children are in it, when its own are heard, whether everyone has consented, and
-  that it has left the collection. It may also learn its passages from other such files, and that
-  a correction has ended its consent. It isn't told who the other children are, or who hasn't
-  consented. Another family's child or file gets 404.
+  that it has left the collection. It may also learn its passages from other such files, that a
+  correction has ended its consent, and which of its own children's guardians haven't consented,
+  with their account names. It isn't told who the other children are, or who else hasn't consented.
+  Another family's child or file gets 404.
 - An erasure also removes the child's name and the erased files' titles. It keeps the child's id and
   guardians, and each erased file's id, kind, date, passages, who was heard when and the hash of its
   audio. An upload with that hash gets 409 `audio_erased`.
@@ -106,3 +114,8 @@ The owner has decided these:
 - A remake may list more passages than one upload takes. It's then compiled in parts, which are
   compiled in turn.
 - Staff get all the harmless passages, and a guardian gets only those in their own children's files.
+- Only the named file's copies are corrected with it, so two pairs of copies can block a correction
+  from both sides, even for an erased child. A coordinator deletes a copy first, and the snapshots
+  that have it.
+- A very large correction may meet the limits that README.md gives, and has to be split up or sent
+  at a quiet time.
