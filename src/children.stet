@@ -12,7 +12,11 @@ pub fn add_routes(edit router: http.Router<Text>) {
   router.write("POST /children", register)
   router.read("GET /children", list)
   router.read("GET /children/:id", show)
-  router.write("PUT /children/:id/guardians", set_guardians)
+
+  // This goes through the files of each leaver's children in one change.
+  router.with(http.Options { cpu: 20s }, group => {
+    group.write("PUT /children/:id/guardians", set_guardians)
+  })
 }
 
 data NewChild is Json { name: ChildName, guardians: Guardians }

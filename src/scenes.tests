@@ -27,6 +27,11 @@ pub fn guardians_json(guardians: [Text]) -> Text {
   json.object().put("guardians", guardians).finish()
 }
 
+pub fn Person.set_guardians(self, child: Str, guardians: [Person]) {
+  body = guardians_json(guardians.map(it => it.id))
+  expect @client.put("/children/{child}/guardians", body).status() == 204
+}
+
 // A library with a coordinator, a volunteer, and two children: Ann, whose guardians are Pat and
 // Pam, and Bo, whose guardian is Quinn.
 pub data Library {

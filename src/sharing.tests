@@ -54,6 +54,29 @@ test "a new guardian has to consent too, and so does one who comes back" {
   })
 }
 
+test "a consent lasts just as long as its giver is a guardian of some child in the file" {
+  with_server(() => {
+    Library { cora, val, pat, pam, quinn, ann, bo } = open_library()
+    (duet, solo) = (created(val.record("duet", [ann, bo])), created(val.record("solo", [bo])))
+    cora.set_guardians(bo, [quinn, pat])
+    for guardian in [pat, pam, quinn] { expect guardian.consent(duet).status() == 204 }
+    expect pat.consent(solo).status() == 204
+
+    // Pat is still Ann's guardian, and can still withdraw.
+    cora.set_guardians(bo, [quinn])
+    expect quinn.listen(duet).status() == 200
+    expect pat.withdraw(duet).status() == 204 and quinn.listen(duet).status() == 403
+    expect pat.consent(duet).status() == 204
+
+    cora.set_guardians(ann, [pam])
+    cora.set_guardians(bo, [quinn, pat])
+    expect quinn.listen(duet).status() == 403
+    for file in [duet, solo] {
+      expect pat.client.get("/files/{file}").json_at("you_consent") == "false"
+    }
+  })
+}
+
 test "a recording of several children isn't shared by attaching it to an excerpt of one" {
   with_server(() => {
     Library { val, quinn, ann, bo, .. } = open_library()

@@ -214,52 +214,54 @@ pub fn State.is_shareable(self, id: Str, file: AudioFile) -> Bool {
   })
 }
 
-// Whether the member has consented to any file in which the child is heard.
-fn State.has_consent_for(self, child: Str, member: Str) -> Bool {
-  claim if result {
-    any id: Text {
-      @is_heard_in(id, child) and @consents.row((id, member)) is not none
-    }
-  }
-
-  @files.all_with_key(it => it.child, child).keys().any(id => @consents.has((id, member)))
+// Whether the member has consented to the file, but is a guardian of no child in it.
+spec fn State.is_strangers_consent(self, id: Text, member: Text) -> Bool {
+  @consents.row((id, member)) is not none
+    and @files.row(id) is some(file)
+    and every voice in file.timeline.voices { not @is_guardian_of(member, voice.child) }
 }
 
-// Someone who is no longer a guardian couldn't withdraw a consent, so theirs end here.
+// Returns the child's files that have such a consent from the member.
+fn State.consented_as_stranger(self, child: Str, member: Str) -> List<Text> {
+  claim every id: Text {
+    result.has(id) == (@is_heard_in(id, child) and @is_strangers_consent(id, member))
+  }
+
+  // The index is far faster than reading each file's notes.
+  var ids =
+    @files.all_with_key(it => it.child, child).keys().filter(id => @consents.has((id, member)))
+  if ids.is_empty() { return ids }
+  for own in @children.all().keys().filter(id => @child(id).guardians.has(member)) {
+    heard_in = Set.of(@files.all_with_key(it => it.child, own).keys())
+    ids.retain(id => not heard_in.has(id))
+  }
+
+  ids
+}
+
+// Someone who is no longer a guardian of any child in a file couldn't withdraw their consent to it,
+// so it ends here.
 pub fn State.set_guardians(edit self, id: Str, guardians: Guardians) {
-  // Just the leavers' consents to this child's files end.
+  // Just the leavers' consents end, to those of this child's files that have no other child of
+  // theirs.
   claim every key: (Text, Text) {
     has_left = (old self).is_guardian_of(key.1, id) and not guardians.has(key.1)
+    is_stranger = @files.row(key.0) is some(file)
+      and every voice in file.timeline.voices { not @is_guardian_of(key.1, voice.child) }
     @consents.row(key)
-      == if has_left and @is_heard_in(key.0, id) { none } else { (old @consents).row(key) }
-  }
-
-  var child = @child(id)
-  leavers = child.guardians.filter(guardian => not guardians.has(guardian))
-  heard_in = @files.all_with_key(it => it.child, id).keys()
-  for done, file_id in heard_in {
-    invariant every key: (Text, Text) {
-      @consents.row(key)
-        == if leavers.has(key.1) and heard_in[..done].has(key.0) {
-          none
-        } else {
-          (old @consents).row(key)
-        }
-    }
-
-    for removed, leaver in leavers {
-      invariant every key: (Text, Text) {
-        is_done = (leavers.has(key.1) and heard_in[..done].has(key.0))
-          or (leavers[..removed].has(key.1) and key.0 == file_id)
-        @consents.row(key) == if is_done { none } else { (old @consents).row(key) }
+      == if has_left and @is_heard_in(key.0, id) and is_stranger {
+        none
+      } else {
+        (old @consents).row(key)
       }
-
-      @consents.remove((file_id, leaver))
-    }
   }
 
-  child.guardians = guardians
-  @children.put(id, child)
+  child = @child(id)
+  leavers = child.guardians.filter(guardian => not guardians.has(guardian))
+  @children.put(id, Child { ..child, guardians })
+  for leaver in leavers {
+    for file_id in @consented_as_stranger(id, leaver) { @consents.remove((file_id, leaver)) }
+  }
 }
 
 // Nobody can withdraw a consent to a file that isn't in the collection, so they all end here.
@@ -585,7 +587,7 @@ pub State is saved_state.Stored {
       child = old_child else return true
       child.guardians.all(guardian => {
         (new_child is some(now) and now.guardians.has(guardian))
-          or not after.has_consent_for(id, guardian)
+          or after.consented_as_stranger(id, guardian).is_empty()
       })
     })
 

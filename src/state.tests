@@ -198,6 +198,14 @@ test "a consent ends with its file or the guardianship" {
   rehomed = Child { status: :enrolled("Bo"), guardians: ["rae"] }
   expect broken_rule("cora", :coordinator, state => state.set_guardians("bo", ["rae"])) == ""
   expect broken_rule("cora", :coordinator, state => state.children.put("bo", rehomed)) == rule
+
+  // Being the guardian of a child who isn't in the file doesn't keep it.
+  moved = broken_rule("cora", :coordinator, state => {
+    state.set_guardians("ann", ["pat", "quinn"])
+    state.children.put("bo", rehomed)
+  })
+
+  expect moved == rule
 }
 
 fn erase_ann(edit state: State) { state.erase("ann", Moment.epoch()) }
