@@ -8,6 +8,7 @@ import ./access { Viewer }
 import ./paging { Listing, Wanted }
 import ./state { AudioFile, database, Kind, State }
 import ./timeline { Passage }
+import ./waiting { WaitView }
 
 pub fn add_routes(edit router: http.Router<Text>) {
   router.read("GET /files", list)
@@ -85,11 +86,16 @@ data Details is Json {
   you_consent: Bool,
 }
 
-fn show(caller: SignedIn<Text>, request: Request, id: Str) -> Details {
-  database.read(request, state => {
+data FileView is Json { details: format.Flat<Details>, waiting_for: List<WaitView> }
+
+fn show(caller: SignedIn<Text>, request: Request, id: Str) -> FileView {
+  (described, waits) = database.read(request, state => {
     viewer = access.viewer_for(caller)
-    details(state, viewer, id, access.file(state, viewer, id))
+    file = access.file(state, viewer, id)
+    (details(state, viewer, id, file), waiting.waits(state, viewer, id, file))
   })
+
+  FileView { details: format.Flat(described), waiting_for: waiting.with_account_names(waits) }
 }
 
 fn details(state: State, viewer: Viewer, id: Str, file: AudioFile) -> Details {

@@ -1,0 +1,145 @@
+import json
+import server/scenarios { Reply, kill, start }
+import ./scenes { audio_of, child_json, created, join, log_in, Person, with_server }
+
+with scenarios
+
+// Ann's guardians are Pam and Pat, Bo's is Quinn and Al's is Pat. R is a recording of Bo and Ann, E
+// is an excerpt of Bo in R, and S is a recording of Al and Ann.
+data Term {
+  cora: Person,
+  pat: Person,
+  pam: Person,
+  quinn: Person,
+  val: Person,
+  ann: Text,
+  bo: Text,
+  al: Text,
+  r: Text,
+  e: Text,
+  s: Text,
+}
+
+fn begin_term() -> Term {
+  cora = log_in("cora")
+  (pat, pam, quinn, val) = (join("pat"), join("pam"), join("quinn"), join("val"))
+  expect cora.set_role(val, "volunteer").status() == 204
+  ann = created(cora.client.post("/children", child_json("Ann", [pam.id, pat.id])))
+  bo = created(cora.client.post("/children", child_json("Bo", [quinn.id])))
+  al = created(cora.client.post("/children", child_json("Al", [pat.id])))
+  in_r = "heard={bo}:0-5000&heard={ann}:5000-15000&heard={bo}:15000-20000"
+  r = created(cora.upload("/recordings?title=r&duration_ms=20000&{in_r}", "r"))
+  e = created(cora.excerpt("e", "{r}:0-5000"))
+  in_s = "heard={al}:0-5000&heard={ann}:5000-10000"
+  s = created(cora.upload("/recordings?title=s&duration_ms=10000&{in_s}", "s"))
+  Term { cora, pat, pam, quinn, val, ann, bo, al, r, e, s }
+}
+
+// Returns a reply's list, such as "Ann (pam, pat), Bo (quinn)".
+fn listed_in(reply: Reply) -> Text {
+  entries = json.decode<List<WaitView>>(reply.json_at("waiting_for"))
+  entries.map(entry => "{entry.name} ({entry.guardians.map(it => it.name).join(", ")})").join(", ")
+}
+
+fn awaited(viewer: Person, file: Str) -> Text { listed_in(viewer.client.get("/files/{file}")) }
+
+fn is_shareable(viewer: Person, file: Str) -> Bool {
+  viewer.client.get("/files/{file}").json_at("is_shareable") == "true"
+}
+
+fn all_consent(guardians: [Person], file: Str) {
+  for guardian in guardians { expect guardian.consent(file).status() == 204 }
+}
+
+test "a file waits for every guardian until somebody answers" {
+  with_server(() => {
+    Term { cora, quinn, val, bo, r, e, .. } = begin_term()
+    for staff in [cora, val] { expect awaited(staff, r) == "Ann (pam, pat), Bo (quinn)" }
+    entry = val.client.get("/files/{r}").json_at("waiting_for.1")
+    expect entry.replace(bo, "BO").replace(quinn.id, "QUINN")
+      == `{"child":"BO","name":"Bo","guardians":[{"id":"QUINN","name":"quinn"}]}`
+    expect val.client.get("/members").status() == 403
+    expect cora.client.get("/files/{e}").json_at("waiting_for") == "[]"
+    expect not cora.client.get("/files").contains("waiting_for")
+    expect not cora.client.get("/children/{bo}/files").contains("waiting_for")
+  })
+}
+
+test "a file waits for fewer as the answers come in, and again for one who withdraws" {
+  with_server(() => {
+    Term { cora, pat, pam, quinn, val, r, .. } = begin_term()
+    all_consent([pat], r)
+    expect awaited(cora, r) == "Ann (pam), Bo (quinn)"
+    all_consent([pam], r)
+    expect awaited(cora, r) == "Bo (quinn)"
+    all_consent([quinn], r)
+    expect awaited(cora, r) == "" and is_shareable(cora, r) and val.listen(r).body == audio_of("r")
+
+    expect pat.withdraw(r).status() == 204 and awaited(cora, r) == "Ann (pat)"
+    kill()
+    start([])
+    expect awaited(cora, r) == "Ann (pat)"
+  })
+}
+
+test "a guardian of a brother and sister is waited for under both" {
+  with_server(() => {
+    Term { cora, pat, r, s, .. } = begin_term()
+    expect awaited(pat, s) == "Ann (pam, pat), Al (pat)"
+    all_consent([pat], s)
+    expect awaited(pat, s) == "Ann (pam)"
+    expect awaited(cora, r) == "Ann (pam, pat), Bo (quinn)"
+  })
+}
+
+test "a file waits for a new guardian, and for one who comes back" {
+  with_server(() => {
+    Term { cora, pat, pam, quinn, val, bo, r, .. } = begin_term()
+    all_consent([pat, pam, quinn], r)
+    cora.set_guardians(bo, [val, quinn])
+    expect awaited(cora, r) == "Bo (val)"
+    cora.set_guardians(bo, [pat])
+    expect awaited(cora, r) == ""
+    cora.set_guardians(bo, [quinn])
+    expect awaited(cora, r) == "Bo (quinn)"
+  })
+}
+
+test "a file waits for the children in its corrected notes" {
+  with_server(() => {
+    Term { cora, pat, pam, quinn, bo, al, r, e, .. } = begin_term()
+    all_consent([pat, pam, quinn], r)
+    expect cora.correct(r, ["{al}:0-1000"]).status() == 200
+    expect awaited(cora, r) == "Ann (pam, pat), Bo (quinn), Al (pat)"
+    expect awaited(cora, e) == "Bo (quinn), Al (pat)"
+
+    expect cora.correct(e, remove: [bo, al]).status() == 200
+    expect awaited(cora, e) == "" and awaited(cora, r) == "Ann (pam, pat), Bo (quinn)"
+  })
+}
+
+test "a restored file waits for everyone again" {
+  with_server(() => {
+    Term { cora, pat, quinn, r, .. } = begin_term()
+    all_consent([pat, quinn], r)
+    snapshot = cora.snapshot()
+    expect cora.delete(r).status() == 204 and cora.client.get("/files/{r}").status() == 404
+    expect cora.restore(snapshot).status() == 200
+    expect awaited(cora, r) == "Ann (pam, pat), Bo (quinn)"
+  })
+}
+
+test "a family isn't told that a file waits for another family" {
+  with_server(() => {
+    Term { cora, pat, pam, quinn, val, bo, r, s, .. } = begin_term()
+    expect awaited(pat, r) == "Ann (pam, pat)" and awaited(quinn, r) == "Bo (quinn)"
+    expect awaited(pam, s) == "Ann (pam, pat)"  // Al is Pat's child, but not Pam's.
+    all_consent([quinn], r)
+    expect awaited(quinn, r) == "" and not is_shareable(quinn, r)
+
+    // A guardian gets the whole list only while they're on the staff.
+    cora.set_guardians(bo, [val])
+    expect awaited(val, r) == "Ann (pam, pat), Bo (val)"
+    expect cora.set_role(val, "family").status() == 204 and awaited(log_in("val"), r) == "Bo (val)"
+  })
+}
