@@ -4,6 +4,7 @@ import server/http
 import server/saved_state { Tx }
 import ./roles { Role }
 import ./state { AudioFile, Child, State }
+import ./waiting { Wait }
 
 // Who is asking. The fields are private, so that a handler can't test them or make one up.
 pub check Viewer { id: Text, role: Role }
@@ -126,6 +127,8 @@ pub fn may_hear(state: State, viewer: Viewer, id: Str) -> Bool {
   viewer.keeps(found) or (viewer.may_see_file(state, found) and state.is_shareable(id, found))
 }
 
+pub data ConsentNeeded { waits: List<Wait> }
+
 pub fn file_to_hear(state: State, viewer: Viewer, id: Str) -> AudioFile {
   claim if succeeds {
     identical(state.files.row(id), some(result)) and is_fair_hearing(state, viewer, id, result)
@@ -133,7 +136,7 @@ pub fn file_to_hear(state: State, viewer: Viewer, id: Str) -> AudioFile {
 
   found = file(state, viewer, id)
   if not may_hear(state, viewer, id) {
-    fail error.forbidden("not every guardian has consented", code: "consent_needed")
+    fail ConsentNeeded { waits: waiting.waits(state, viewer, id, found) }
   }
 
   found

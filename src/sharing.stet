@@ -1,9 +1,11 @@
 // The routes for listening to a file, and for the consent that one of several children needs.
+import json { Json }
 import server/attachments
 import server/http { Request, Response, SignedIn }
 import server/verbs { Verbs }
-import ./access
+import ./access { ConsentNeeded }
 import ./state { database }
+import ./waiting { WaitView }
 
 pub fn add_routes(edit router: http.Router<Text>) {
   router.stream("GET /files/:id/audio", listen)
@@ -22,7 +24,10 @@ pub fn listen(caller: SignedIn<Text>, edit out: http.Stream, request: Request, i
   // Each later check is about them too.
   claim before access.may_hear(_, viewer, asked) { viewer.stands_for(caller) and asked == id }
 
-  file = access.file_to_hear(database.state(), access.viewer_for(caller), id)
+  listener = access.viewer_for(caller)
+  file = access.file_to_hear(database.state(), listener, id) catch ConsentNeeded(needed) {
+    return out.send(refusal(needed))
+  }
 
   // A long download mustn't outlast the file, or the consent that allowed it.
   out.abort_unless(
@@ -37,6 +42,15 @@ pub fn listen(caller: SignedIn<Text>, edit out: http.Stream, request: Request, i
       edit stream,
     ),
   )
+}
+
+// This is like any other error, but says whom the file is waiting for.
+data Refusal is Json { error: Text, message: Text, waiting_for: List<WaitView> }
+
+fn refusal(needed: ConsentNeeded) -> Response {
+  message = "not every guardian has consented"
+  waiting_for = waiting.with_account_names(needed.waits)
+  http.json(403, json.encode(Refusal { error: "consent_needed", message, waiting_for }))
 }
 
 // One consent covers all of the caller's children who are heard in this file, and no other file.

@@ -43,6 +43,13 @@ fn listed_in(reply: Reply) -> Text {
 
 fn awaited(viewer: Person, file: Str) -> Text { listed_in(viewer.client.get("/files/{file}")) }
 
+fn awaited_to_listen(listener: Person, file: Str) -> Text {
+  reply = listener.listen(file)
+  expect reply.status() == 403 and reply.text_at("error") == "consent_needed"
+  expect reply.text_at("message") == "not every guardian has consented"
+  listed_in(reply)
+}
+
 fn is_shareable(viewer: Person, file: Str) -> Bool {
   viewer.client.get("/files/{file}").json_at("is_shareable") == "true"
 }
@@ -55,6 +62,7 @@ test "a file waits for every guardian until somebody answers" {
   with_server(() => {
     Term { cora, quinn, val, bo, r, e, .. } = begin_term()
     for staff in [cora, val] { expect awaited(staff, r) == "Ann (pam, pat), Bo (quinn)" }
+    expect awaited_to_listen(val, r) == "Ann (pam, pat), Bo (quinn)"
     entry = val.client.get("/files/{r}").json_at("waiting_for.1")
     expect entry.replace(bo, "BO").replace(quinn.id, "QUINN")
       == `{"child":"BO","name":"Bo","guardians":[{"id":"QUINN","name":"quinn"}]}`
@@ -87,7 +95,7 @@ test "a guardian of a brother and sister is waited for under both" {
     Term { cora, pat, r, s, .. } = begin_term()
     expect awaited(pat, s) == "Ann (pam, pat), Al (pat)"
     all_consent([pat], s)
-    expect awaited(pat, s) == "Ann (pam)"
+    expect awaited(pat, s) == "Ann (pam)" and awaited_to_listen(pat, s) == "Ann (pam)"
     expect awaited(cora, r) == "Ann (pam, pat), Bo (quinn)"
   })
 }
@@ -134,8 +142,11 @@ test "a family isn't told that a file waits for another family" {
     Term { cora, pat, pam, quinn, val, bo, r, s, .. } = begin_term()
     expect awaited(pat, r) == "Ann (pam, pat)" and awaited(quinn, r) == "Bo (quinn)"
     expect awaited(pam, s) == "Ann (pam, pat)"  // Al is Pat's child, but not Pam's.
+    expect awaited_to_listen(quinn, r) == "Bo (quinn)"
+    expect quinn.listen(s).status() == 404 and not quinn.listen(s).contains("waiting_for")
     all_consent([quinn], r)
     expect awaited(quinn, r) == "" and not is_shareable(quinn, r)
+    expect awaited_to_listen(quinn, r) == ""
 
     // A guardian gets the whole list only while they're on the staff.
     cora.set_guardians(bo, [val])
