@@ -19,6 +19,7 @@ fn Tape.children(self) -> Set<Int> { Set.of(@instants.flat_map(it => it.children
 type Model {
   library: Library,
   children: List<Text>,
+  parents: List<Person>,          // Everyone who may be named as a guardian.
   guardians: List<List<Person>>,  // By child.
   uploaded: List<Tape> = [],
   collection: List<Tape> = [],
@@ -165,8 +166,7 @@ fn Model.correct(edit self) {
       @consents.retain(((file, _)) => file != tape.id)
     }
 
-    guardians = @guardians_in(tape).map(it => it.id)
-    @consents.retain(((file, giver)) => file != tape.id or guardians.has(giver))
+    @end_strangers_consents(tape)
   }
 
   gone = going.map(it => it.id)
@@ -232,17 +232,32 @@ fn Model.ask_guardians(edit self) {
   }
 }
 
+fn Model.change_guardians(edit self) {
+  var others = copy @parents, chosen = List<Person>()
+  for _ in 0..=pick(3) { chosen.push(others.remove(pick(others.size))) }
+  child = pick(3)
+  @library.cora.set_guardians(@children[child], chosen)
+  @guardians[child] = chosen
+  for tape in copy @collection { @end_strangers_consents(tape) }
+}
+
+fn Model.end_strangers_consents(edit self, tape: Tape) {
+  guardians = @guardians_in(tape).map(it => it.id)
+  @consents.retain(((file, giver)) => file != tape.id or guardians.has(giver))
+}
+
 fn Model.step(edit self) {
-  match pick(27) {
+  match pick(31) {
     0..=2 => @record()
     3..=10 => @cut()
     11 | 12 => @snapshots.push((@library.cora.snapshot(), @collection))
     13 => @restore()
     14 => @delete_snapshot()
     15 | 16 => @delete_file()
-    17 | 18 => @ask_guardians()
-    19 => @record_again()
-    20..=25 => @correct()
+    17..=20 => @ask_guardians()
+    21 | 22 => @change_guardians()
+    23 => @record_again()
+    24..=29 => @correct()
     else => @erase(pick(3))
   }
 
@@ -259,9 +274,32 @@ fn Model.check_listening(self, listener: Person) {
     } else if tape.children().size == 1 or guardians.all(it => @consents.has((tape.id, it.id))) {
       expect reply.body == audio_of(tape.title)
     } else {
-      expect reply.status() == 403
+      expect reply.status() == 403 and waits_in(reply) == @waits(tape, listener)
     }
   }
+}
+
+// Each child's id, with those of their guardians.
+type Waits = List<(Text, List<Text>)>
+
+fn Model.waits(self, tape: Tape, viewer: Person) -> Waits {
+  var waits: Waits = []
+  for child, guardians in @guardians {
+    missing = guardians.map(it => it.id).filter(id => not @consents.has((tape.id, id)))
+    is_needed = tape.children().size > 1 and tape.children().has(child)
+    is_shown = viewer == @library.val or guardians.has(viewer)
+    if is_needed and is_shown and not missing.is_empty() { waits.push((@children[child], missing)) }
+  }
+
+  waits
+}
+
+fn waits_in(reply: Reply) -> Waits {
+  List.filled_by(reply.int_at("waiting_for.size"), at => {
+    path = "waiting_for.{at}.guardians"
+    guardians = List.filled_by(reply.int_at("{path}.size"), n => reply.text_at("{path}.{n}.id"))
+    (reply.text_at("waiting_for.{at}.child"), guardians)
+  })
 }
 
 // Returns what these passages of these files play.
@@ -308,9 +346,12 @@ fn Model.check_notes(self) {
     }
 
     expect heard == tape.instants.map(it => it.children)
+    expect waits_in(reply) == @waits(tape, @library.val)
+    expect waits_in(reply).is_empty() == (reply.json_at("is_shareable") == "true")
     for guardian in @guardians_in(tape) {
-      has_consented = guardian.client.get("/files/{tape.id}").json_at("you_consent") == "true"
-      expect has_consented == @consents.has((tape.id, guardian.id))
+      seen = guardian.client.get("/files/{tape.id}")
+      expect (seen.json_at("you_consent") == "true") == @consents.has((tape.id, guardian.id))
+      expect waits_in(seen) == @waits(tape, guardian)
     }
   }
 }
@@ -337,17 +378,18 @@ test "the server agrees with a plain model" (_run: u32) with scenarios {
     var model = Model {
       library,
       children: [ann, bo, cy],
+      parents: [pat, pam, quinn, rae],
       guardians: [[pat, pam], [quinn], [rae, quinn]],
     }
 
     for _ in 0..3 { model.record() }
-    for _ in 0..34 { model.step() }
+    for _ in 0..39 { model.step() }
     model.check_all()
 
     model.erase(pick(3))
     kill()
     start([])
-    for _ in 0..8 { model.step() }
+    for _ in 0..9 { model.step() }
     model.check_all()
   })
 }

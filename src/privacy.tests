@@ -2,7 +2,9 @@
 // then calls every route, and has to get the same replies in both. NOTES.md says what it may learn.
 import server/scenarios
 import server/two_worlds
-import ./scenes { child_json, created, join, Library, open_library, Person, with_server }
+import ./scenes {
+  child_json, created, guardians_json, join, Library, open_library, Person, with_server,
+}
 
 with scenarios
 
@@ -109,5 +111,19 @@ test "a family can't tell which of the other guardians hasn't consented" {
       () => pam.consent(duet),
     )
     try_to_cut(quinn, duet)
+  })
+}
+
+test "a family can't tell who the other child's guardians are" {
+  set_time_limit(5m)
+  two_worlds.run(with_server, worlds => {
+    Library { cora, val, pat, quinn, ann, bo, .. } = open_library()
+    (duet, rae) = (created(val.record("duet", [ann, bo])), join("rae"))
+    _ = worlds.secretly(
+      owner: val.client,
+      outsiders: [pat.client],
+      () => cora.client.put("/children/{bo}/guardians", guardians_json([rae.id, quinn.id])),
+    )
+    try_to_cut(pat, duet)
   })
 }

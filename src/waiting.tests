@@ -1,4 +1,5 @@
 import json
+import tasks
 import server/scenarios { Reply, kill, start }
 import ./scenes { audio_of, child_json, created, join, log_in, Person, with_server }
 
@@ -152,5 +153,36 @@ test "a family isn't told that a file waits for another family" {
     cora.set_guardians(bo, [val])
     expect awaited(val, r) == "Ann (pam, pat), Bo (val)"
     expect cora.set_role(val, "family").status() == 204 and awaited(log_in("val"), r) == "Bo (val)"
+  })
+}
+
+// Staff get a list just when the file isn't shareable, unless it has gone.
+fn check_list_agrees(staff: Person, file: Str) {
+  (shown, heard) = (staff.client.get("/files/{file}"), staff.listen(file))
+  if shown.status() != 404 {
+    expect (listed_in(shown) == "") == (shown.json_at("is_shareable") == "true")
+  }
+
+  if heard.status() is not 200 | 404 { expect listed_in(heard) != "" }
+}
+
+test "a list agrees with the rest of its reply while others answer, join and erase" {
+  with_server(() => {
+    Term { cora, pat, pam, quinn, val, ann, bo, r, .. } = begin_term()
+    all_consent([pat, pam], r)
+    _ = simulate(only: [], () => {
+      tasks.all(
+        () => {
+          all_consent([quinn], r)
+          expect pat.withdraw(r).status() == 204 and pam.erase(ann).status() == 200
+        },
+        () => cora.set_guardians(bo, [quinn, join("rae")]),
+        () => {
+          for _ in 0..3 { check_list_agrees(val, r) }
+        },
+      )
+    })
+
+    expect val.client.get("/files/{r}").status() == 404 and val.listen(r).status() == 404
   })
 }
