@@ -1,6 +1,7 @@
 #!/usr/bin/env python3
 """Sends the built server its largest requests, and looks at what an erasure leaves on its disk."""
 import http.client
+import json
 import time
 
 from harness import Member, eventually, running, stored_files, timed
@@ -99,11 +100,33 @@ def correct_the_most_intricate_files(cora, pat):
     assert reply["changed"] == [] and len(reply["erased"]) == 202
 
 
+def wait_for_the_most_guardians(cora):
+    """A compilation of 2,000 children, each with 20 guardians, who all have the longest names."""
+    guardians = [Member("/join", f"{n:064}") for n in range(20)]
+    child = {"name": LONGEST_TITLE, "guardians": [guardian.id for guardian in guardians]}
+    children = [cora.call("POST", "/children", child)["id"] for _ in range(2000)]
+    choirs = [
+        cora.upload("/recordings", f"choir {n}", title="t", duration_ms=9, heard=children[n::5])
+        for n in range(5)
+    ]
+    passages = [f"{choir}:0-9" for choir in choirs]
+    path = "/files/" + cora.upload("/compilations", b"choirs", title="t", passage=passages)
+
+    awaited = [{"id": guardian.id, "name": f"{n:064}"} for n, guardian in enumerate(guardians)]
+    expected = [{"child": id, "name": LONGEST_TITLE, "guardians": awaited} for id in children]
+    with timed("listing 40,000 guardians"):
+        assert cora.call("GET", path)["waiting_for"] == expected
+    with timed("listing them in a refusal"):
+        refusal = guardians[0].open("GET", f"{path}/audio")
+        assert refusal.status == 403 and json.load(refusal)["waiting_for"] == expected
+
+
 with running():
     cora, pat = Member("/login", "cora"), Member("/join", "pat")
     snapshot = erase_the_largest_file(cora, pat)
     erase_the_most_intricate_files(cora, pat)
     correct_the_most_intricate_files(cora, pat)
+    wait_for_the_most_guardians(cora)
 
 with running() as server:
     restored = cora.call("POST", f"/snapshots/{snapshot}/restore")
