@@ -2,7 +2,7 @@ import tasks
 import server/scenarios { Reply, becomes_true, count_files_containing, kill, start, wait }
 import ./scenes {
   audio_of, child_json, correction_json, created, is_on_disk, join, log_in, outcome, passages_at,
-  Person, texts_at, trickle, with_server,
+  Person, refusal, texts_at, times, trickle, with_server,
 }
 
 with scenarios
@@ -40,23 +40,9 @@ fn fill_shelf() -> Shelf {
   Shelf { cora, pat, quinn, rae, ann, bo, cy, r, e, f, k }
 }
 
-// Returns when a child is heard in a file, such as "0-5 8-9".
-fn times(viewer: Person, file: Str, child: Str) -> Text {
-  reply = viewer.client.get("/files/{file}")
-  var stretches = List<Text>()
-  for at in 0..reply.int_at("heard.size") {
-    if reply.text_at("heard.{at}.child") != child { continue }
-    stretches.push("{reply.int_at("heard.{at}.from_ms")}-{reply.int_at("heard.{at}.to_ms")}")
-  }
-
-  stretches.join(" ")
-}
-
 fn is_true(viewer: Person, file: Str, field: Str) -> Bool {
   viewer.client.get("/files/{file}").json_at(field) == "true"
 }
-
-fn refusal(reply: Reply) -> Text { "{reply.status()} {reply.text_at("error")}" }
 
 test "a missed child is added to every file that plays those moments" {
   with_server(() => {

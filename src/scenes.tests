@@ -145,3 +145,17 @@ pub fn outcome(reply: Reply) -> (List<Text>, List<Text>) {
   expect reply.status() == 200
   (texts_at(reply, "changed"), texts_at(reply, "erased"))
 }
+
+// Returns when a child is heard in a file, such as "0-5 8-9".
+pub fn times(viewer: Person, file: Str, child: Str) -> Text {
+  reply = viewer.client.get("/files/{file}")
+  var stretches = List<Text>()
+  for at in 0..reply.int_at("heard.size") {
+    if reply.text_at("heard.{at}.child") != child { continue }
+    stretches.push("{reply.int_at("heard.{at}.from_ms")}-{reply.int_at("heard.{at}.to_ms")}")
+  }
+
+  stretches.join(" ")
+}
+
+pub fn refusal(reply: Reply) -> Text { "{reply.status()} {reply.text_at("error")}" }

@@ -1,0 +1,111 @@
+// Scenes in which the same bytes are uploaded more than once.
+import server/scenarios { Reply, kill, start }
+import ./scenes {
+  child_json, created, join, log_in, outcome, passages_at, Person, refusal, times, with_server,
+}
+
+with scenarios
+
+// Ann's guardian is Pat, Bo's is Quinn and Cy's is Rae.
+data Cast { cora: Person, pat: Person, quinn: Person, ann: Text, bo: Text, cy: Text }
+
+fn new_cast() -> Cast {
+  (cora, pat, quinn, rae) = (log_in("cora"), join("pat"), join("quinn"), join("rae"))
+  ann = created(cora.client.post("/children", child_json("Ann", [pat.id])))
+  bo = created(cora.client.post("/children", child_json("Bo", [quinn.id])))
+  cy = created(cora.client.post("/children", child_json("Cy", [rae.id])))
+  Cast { cora, pat, quinn, ann, bo, cy }
+}
+
+fn recording_path(length: Int, heard: [Text]) -> Text {
+  "/recordings?duration_ms={length}{heard.map(note => "&heard={note}").join("")}"
+}
+
+// Uploads with the same title have the same bytes.
+fn Cast.record(self, title: Str, length: Int, heard: [Text]) -> Reply {
+  @cora.upload("{recording_path(length, heard)}&title={title}", title)
+}
+
+fn Cast.duet_notes(self) -> List<Text> { ["{@ann}:0-10000", "{@bo}:10000-20000"] }
+
+fn Cast.record_duet(self, also_heard: [Text] = []) -> Reply {
+  @record("duet", 20000, @duet_notes() + also_heard)
+}
+
+// Uploads the duet as R and as R2, then E, a clip of Bo in R, and X, a longer one from R2.
+fn Cast.clip_both_copies(self) -> (Text, Text, Text, Text) {
+  (r, r2) = (created(@record_duet()), created(@record_duet()))
+  e = created(@cora.excerpt("e", "{r}:12000-18000"))
+  (r, r2, e, created(@cora.excerpt("x", "{r2}:11000-19000")))
+}
+
+fn restart() {
+  kill()
+  start([])
+}
+
+test "a correction on a clip reaches the recording's other copy, and so does the erasure" {
+  with_server(() => {
+    cast = new_cast()
+    (Cast { cora, pat, quinn, ann, .. }, (r, r2, e, x)) = (cast, cast.clip_both_copies())
+    expect outcome(cora.preview(e, ["{ann}:1000-2000"])) == ([r, r2, e, x], [])
+    expect outcome(cora.correct(e, ["{ann}:1000-2000"])) == ([r, r2, e, x], [])
+    expect times(cora, x, ann) == "2000-3000" and refusal(quinn.listen(x)) == "403 consent_needed"
+
+    expect pat.erase(ann).status() == 200 and pat.listed("/children/{ann}/erasure") == [r, r2, e, x]
+    expect quinn.listen(x).status() == 404
+  })
+}
+
+test "a correction on a clip reaches the other copy's clips once both copies are erased" {
+  with_server(() => {
+    cast = new_cast()
+    (Cast { cora, pat, ann, .. }, (_, _, e, x)) = (cast, cast.clip_both_copies())
+    expect pat.erase(ann).status() == 200 and cora.listed("/files") == [e, x]
+    restart()
+    expect outcome(cora.correct(e, ["{ann}:1000-2000"])) == ([], [e, x])
+  })
+}
+
+test "a correction on a clip may give both copies a new child" {
+  with_server(() => {
+    cast = new_cast()
+    (Cast { cora, cy, .. }, (r, r2, e, x)) = (cast, cast.clip_both_copies())
+    expect outcome(cora.correct(e, [cy])) == ([r, r2, e, x], [])
+    expect times(cora, x, cy) == "1000-7000"
+  })
+}
+
+test "a correction reaches the clips of a deleted copy" {
+  with_server(() => {
+    cast = new_cast()
+    Cast { cora, pat, quinn, ann, bo, .. } = cast
+    (r, r2) = (created(cast.record("bo", 10000, [bo])), created(cast.record("bo", 10000, [bo])))
+    x = created(cora.excerpt("x", "{r2}:0-5000"))
+    expect cora.delete(r2).status() == 204
+    restart()
+
+    expect outcome(cora.correct(r, ["{ann}:0-5000"])) == ([r, x], [])
+    expect pat.erase(ann).status() == 200 and pat.listed("/children/{ann}/erasure") == [r, x]
+    expect quinn.listen(x).status() == 404
+  })
+}
+
+test "a remake finds a passage in another copy, even one that came after its source had gone" {
+  with_server(() => {
+    cast = new_cast()
+    Cast { cora, pat, quinn, ann, bo, .. } = cast
+    early = if each(true, false) { some(created(cast.record("bo", 10000, [bo]))) } else { none }
+    (r2, t) = (created(cast.record("bo", 10000, [bo])), created(cast.record("ann", 5000, [ann])))
+    _ = created(cora.compile("k", ["{t}:0-5000", "{r2}:0-4000"]))
+    expect cora.delete(r2).status() == 204
+    r = early else created(cast.record("bo", 10000, [bo]))
+    expect passages_at(pat.erase(ann), "items.1.remake.passages").is_empty()
+
+    path = "/children/{ann}/erasure"
+    expect passages_at(cora.client.get(path), "items.1.remake.passages") == ["{r}:0-4000"]
+    expect passages_at(cora.client.get(path), "items.1.remake.lost").is_empty()
+    cora.set_guardians(bo, [quinn, pat])
+    expect passages_at(pat.client.get(path), "items.1.remake.passages") == ["{r}:0-4000"]
+  })
+}
