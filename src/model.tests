@@ -4,15 +4,22 @@ import sim
 import server/scenarios { Reply, kill, start, wait }
 import ./scenes {
   audio_of, child_json, created, is_on_disk, join, Library, open_library, outcome, passages_at,
-  Person, with_server,
+  Person, refusal, with_server,
 }
 
 const recording_length = 8
 
-// One millisecond of a first recording, and the children who are heard in it.
+// One millisecond of a first recording, and the children who are heard in it. A title stands for
+// the bytes, so it's what names a recording, however often that was uploaded.
 data Instant { recording: Text, time: Int, children: Set<Int> }
 
-data Tape { id: Text, title: Text, is_compilation: Bool, instants: List<Instant> }
+fn Instant.moment(self) -> (Text, Int) { (@recording, @time) }
+
+type Kind = recording | excerpt | compilation
+
+data Tape { id: Text, title: Text, kind: Kind, instants: List<Instant> }
+
+fn Tape.moments(self) -> List<(Text, Int)> { @instants.map(it => it.moment()) }
 
 fn Tape.children(self) -> Set<Int> { Set.of(@instants.flat_map(it => it.children.keys())) }
 
@@ -35,28 +42,53 @@ fn pick_span(length: Int) -> (Int, Int) {
   (from, from + 1 + pick(length - from))
 }
 
-fn Model.keep(edit self, reply: Reply, title: Str, is_compilation: Bool, instants: [Instant]) {
-  id = created(reply)
-  own = instants.map(it => if it.recording == "" { Instant { ..it, recording: id } } else { it })
-  tape = Tape { id, title, is_compilation, instants: own }
-  @uploaded.push(tape)
-  @collection.push(tape)
+fn Model.kept(self) -> List<Tape> { @uploaded.filter(it => @holds(it.id)) }
+
+// Whether the two files can't both be kept.
+fn are_at_odds(one: Tape, other: Tape) -> Bool {
+  one.title == other.title and one.children() != other.children()
+}
+
+// Checks the reply to an upload, and keeps the file unless it had to be refused.
+fn Model.take_in(edit self, reply: Reply, title: Str, kind: Kind, instants: [Instant]) {
+  var tape = Tape { id: "", title, kind, instants }
+  rivals = @kept().filter(it => are_at_odds(it, tape))
+  if tape.children().any(child => @erased.has(child)) {
+    expect refusal(reply) == "409 child_erased"
+  } else if @erased.any((_, tapes) => tapes.any(it => it.title == title)) {
+    expect refusal(reply) == "409 audio_erased"
+  } else if not rivals.is_empty() {
+    expect refusal(reply) == "409 other_children"
+    expect rivals.any(it => it.id == reply.text_at("file"))
+  } else {
+    tape.id = created(reply)
+    @uploaded.push(tape)
+    @collection.push(tape)
+  }
+}
+
+// A child, and when they start and stop.
+type Note = (Int, Int, Int)
+
+fn pick_note(length: Int) -> Note {
+  (from, to) = pick_span(length)
+  (pick(3), from, to)
+}
+
+fn Model.record_as(edit self, title: Str, length: Int, notes: [Note]) {
+  var instants = List.filled_by(length, time => Instant { recording: title, time, children: Set() })
+  var path = "/recordings?title={title}&duration_ms={length}"
+  for (child, from, to) in notes {
+    path += "&heard={@children[child]}:{from}-{to}"
+    for time in from..to { instants[time].children.add(child) }
+  }
+
+  @take_in(@library.val.upload(path, title), title, :recording, instants)
 }
 
 fn Model.record(edit self) {
-  var instants =
-    List.filled_by(recording_length, time => Instant { recording: "", time, children: Set() })
-  title = "tape{@uploaded.size}"
-  var path = "/recordings?title={title}&duration_ms={recording_length}", is_barred = false
-  for _ in 0..=pick(3) {
-    (child, (from, to)) = (pick(3), pick_span(recording_length))
-    path += "&heard={@children[child]}:{from}-{to}"
-    for time in from..to { instants[time].children.add(child) }
-    if @erased.has(child) { is_barred = true }
-  }
-
-  reply = @library.val.upload(path, title)
-  if is_barred { expect reply.status() == 409 } else { @keep(reply, title, false, instants) }
+  notes = List.filled_by(1 + pick(3), _ => pick_note(recording_length))
+  @record_as("tape{@uploaded.size}", recording_length, notes)
 }
 
 fn Model.cut(edit self) {
@@ -76,21 +108,25 @@ fn Model.cut(edit self) {
     val.compile(title, passages)
   }
 
-  @keep(reply, title, passages.size > 1, instants)
+  @take_in(reply, title, if passages.size == 1 { :excerpt } else { :compilation }, instants)
 }
 
-// Uploads a file's bytes again, as a recording of its own that may be noted as shorter or longer.
+// Uploads the bytes of any file again, even one that has gone, as a recording that may be noted as
+// shorter or longer. It mostly has the same notes, a millisecond at a time.
 fn Model.record_again(edit self) {
-  if @collection.is_empty() { return }
-  tape = copy @collection[pick(@collection.size)]
-  children = tape.children()
-  if children.is_empty() { return }
-
+  originals = if pick(3) == 0 { @uploaded } else { @uploaded.filter(it => it.kind is :recording) }
+  tape = copy originals[pick(originals.size)]
   length = max(1, tape.instants.size - 1 + pick(3))
-  notes = children.keys().map(child => "&heard={@children[child]}").join("")
-  path = "/recordings?title={tape.title}&duration_ms={length}{notes}"
-  instants = List.filled_by(length, time => Instant { recording: "", time, children })
-  @keep(@library.val.upload(path, tape.title), tape.title, false, instants)
+  var notes = List<Note>()
+  for time, instant in tape.instants.first_items(length) {
+    for child in instant.children { notes.push((child, time, time + 1)) }
+  }
+
+  if pick(6) == 0 {
+    notes = tape.children().keys().map(child => (child, 0, length))
+  }
+
+  if not notes.is_empty() { @record_as(tape.title, length, notes) }
 }
 
 // A child, in one millisecond of a first recording.
@@ -121,7 +157,7 @@ fn Model.pick_entries(self, named: Tape, count: Int) -> (List<Text>, Marks) {
     }
 
     entries.push(if is_throughout { @children[child] } else { "{@children[child]}:{from}-{to}" })
-    for tape in @uploaded.filter(it => @holds(it.id) and it.title == named.title) {
+    for tape in @kept().filter(it => it.title == named.title) {
       for time, instant in tape.instants {
         if from <= time < to { marks.add((child, instant.recording, instant.time)) }
       }
@@ -132,7 +168,7 @@ fn Model.pick_entries(self, named: Tape, count: Int) -> (List<Text>, Marks) {
 }
 
 fn Model.correct(edit self) {
-  kept = @uploaded.filter(it => @holds(it.id))
+  kept = @kept()
   if kept.is_empty() { return }
   (named, adds) = (copy kept[pick(kept.size)], pick(3))
   (add, added) = @pick_entries(named, adds)
@@ -144,15 +180,12 @@ fn Model.correct(edit self) {
   after = kept.map(it => it.corrected(added, removed))
   going = after.filter(it => it.children().any(child => @erased.has(child)))
   staying = after.filter(it => not going.has(it))
-  if staying.any(it => it.instants[0].recording == it.id and it.children().is_empty()) {
+  if staying.any(it => it.kind is :recording and it.children().is_empty()) {
     expect reply.text_at("error") == "no_child"
     return
   }
 
-  at_odds = staying.filter(one => {
-    after.any(other => other.title == one.title and other.children() != one.children())
-  })
-
+  at_odds = staying.filter(one => after.any(other => are_at_odds(one, other)))
   if not at_odds.is_empty() {
     expect reply.text_at("error") == "other_children"
     expect at_odds.any(it => it.id == reply.text_at("file"))
@@ -161,6 +194,7 @@ fn Model.correct(edit self) {
 
   changed = staying.filter(it => not kept.has(it))
   expect outcome(reply) == (changed.map(it => it.id), going.map(it => it.id))
+  if after == kept { return }
   for at, tape in after {
     if not kept[at].children().has_all(tape.children()) {
       @consents.retain(((file, _)) => file != tape.id)
@@ -190,7 +224,7 @@ fn Model.holds(self, id: Str) -> Bool {
 fn Model.erase(edit self, child: Int) {
   expect @guardians[child][0].erase(@children[child]).status() == 200
   if @erased.has(child) { return }
-  @erased[child] = @uploaded.filter(it => @holds(it.id) and it.children().has(child))
+  @erased[child] = @kept().filter(it => it.children().has(child))
   @collection.retain(it => not it.children().has(child))
   for edit snapshot in @snapshots { snapshot.1.retain(it => not it.children().has(child)) }
 }
@@ -302,34 +336,46 @@ fn waits_in(reply: Reply) -> Waits {
   })
 }
 
-// Returns what these passages of these files play.
-fn play(passages: [Text], tapes: [Tape]) -> List<Instant> {
+// Returns each millisecond of these passages, as the one of these files that it's in, and its time.
+fn locate(passages: [Text], tapes: [Tape]) -> List<(Tape, Int)> {
   passages.flat_map(passage => {
-    [id, from, to] = passage.replace(":", "-").split('-').list() else panic("not a passage")
+    [id, first, last] = passage.replace(":", "-").split('-').list() else panic("not a passage")
     tape = tapes.first_where(it => it.id == id) else panic("a listed file isn't there")
-    copy tape.instants[(from.to_int() else panic("no start"))..(to.to_int() else panic("no end"))]
+    (from, to) = (first.to_int() else panic("no start"), last.to_int() else panic("no end"))
+    List.filled_by(to - from, at => (copy tape, from + at))
   })
 }
 
+// Returns the moments that these passages of these files play.
+fn play(passages: [Text], tapes: [Tape]) -> List<(Text, Int)> {
+  locate(passages, tapes).map(((tape, time)) => tape.instants[time].moment())
+}
+
 fn Model.check_reports(self) {
+  recordings = @uploaded.filter(it => it.kind is :recording)
   for child, tapes in @erased {
     path = "/children/{@children[child]}/erasure"
     expect @library.val.listed(path) == tapes.map(it => it.id)
     report = @library.val.client.get(path)
     for at, tape in tapes {
-      if not tape.is_compilation { continue }
-      harmless = tape.instants.filter(it => not it.children.any(heard => @erased.has(heard)))
-      left = @collection.flat_map(it => it.instants)
+      if tape.kind is not :compilation { continue }
+      harmless = tape.instants
+        .filter(it => not it.children.any(heard => @erased.has(heard)))
+        .map(it => it.moment())
+      left = @collection.flat_map(it => it.moments())
       expect play(passages_at(report, "items.{at}.remake.passages"), @collection)
         == harmless.filter(it => left.has(it))
-      expect play(passages_at(report, "items.{at}.remake.lost"), @uploaded)
+
+      // `lost` may name any copy of a recording, even one that was noted as shorter.
+      lost = locate(passages_at(report, "items.{at}.remake.lost"), recordings)
+      expect lost.map(((named, time)) => (copy named.title, time))
         == harmless.filter(it => not left.has(it))
 
       // A guardian's report has only what's in their own children's files.
       guardian = @guardians[child][0]
       own = @collection.filter(it => @guardians_in(it).has(guardian))
       expect play(passages_at(guardian.client.get(path), "items.{at}.remake.passages"), own)
-        == harmless.filter(it => own.any(kept => kept.instants.has(it)))
+        == harmless.filter(it => own.any(kept => kept.moments().has(it)))
     }
   }
 }
@@ -366,22 +412,25 @@ fn Model.check_all(self) {
   }
 }
 
+fn new_model() -> Model {
+  library = open_library()
+  Library { cora, pat, pam, quinn, ann, bo, .. } = library
+
+  // Cy is Bo's brother, and has a second guardian.
+  rae = join("rae")
+  cy = created(cora.client.post("/children", child_json("Cy", [rae.id, quinn.id])))
+  Model {
+    library,
+    children: [ann, bo, cy],
+    parents: [pat, pam, quinn, rae],
+    guardians: [[pat, pam], [quinn], [rae, quinn]],
+  }
+}
+
 test "the server agrees with a plain model" (_run: u32) with scenarios {
   set_time_limit(5m)
   with_server(() => {
-    library = open_library()
-    Library { cora, pat, pam, quinn, ann, bo, .. } = library
-
-    // Cy is Bo's brother, and has a second guardian.
-    rae = join("rae")
-    cy = created(cora.client.post("/children", child_json("Cy", [rae.id, quinn.id])))
-    var model = Model {
-      library,
-      children: [ann, bo, cy],
-      parents: [pat, pam, quinn, rae],
-      guardians: [[pat, pam], [quinn], [rae, quinn]],
-    }
-
+    var model = new_model()
     for _ in 0..3 { model.record() }
     for _ in 0..39 { model.step() }
     model.check_all()
@@ -390,6 +439,30 @@ test "the server agrees with a plain model" (_run: u32) with scenarios {
     kill()
     start([])
     for _ in 0..9 { model.step() }
+    model.check_all()
+  })
+}
+
+// The test above seldom cuts from two copies of one recording.
+test "the server agrees with the model when recordings keep being uploaded again" (_run: u32)
+    with scenarios {
+  set_time_limit(5m)
+  with_server(() => {
+    var model = new_model()
+    for _ in 0..2 { model.record() }
+    for _ in 0..30 {
+      match pick(10) {
+        0..=2 => model.record_again()
+        3..=5 => model.cut()
+        6 | 7 => model.delete_file()
+        else => model.correct()
+      }
+    }
+
+    model.check_notes()
+    model.erase(pick(3))
+    model.check_reports()
+    for _ in 0..3 { model.correct() }
     model.check_all()
   })
 }
