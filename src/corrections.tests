@@ -143,12 +143,16 @@ test "a second copy is corrected with the named file, and is never left behind" 
   with_server(() => {
     Shelf { cora, ann, bo, cy, r, e, k, .. } = fill_shelf()
     r2 = created(record_duet(cora, ann, bo))
-    for reply in [cora.preview(e, [cy]), cora.correct(e, [cy])] {
-      expect refusal(reply) == "409 other_children" and reply.text_at("file") == r2
+
+    // This has E's bytes, but nothing says that it's from R.
+    c = created(cora.upload("/recordings?title=c&duration_ms=6000&heard={bo}", "boreadstoad"))
+    for reply in [cora.preview(r, [cy]), cora.correct(r, [cy])] {
+      expect refusal(reply) == "409 other_children" and reply.text_at("file") == c
     }
 
     expect cora.listed("/children/{cy}/files").is_empty() and cora.listed("/corrections").is_empty()
-    expect outcome(cora.correct(r2, ["{cy}:13000-14000"])) == ([r, e, k, r2], [])
+    expect outcome(cora.correct(r2, ["{cy}:0-1000"])) == ([r, k, r2], [])
+    expect outcome(cora.correct(e, ["{cy}:1000-2000"])) == ([r, e, k, r2, c], [])
     expect refusal(record_duet(cora, ann, bo)) == "409 other_children"
   })
 }

@@ -107,6 +107,9 @@ pub type State {
   pub erased_files: store.Table<(Text, Text), ErasedFile> = store.Table(),  // By child and file.
   // The SHA-256 of each erased file's audio, so that it's refused whoever it's said to be of.
   pub erased_audio: store.Table<Text, ()> = store.Table(),
+  // Recordings with the same bytes are one recording. By the SHA-256 of those, this has the id of
+  // the first copy, which is what every origin calls it. A row outlasts the recording's files.
+  pub recordings: store.Table<Text, Text> = store.Table(),
   // Those that changed or erased a file, numbered from 0 in the order that they were made.
   pub corrections: store.Table<Int, Correction> = store.Table(),
   // What each of those since the start came to in the first recordings, so that an upload that was
@@ -545,6 +548,7 @@ pub State is saved_state.Stored {
       consents,
       erased_files: _,
       erased_audio,
+      recordings,
       corrections,
       amendments: _,
     } = after
@@ -672,6 +676,19 @@ pub State is saved_state.Stored {
       audio_is_noted and notes_are_kept and none_returns,
     )
     proved require kept_audio_stays_out
+
+    names_are_fixed = recordings.all_old_rows(before.recordings, _ => false)
+    copies_share_name = files.all_changes(before.files, (_, old_file, new_file) => {
+      (none, some(added)) = (old_file, new_file) else return true
+      added.kind is not :recording
+        or added.timeline.origins.all(it => recordings.get(added.audio.sha256) == it.passage.file)
+    })
+
+    kept_copies_are_one = tx.keeps_rule(
+      "recordings with the same bytes are one recording",
+      names_are_fixed and copies_share_name,
+    )
+    proved require kept_copies_are_one
 
     // For a correction, that's up to plans.stet, and the proof of `is_clear_of_erased_audio` below.
     copies_agree = files.all_changes(before.files, (_, old_file, new_file) => {

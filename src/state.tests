@@ -27,6 +27,10 @@ fn sample_state() -> State {
   state.children.put("bo", Child { status: :enrolled("Bo"), guardians: ["quinn"] })
   state.children.put("cy", Child { status: :erased(Moment.epoch()), guardians: ["rae"] })
   state.erased_audio.put(recording_of("cy").audio.sha256, ())
+  for child in ["ann", "bo", "cy"] {
+    state.recordings.put(recording_of(child).audio.sha256, "of {child}")
+  }
+
   state.files.put("of ann", recording_of("ann"))
   state.files.put("of bo", recording_of("bo"))
   state.files.put("more of bo", recording_of("bo"))
@@ -245,8 +249,25 @@ test "erased audio is never stored again" {
   expect unnoted == rule
 }
 
+test "recordings with the same bytes are one recording" {
+  broken = broken_rule("cora", :coordinator, state => {
+    var again = recording_of("ann")
+    match each(0..4) {
+      0 => again.timeline.edit_value(it => it.origins[0].passage.file = "new")
+      1 => again.audio = attachments.fake_file("unlisted")
+      2 => state.recordings.put(recording_of("bo").audio.sha256, "new")
+      else => state.recordings.remove(recording_of("cy").audio.sha256)
+    }
+
+    state.files.put("new", again)
+  })
+
+  expect broken == "recordings with the same bytes are one recording"
+}
+
 test "the same audio has the same children" {
-  misnoted = AudioFile { ..recording_of("bo"), audio: recording_of("ann").audio }
+  var misnoted = recording_of("ann")
+  misnoted.timeline.edit_value(it => it.voices[0].child = "bo")
   expect broken_rule("val", :volunteer, state => state.files.put("new", misnoted))
     == "the same audio has the same children"
 }

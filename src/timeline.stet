@@ -72,7 +72,8 @@ pub data Passage { file: Text, span: Span }
 // A stretch in which one child is heard. Voices may overlap, and are in no order.
 pub data Voice { child: Text, span: Span }
 
-// A passage of a first recording, which a file plays from its own time `at`.
+// A passage of a first recording, which a file plays from its own time `at`. However often the
+// recording was uploaded, the passage names its first copy, which may have gone.
 pub data Origin { passage: Passage, at: Ms }
 
 // When the file plays it.
@@ -91,7 +92,7 @@ pub spec fn Origin.plays_within(self, part: Passage, from: Int, to: Int) -> Bool
 // The origins are in order, and follow one another from the start to `duration`.
 pub data Timeline { duration: Ms, voices: List<Voice>, origins: List<Origin> }
 
-// A recording is its own origin.
+// A recording is its own origin, under the id of its first copy.
 pub fn Timeline.of_recording(id: Str, duration: Ms, take voices: List<Voice>) -> Timeline {
   require duration > 0
 

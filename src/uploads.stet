@@ -82,7 +82,7 @@ fn refuse_unknown_keys(request: Request, known: [Str]) {
 // What an upload says that its audio holds.
 data Contents { kind: Kind, passages: List<Passage>, timeline: Timeline }
 
-fn describe_recording(state: State, id: Str, new: NewRecording) -> Contents {
+fn describe_recording(state: State, first_copy: Str, new: NewRecording) -> Contents {
   // No note is dropped, and none is made up.
   claim if succeeds {
     result.timeline.voices.map(voice => voice.child) == new.heard.map(note => copy note.cut(':').0)
@@ -93,7 +93,7 @@ fn describe_recording(state: State, id: Str, new: NewRecording) -> Contents {
   Contents {
     kind: :recording,
     passages: [],
-    timeline: Timeline.of_recording(id, new.duration_ms, voices),
+    timeline: Timeline.of_recording(first_copy, new.duration_ms, voices),
   }
 }
 
@@ -239,7 +239,8 @@ fn any_is_erased(state: State, watched: Watched?) -> Bool {
 }
 
 // `describe` is asked before the body is read, to refuse early. The state may change while a long
-// upload arrives, so it's asked again, with the file's id, as that's saved.
+// upload arrives, so it's asked again as that's saved. By then the bytes show which recording it
+// is, if it's one, and `describe` is given the id of its first copy.
 fn save(
   caller: SignedIn<Text>,
   edit out: http.Stream,
@@ -278,10 +279,12 @@ fn save(
       }
 
       id = tx.new_id()
-      Contents { kind, passages, timeline } = describe(state, id)
+      first_copy = state.recordings.get(audio.sha256) else id
+      Contents { kind, passages, timeline } = describe(state, first_copy)
       refuse_erased(state, timeline)
       if state.contradiction(audio, timeline) is some(twin) { return contradicted_by(twin) }
 
+      if kind is :recording { state.recordings.put(audio.sha256, first_copy) }
       state.files.insert(id, AudioFile {
         kind,
         title,
