@@ -10,6 +10,7 @@ import server/auth
 import server/config
 import server/http
 import server/members
+import server/rules
 import server/saved_state
 import ./accounts
 import ./catalog
@@ -81,6 +82,13 @@ pub fn main() {
       database,
       role: Role.coordinator.rank,
     )
+
+    if not database.state().is_upgraded {
+      database.change(rules.no_caller(), (state, tx) => {
+        tx.allow_when_full()
+        state.upgrade()
+      })
+    }
 
     for id in database.state().misnoted() {
       logging.warn("a file's audio is also noted with other children", [("file", "{id}")])

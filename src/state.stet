@@ -1,5 +1,5 @@
 // The stored data, and the rules that every change to it has to pass.
-part correcting
+part correcting, upgrading
 
 import json { Json }
 import server/attachments
@@ -115,6 +115,7 @@ pub type State {
   // What each of those since the start came to in the first recordings, so that an upload that was
   // already arriving can catch up. With many copies of a file, it's too large for a saved row.
   pub amendments: store.Table<Int, Frozen<Amendment>, store.Unsaved> = store.Table(),
+  pub is_upgraded: Bool = false,  // The first start sets this, before any request.
 }
 
 pub State is store.Tables
@@ -539,6 +540,9 @@ pub State is saved_state.Stored {
 
   // This runs after every change. If a rule is broken, nothing is saved.
   fn rules(before: State, after: State, edit tx: Tx) {
+    // The upgrade renames origins, which no other change may. It has claims of its own.
+    if after.is_upgraded and not before.is_upgraded { return }
+
     // A new table won't compile until it's listed here.
     State {
       children,
@@ -551,7 +555,11 @@ pub State is saved_state.Stored {
       recordings,
       corrections,
       amendments: _,
+      is_upgraded,
     } = after
+
+    kept_upgrade = tx.keeps_rule("an upgrade isn't undone", is_upgraded == before.is_upgraded)
+    proved require kept_upgrade
 
     files_are_fixed = files.all_changes(before.files, (_, old_file, new_file) => {
       (some(was), some(file)) = (old_file, new_file) else return true

@@ -22,7 +22,7 @@ fn snapshot_of(files: [Text]) -> Snapshot {
 }
 
 fn sample_state() -> State {
-  var state = State {}
+  var state = State { is_upgraded: true }
   state.children.put("ann", Child { status: :enrolled("Ann"), guardians: ["pat"] })
   state.children.put("bo", Child { status: :enrolled("Bo"), guardians: ["quinn"] })
   state.children.put("cy", Child { status: :erased(Moment.epoch()), guardians: ["rae"] })
@@ -75,6 +75,11 @@ fn correct(edit state: State, of: Str, add: [Text]) {
 }
 
 fn add_ann(edit state: State) { correct(edit state, "bo", ["ann"]) }
+
+test "an upgrade isn't undone, so no later change gets past the rules as one" {
+  expect broken_rule("cora", :coordinator, state => state.is_upgraded = false)
+    == "an upgrade isn't undone"
+}
 
 test "only who is heard in a file changes, and only by a correction" {
   rule = "only who is heard in a file changes, and only by a correction"

@@ -1,0 +1,93 @@
+#!/usr/bin/env python3
+"""Starts the built server on data from the last release that kept a recording's copies apart.
+
+That data is upgrade.tar.gz. `upgrade.py fill` made it, with PROGRAM set to a build of c67c287.
+"""
+import sys
+import tarfile
+from pathlib import Path
+
+from harness import Member, running
+
+ARCHIVE = Path(__file__).resolve().with_suffix(".tar.gz")
+
+
+def fill():
+    cora, pat, quinn = Member("/login", "cora"), Member("/join", "pat"), Member("/join", "quinn")
+    ann, bo = cora.register("Ann", pat), cora.register("Bo", quinn)
+    cy, di = cora.register("Cy", quinn), cora.register("Di", quinn)
+
+    def record(title, audio, *heard):
+        return cora.upload("/recordings", audio, title=title, duration_ms=20000, heard=heard)
+
+    def cut(title, passage):
+        return cora.upload("/excerpts", title, title=title, passage=passage)
+
+    r, r2 = (record(title, "duet", f"{ann}:0-10000", f"{bo}:10000-20000") for title in ["R", "R2"])
+    cut("E", f"{r}:12000-18000")
+    cut("X", f"{r2}:11000-19000")
+
+    # An erased keepsake has a passage of a second copy.
+    record("S", "solo", cy)
+    passages = [record("T", "T", di) + ":0-5000", record("S2", "solo", cy) + ":0-4000"]
+    cora.upload("/compilations", "K", title="K", passage=passages)
+    quinn.call("POST", f"/children/{di}/erasure")
+
+    # These copies disagree on when Cy is heard.
+    w = record("W", "song", bo, f"{cy}:0-1000")
+    record("W2", "song", bo, f"{cy}:0-2000")
+    cut("Y", f"{w}:1000-3000")
+    Path("details").write_text(details(cora))
+
+
+def details(cora):
+    files = cora.call("GET", "/files")["items"]
+    return "\n".join(cora.open("GET", f"/files/{file['id']}").read().decode() for file in files)
+
+
+def anonymous(entry):
+    entry.uid, entry.gid, entry.uname, entry.gname = 0, 0, "", ""
+    return entry
+
+
+if sys.argv[1:] == ["fill"]:
+    with running():
+        fill()
+    with tarfile.open(ARCHIVE, "w:gz") as archive:
+        for name in ["data", "details"]:
+            archive.add(name, filter=anonymous)
+    sys.exit()
+
+with tarfile.open(ARCHIVE) as archive:
+    archive.extractall()
+
+with running():
+    cora, pat, quinn = (Member("/login", name) for name in ["cora", "pat", "quinn"])
+    assert details(cora) == Path("details").read_text()
+    files = {file["title"]: file["id"] for file in cora.call("GET", "/files")["items"]}
+    ann, bo, cy, di = (child["id"] for child in cora.call("GET", "/children")["items"])
+    cora.call("DELETE", f"/files/{files['S2']}")
+
+
+def correct(title, *add):
+    return cora.call("POST", f"/files/{files[title]}/corrections", {"add": add})
+
+
+def remake():
+    return cora.call("GET", f"/children/{di}/erasure")["items"][1]["remake"]
+
+
+with running():
+    all_four = [files[title] for title in ["R", "R2", "E", "X"]]
+    assert correct("E", f"{ann}:1000-2000") == {"changed": all_four, "erased": []}
+    heard = cora.call("GET", f"/files/{files['X']}")["heard"]
+    assert {"child": ann, "from_ms": 2000, "to_ms": 3000} in heard
+    assert quinn.open("GET", f"/files/{files['X']}/audio").status == 403
+    report = pat.call("POST", f"/children/{ann}/erasure")
+    assert [file["id"] for file in report["items"]] == all_four
+
+    # A recording is still known by its bytes once the earlier release's copies have all gone.
+    assert remake() == {"passages": [{"file": files["S"], "from_ms": 0, "to_ms": 4000}], "lost": []}
+    cora.call("DELETE", f"/files/{files['S']}")
+    again = cora.upload("/recordings", "solo", title="S3", duration_ms=20000, heard=cy)
+    assert remake() == {"passages": [{"file": again, "from_ms": 0, "to_ms": 4000}], "lost": []}
