@@ -1,7 +1,9 @@
 // Scenes in which the same bytes are uploaded more than once.
-import server/scenarios { Reply, kill, start }
+import tasks
+import server/scenarios { Reply, kill, start, wait }
 import ./scenes {
-  child_json, created, join, log_in, outcome, passages_at, Person, refusal, times, with_server,
+  child_json, created, join, log_in, outcome, passages_at, Person, refusal, times, trickle,
+  with_server,
 }
 
 with scenarios
@@ -107,5 +109,90 @@ test "a remake finds a passage in another copy, even one that came after its sou
     expect passages_at(cora.client.get(path), "items.1.remake.lost").is_empty()
     cora.set_guardians(bo, [quinn, pat])
     expect passages_at(pat.client.get(path), "items.1.remake.passages") == ["{r}:0-4000"]
+  })
+}
+
+// Returns the file that a refusal names.
+fn rival(reply: Reply) -> Text {
+  expect refusal(reply) == "409 other_children"
+  reply.text_at("file")
+}
+
+test "a second upload has to have the corrected times, however it words them" {
+  with_server(() => {
+    cast = new_cast()
+    Cast { cora, ann, bo, .. } = cast
+    (r, missed) = (created(cast.record_duet()), "{ann}:13000-14000")
+    expect outcome(cora.correct(r, [missed])) == ([r], [])
+    expect rival(cast.record_duet()) == r
+
+    _ = created(cast.record_duet([missed]))
+    reworded: List<Text> = [missed, "{bo}:15000-20010", "{bo}:10000-15000", "{ann}:0-10000"]
+    _ = created(cast.record("duet", 20010, reworded))
+  })
+}
+
+test "a second upload that's half sent at a correction is refused for its old notes" {
+  with_server(() => {
+    cast = new_cast()
+    (Cast { cora, ann, .. }, path) = (cast, recording_path(20000, cast.duet_notes()))
+    r = created(trickle(cora, path, "duet", 1s))
+    (again, _) = tasks.all(
+      () => trickle(cora, path, "duet", 60s),
+      () => {
+        wait(30s)
+        expect outcome(cora.correct(r, ["{ann}:13000-14000"])) == ([r], [])
+      },
+    )
+
+    expect rival(again) == r and cora.listed("/files") == [r]
+  })
+}
+
+test "a deleted recording that comes back has to agree with its clips, and is corrected with them" {
+  with_server(() => {
+    cast = new_cast()
+    Cast { cora, cy, .. } = cast
+    r = created(cast.record_duet())
+    e = created(cora.excerpt("e", "{r}:12000-18000"))
+    expect cora.delete(r).status() == 204
+    expect outcome(cora.correct(e, ["{cy}:0-1000"])) == ([e], [])
+    expect rival(cast.record_duet()) == e
+
+    r2 = created(cast.record_duet(["{cy}:12000-13000"]))
+    expect outcome(cora.correct(r2, remove: [cy])) == ([e, r2], [])
+  })
+}
+
+test "a clip and a recording with the same bytes have the same children at each time" {
+  with_server(() => {
+    cast = new_cast()
+    Cast { cora, ann, bo, .. } = cast
+    r = created(cast.record_duet())
+    e = created(cora.excerpt("e", "{r}:8000-14000"))
+    expect rival(cast.record("e", 6000, ["{ann}:0-3000", "{bo}:3000-6000"])) == e
+    c = created(cast.record("e", 6000, ["{ann}:0-2000", "{bo}:2000-6000"]))
+    expect rival(cora.excerpt("e", "{r}:7000-13000")) == e
+
+    missed: List<Text> = ["{ann}:13000-14000"]
+    expect rival(cora.preview(r, missed)) == c and rival(cora.correct(r, missed)) == c
+    expect [r, e, c].map(file => times(cora, file, ann)) == ["0-10000", "0-2000", "0-2000"]
+    expect cora.listed("/corrections").is_empty()
+    expect outcome(cora.correct(c, ["{ann}:5000-6000"])) == ([r, e, c], [])
+  })
+}
+
+test "of a correction and a second upload at once, the upload is corrected or refused" {
+  with_server(() => {
+    cast = new_cast()
+    Cast { cora, ann, .. } = cast
+    r = created(cast.record_duet())
+    (again, corrected) = simulate(only: [], () => {
+      tasks.all(() => cast.record_duet(), () => cora.correct(r, ["{ann}:13000-14000"]))
+    })
+
+    expect outcome(corrected) == (cora.listed("/files"), [])
+    expect again.status() == 201 or rival(again) == r
+    for file in cora.listed("/files") { expect times(cora, file, ann) == "0-10000 13000-14000" }
   })
 }
