@@ -46,7 +46,16 @@ fn Model.kept(self) -> List<Tape> { @uploaded.filter(it => @holds(it.id)) }
 
 // Whether the two files can't both be kept.
 fn are_at_odds(one: Tape, other: Tape) -> Bool {
-  one.title == other.title and one.children() != other.children()
+  if one.title == other.title and one.children() != other.children() { return true }
+  for time, own in one.instants {
+    for other_time, others in other.instants {
+      is_same_sound =
+        own.moment() == others.moment() or (one.title == other.title and time == other_time)
+      if is_same_sound and own.children != others.children { return true }
+    }
+  }
+
+  false
 }
 
 // Checks the reply to an upload, and keeps the file unless it had to be refused.
@@ -101,7 +110,14 @@ fn Model.cut(edit self) {
     instants.extend(source.instants[from..to])
   }
 
-  (title, val) = ("tape{@uploaded.size}", copy @library.val)
+  // Some have another file's bytes.
+  title = if pick(8) == 0 {
+    copy @uploaded[pick(@uploaded.size)].title
+  } else {
+    "tape{@uploaded.size}"
+  }
+
+  val = copy @library.val
   reply = if passages.size == 1 {
     val.excerpt(title, passages[0])
   } else {
@@ -112,7 +128,7 @@ fn Model.cut(edit self) {
 }
 
 // Uploads the bytes of any file again, even one that has gone, as a recording that may be noted as
-// shorter or longer. It mostly has the same notes, a millisecond at a time.
+// shorter or longer. It has the same notes, a millisecond at a time, but often with a slip.
 fn Model.record_again(edit self) {
   originals = if pick(3) == 0 { @uploaded } else { @uploaded.filter(it => it.kind is :recording) }
   tape = copy originals[pick(originals.size)]
@@ -122,8 +138,11 @@ fn Model.record_again(edit self) {
     for child in instant.children { notes.push((child, time, time + 1)) }
   }
 
-  if pick(6) == 0 {
-    notes = tape.children().keys().map(child => (child, 0, length))
+  match pick(8) {
+    0 => notes = tape.children().keys().map(child => (child, 0, length))
+    1 => notes.push(pick_note(length))
+    2 | 3 if not notes.is_empty() => _ = notes.remove(pick(notes.size))
+    else => {}
   }
 
   if not notes.is_empty() { @record_as(tape.title, length, notes) }
@@ -224,6 +243,14 @@ fn Model.holds(self, id: Str) -> Bool {
 fn Model.erase(edit self, child: Int) {
   expect @guardians[child][0].erase(@children[child]).status() == 200
   if @erased.has(child) { return }
+
+  // No file is left that plays a moment at which any kept file noted the child.
+  noted = @kept().flat_map(it => it.instants).filter(it => it.children.has(child))
+  left = @library.cora.listed("/files")
+  for tape in @uploaded.filter(it => left.has(it.id)) {
+    expect not noted.any(it => tape.moments().has(it.moment()))
+  }
+
   @erased[child] = @kept().filter(it => it.children().has(child))
   @collection.retain(it => not it.children().has(child))
   for edit snapshot in @snapshots { snapshot.1.retain(it => not it.children().has(child)) }
