@@ -129,7 +129,7 @@ fn joined(spans: [Span]) -> List<Span> {
   outside(outside(spans))
 }
 
-fn outside(spans: [Span]) -> List<Span> { timeline.gaps(spans, timeline.max_duration) }
+pub fn outside(spans: [Span]) -> List<Span> { timeline.gaps(spans, timeline.max_duration) }
 
 // Whether this adds the child to any moment that the file plays.
 pub spec fn Amendment.adds(self, child: Text, file: Timeline) -> Bool {
@@ -151,9 +151,9 @@ pub fn Amendment.adds_to(self, file: Timeline, test: fn(Text) -> Bool) -> Bool {
 }
 
 // Stretches of one file, by child.
-type Stretches = Map<Text, List<Span>>
+pub type Stretches = Map<Text, List<Span>>
 
-spec fn has_at(stretches: Stretches, child: Text, time: Int) -> Bool {
+pub spec fn has_at(stretches: Stretches, child: Text, time: Int) -> Bool {
   stretches.get(child) is some(spans) and covers(spans, time)
 }
 
@@ -167,7 +167,7 @@ spec fn is_named_at(origins: [Origin], moments: Moments, child: Text, time: Int)
 }
 
 // Returns when a file plays each child's moments.
-fn played_in(file: Timeline, moments: Moments) -> Stretches {
+pub fn played_in(file: Timeline, moments: Moments) -> Stretches {
   claim every child: Text {
     every time: Int {
       has_at(result, child, time) == is_named_at(file.origins, moments, child, time)
@@ -209,6 +209,25 @@ fn add_stretch(edit stretches: Stretches, of: Str, span: Span) {
   }
 
   stretches.get_or_insert(of, []).push(span)
+}
+
+pub fn by_child(voices: [Voice]) -> Stretches {
+  claim every child: Text {
+    every time: Int { has_at(result, child, time) == hears(voices, child, time) }
+  }
+
+  var heard = Map<Text, List<Span>>()
+  for done, voice in voices {
+    invariant every child: Text {
+      every time: Int {
+        has_at(heard, child, time) == hears(voices[..done], child, time)
+      }
+    }
+
+    add_stretch(edit heard, voice.child, voice.span)
+  }
+
+  heard
 }
 
 // Returns when one child is heard after a correction, or none if that's as it was.
@@ -283,17 +302,8 @@ fn changed_times(voices: [Voice], added: Stretches, removed: Stretches) -> Stret
     }
   }
 
-  var heard = Map<Text, List<Span>>(), changed = Map<Text, List<Span>>()
-  for done, voice in voices {
-    invariant every child: Text {
-      every time: Int {
-        has_at(heard, child, time) == hears(voices[..done], child, time)
-      }
-    }
-
-    add_stretch(edit heard, voice.child, voice.span)
-  }
-
+  heard = by_child(voices)
+  var changed = Map<Text, List<Span>>()
   named = Set.of(added.keys() + removed.keys()).keys()
   for done, next in named {
     invariant every child: Text {
@@ -347,4 +357,4 @@ fn replace_times(voices: [Voice], changed: Stretches) -> List<Voice> {
   replaced
 }
 
-fn times(stretches: Stretches, child: Str) -> List<Span> { stretches.get(child) else [] }
+pub fn times(stretches: Stretches, child: Str) -> List<Span> { stretches.get(child) else [] }

@@ -13,6 +13,7 @@ pub fn State.correct(edit self, correction: Correction, amendment: Frozen<Amendm
     result.erases_whole_copies(old self) and result.keeps_copies_alike(old self)
   }
 
+  claim if succeeds { result.keeps_times_alike(old self) }
   claim if succeeds { result.erases_fairly(old self, amendment) }
   claim identical(@children, old @children) and identical(@snapshots, old @snapshots)
 

@@ -25,7 +25,9 @@ fn set_up_family(name: Str) -> Customer {
   (add, remove) = (["{sibling}:0-2", "{sibling}:4-6"], ["{child}:0-2", "{child}:4-6"])
   expect cora.preview(excerpt, add, remove).status() == 200
   expect cora.correct(excerpt, add, remove).status() == 200
-  expect cora.correct(recording, remove: [sibling]).status() == 200
+
+  // This puts the notes back, or the search's replay of the upload would be refused.
+  expect cora.correct(recording, [child], [sibling]).status() == 200
   _ = created(volunteer.record("{name}-erased", [sibling]))
   expect guardian.erase(sibling).status() == 200
 

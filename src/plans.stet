@@ -1,4 +1,5 @@
 // Works out what a correction would do to the kept files, or why it can't be made.
+import ./agreement { have_same_times, same_times }
 import ./amendments { Amendment }
 import ./state { AudioFile, State }
 import ./timeline { Timeline }
@@ -77,6 +78,22 @@ pub spec fn Plan.keeps_copies_alike(self, state: State) -> Bool {
   }
 }
 
+// The same, for copies that have the same children at each time.
+pub spec fn Plan.keeps_times_alike(self, state: State) -> Bool {
+  every id: Text {
+    every other: Text {
+      if state.files.row(id) is some(file)
+          and state.files.row(other) is some(twin)
+          and file.audio.sha256 == twin.audio.sha256
+          and not @erased.has(id)
+          and not @erased.has(other)
+          and same_times(file.timeline, twin.timeline) {
+        same_times(@changed.get(id) else file.timeline, @changed.get(other) else twin.timeline)
+      }
+    }
+  }
+}
+
 // Whether a file would be erased just if an erased child is added to a moment that it plays.
 pub spec fn Plan.erases_fairly(self, state: State, amendment: Amendment) -> Bool {
   every id: Text {
@@ -117,6 +134,8 @@ pub fn plan(state: State, amendment: Amendment) -> Plan {
   claim if succeeds {
     result.erases_whole_copies(state) and result.keeps_copies_alike(state)
   }
+
+  claim if succeeds { result.keeps_times_alike(state) }
 
   var made = Plan { changed: Map(), erased: Map() }, has_too_many_parts = false
   ids = state.files.all().keys()
@@ -189,9 +208,10 @@ fn Plan.copy_of_erased(self, state: State) -> Text? {
   none
 }
 
-// Returns one of two files that have the same bytes, and would stop having the same children.
+// Returns one of two files that have the same bytes, and would stop having the same children, at
+// all or at each time.
 fn Plan.copy_that_parts(self, state: State) -> Text? {
-  claim if result is none { @keeps_copies_alike(state) }
+  claim if result is none { @keeps_copies_alike(state) and @keeps_times_alike(state) }
 
   hashes = hashes_of(state, @changed)
   for done, hash in hashes {
@@ -202,9 +222,11 @@ fn Plan.copy_that_parts(self, state: State) -> Text? {
             and file.audio.sha256 == twin.audio.sha256
             and hashes[..done].has(file.audio.sha256)
             and not @erased.has(id)
-            and not @erased.has(other)
-            and same_children(file.timeline, twin.timeline) {
-          same_children(@changed.get(id) else file.timeline, @changed.get(other) else twin.timeline)
+            and not @erased.has(other) {
+          (one, another) =
+            (@changed.get(id) else file.timeline, @changed.get(other) else twin.timeline)
+          (same_children(one, another) or not same_children(file.timeline, twin.timeline))
+            and (same_times(one, another) or not same_times(file.timeline, twin.timeline))
         }
       }
     }
@@ -214,7 +236,7 @@ fn Plan.copy_that_parts(self, state: State) -> Text? {
       Stayer { id, before, after: @changed.get(id) else before }
     })
 
-    if first_to_part(copies) is some(id) { return id }
+    if (first_to_part(copies) else first_to_drift(copies)) is some(id) { return id }
   }
 
   none
@@ -245,6 +267,35 @@ fn first_to_part(copies: [Stayer]) -> Text? {
     if not first.after.has_same_children(next.after) {
       return if first.after.has_same_children(first.before) { first.id } else { next.id }
     }
+  }
+
+  none
+}
+
+spec fn stay_in_step(one: Stayer, other: Stayer) -> Bool {
+  if same_times(one.before, other.before) { same_times(one.after, other.after) }
+}
+
+// Returns one of two that would stop having the same children at each time. If one of them would be
+// as it was, it's that one.
+fn first_to_drift(copies: [Stayer]) -> Text? {
+  proved require every one in copies { one.after.duration == one.before.duration }
+  claim if result is none {
+    every one in copies {
+      every other in copies { stay_in_step(one, other) }
+    }
+  }
+
+  // A leader speaks for the shorter copies that agree with it. There's just one, except in data
+  // from an earlier release.
+  var leaders = List<Stayer>()
+  for next in copies.sorted_by(it => -it.before.duration) {
+    agreeing = leaders.filter(it => have_same_times(it.before, next.before))
+    if agreeing.first_where(it => not have_same_times(it.after, next.after)) is some(leader) {
+      return if leader.after == leader.before { leader.id } else { next.id }
+    }
+
+    if agreeing.is_empty() { leaders.push(next) }
   }
 
   none

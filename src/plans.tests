@@ -84,9 +84,33 @@ test "the copy that would be left behind is named, whichever is the older" {
   child = each("bo", "di")
   expect try_on(state, ["r"], [voice(child, 0, 1)]) fails :other_children("s")
   expect try_on(state, ["s"], [voice(child, 0, 1)]) fails :other_children("r")
+  expect try_on(state, ["r"], [], [voice("ann", 0, 1)]) fails :other_children("s")
+  expect try_on(state, ["s"], [], [voice("ann", 0, 1)]) fails :other_children("r")
+}
 
-  // Copies needn't agree on when their children are heard.
-  expect try_on(state, ["r"], [], [voice("ann", 0, 1)]) == ("r", "")
+fn record_until(edit state: State, id: Str, duration: Int, take voices: List<Voice>) {
+  keep(edit state, id, :recording, "same", Timeline.of_recording(id, duration, voices))
+}
+
+test "copies have to agree on times as far as both last" {
+  var state = new_library()
+  record_until(edit state, "a", 5, [voice("ann", 0, 5)])
+  record_until(edit state, "b", 7, [voice("ann", 0, 7)])
+  record_until(edit state, "c", 9, [voice("ann", 0, 9)])
+  expect try_on(state, ["c"], [], [voice("ann", 7, 9)]) == ("c", "")
+  expect try_on(state, ["c"], [], [voice("ann", 6, 9)]) fails :other_children("b")
+  expect try_on(state, ["b", "c"], [], [voice("ann", 5, 9)]) == ("b c", "")
+}
+
+test "a copy that agreed with two that already differed has to go on agreeing with both" {
+  var state = new_library()
+  record_until(edit state, "a", 9, [voice("ann", 0, 9)])
+  record_until(edit state, "b", 9, [voice("ann", 0, 7)])
+  expect try_on(state, ["a"], [], [voice("ann", 0, 1)]) == ("a", "")
+
+  record_until(edit state, "c", 5, [voice("ann", 0, 5)])
+  expect try_on(state, ["a", "c"], [], [voice("ann", 0, 1)]) fails :other_children("b")
+  expect try_on(state, ["b", "c"], [], [voice("ann", 0, 1)]) fails :other_children("a")
 }
 
 test "copies that already disagreed stop a correction only if it does new harm" {

@@ -1,14 +1,15 @@
 // The stored data, and the rules that every change to it has to pass.
-part correcting, upgrading
+part contradictions, correcting, upgrading
 
 import json { Json }
 import server/attachments
 import server/saved_state { Tx }
 import server/store
+import ./agreement { have_same_times, same_times }
 import ./amendments { Amendment }
 import ./plans { Plan, Timelines }
 import ./roles { Role }
-import ./timeline { Passage, Timeline }
+import ./timeline { Ms, Passage, Timeline }
 
 pub const max_files = 50_000
 pub const max_snapshots = 200
@@ -168,38 +169,6 @@ pub fn State.has_erased_child(self, heard: Timeline) -> Bool {
 
   prove every voice in heard.voices { heard.includes(voice.child) }
   heard.children().any(child => @is_erased(child))
-}
-
-// Returns a kept file that has this audio, but not just these children. One of the two notes is
-// then wrong, and an erasure that went by them would take one copy and leave the other.
-pub fn State.contradiction(self, audio: attachments.File, heard: Timeline) -> Text? {
-  claim if @is_clear_of_erased_audio() {
-    (result is none) == every id: Text {
-      if @files.row(id) is some(twin) and twin.audio.sha256 == audio.sha256 {
-        every child: Text { twin.timeline.includes(child) == heard.includes(child) }
-      }
-    }
-  }
-
-  // The copies agree with one another, so the first speaks for them all.
-  for row in @files.all_with_key(it => it.sha256, audio.sha256) {
-    return if row.value().timeline.has_same_children(heard) { none } else { row.key() }
-  }
-
-  none
-}
-
-// Returns the files that have erased audio, or that contradict a copy. The rules let in no more of
-// these, but say nothing of the files that are older than they are.
-pub fn State.misnoted(self) -> Set<Text> {
-  var found = Set<Text>()
-  for row in @files.all() {
-    file = row.value()
-    if @erased_audio.has(file.audio.sha256) { found.add(row.key()) }
-    if @contradiction(file.audio, file.timeline) is some(twin) { found.extend([twin, row.key()]) }
-  }
-
-  found
 }
 
 pub spec fn State.is_guardian_of(self, member: Text, child: Text) -> Bool {
@@ -530,6 +499,7 @@ spec fn State.is_clear_of_erased_audio(self) -> Bool {
 
 pub proof fn new_state_is_valid() {
   claim State {}.is_valid() and State {}.is_clear_of_erased_audio()
+  claim State {}.copies_have_same_times()
 }
 
 pub const database = saved_state.Database<State>.new()
@@ -698,10 +668,10 @@ pub State is saved_state.Stored {
     )
     proved require kept_copies_are_one
 
-    // For a correction, that's up to plans.stet, and the proof of `is_clear_of_erased_audio` below.
+    // For a correction, that's up to plans.stet, and the proofs at the end.
     copies_agree = files.all_changes(before.files, (_, old_file, new_file) => {
       (none, some(added)) = (old_file, new_file) else return true
-      before.contradiction(added.audio, added.timeline) is none
+      before.contradiction(added.kind, added.audio, added.timeline) is none
     })
 
     kept_copies_agree = tx.keeps_rule("the same audio has the same children", copies_agree)
@@ -746,6 +716,7 @@ pub State is saved_state.Stored {
     if not tx.skips_proof {
       proved require if before.is_valid() { after.is_valid() }
       proved require if before.is_clear_of_erased_audio() { after.is_clear_of_erased_audio() }
+      proved require if before.copies_have_same_times() { after.copies_have_same_times() }
       proved require every id: Text {
         if before.files.row(id) is some(file) and files.row(id) is none and after.is_held(id) {
           after.hears_erased_child(file.timeline) or is_shown_an_erased_child(before, after, file)

@@ -272,7 +272,10 @@ test "recordings with the same bytes are one recording" {
 
 test "the same audio has the same children" {
   var misnoted = recording_of("ann")
-  misnoted.timeline.edit_value(it => it.voices[0].child = "bo")
+  misnoted.timeline.edit_value(it => {
+    if each(true, false) { it.voices[0].child = "bo" } else { it.voices[0].span.to = 8 }
+  })
+
   expect broken_rule("val", :volunteer, state => state.files.put("new", misnoted))
     == "the same audio has the same children"
 }

@@ -282,7 +282,7 @@ fn save(
       first_copy = state.recordings.get(audio.sha256) else id
       Contents { kind, passages, timeline } = describe(state, first_copy)
       refuse_erased(state, timeline)
-      if state.contradiction(audio, timeline) is some(twin) { return contradicted_by(twin) }
+      if state.contradiction(kind, audio, timeline) is some(twin) { return contradicted_by(twin) }
 
       if kind is :recording { state.recordings.put(audio.sha256, first_copy) }
       state.files.insert(id, AudioFile {

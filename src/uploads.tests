@@ -94,12 +94,13 @@ test "stored audio may be uploaded again only with the same children" {
     for (twin, reply) in [
       (solo, val.record("solo", [ann, bo])),
       (duet, val.record("duet", [ann])),
+      (duet, val.record("duet", ["{bo}:0-10", "{ann}:10-20", "{bo}:20-30"])),
     ] {
       expect reply.status() == 409 and reply.text_at("error") == "other_children"
       expect reply.text_at("file") == twin
     }
 
-    _ = created(val.record("duet", ["{bo}:0-10", "{ann}:10-20", "{bo}:20-30"]))
+    _ = created(val.record("duet", ["{bo}:0-10", ann, "{bo}:10-60000"]))
     _ = created(val.excerpt("solo", "{solo}:0-60000"))
     expect pat.erase(ann).int_at("files_erased") == 4
   })

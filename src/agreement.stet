@@ -1,0 +1,69 @@
+// Whether two files that hold the same sound say the same of who is heard in it.
+import ./amendments { by_child, has_at, Moments, outside, played_in, Stretches, times }
+import ./timeline { covers, Span, Timeline, Voice }
+
+// Whether the two have the same children at each time, as far as both last.
+pub spec fn same_times(one: Timeline, other: Timeline) -> Bool {
+  every child: Text {
+    every time: Int {
+      if time < one.duration and time < other.duration {
+        one.hears_at(child, time) == other.hears_at(child, time)
+      }
+    }
+  }
+}
+
+pub fn have_same_times(one: Timeline, other: Timeline) -> Bool {
+  claim result == same_times(one, other)
+
+  if one.voices == other.voices { return true }
+  differing = differences(by_child(one.voices), by_child(other.voices))
+  differing.all(span => span.from >= min(one.duration, other.duration))
+}
+
+// Returns when some child is in just one of the two.
+fn differences(one: Stretches, other: Stretches) -> List<Span> {
+  claim every time: Int {
+    covers(result, time)
+      == any child: Text { has_at(one, child, time) != has_at(other, child, time) }
+  }
+
+  var found = List<Span>()
+  for child in Set.of(one.keys() + other.keys()).keys() {
+    (own, others) = (times(one, child), times(other, child))
+    if own != others { found += without(own, others) + without(others, own) }
+  }
+
+  found
+}
+
+fn without(spans: [Span], left_out: [Span]) -> List<Span> {
+  claim every time: Int {
+    covers(result, time) == (covers(spans, time) and not covers(left_out, time))
+  }
+
+  outside(outside(spans) + left_out)
+}
+
+// Which moments of the first recordings a file plays, and who it says is heard in them.
+pub type Account { played: Moments, heard: Moments }
+
+// `played` has the moments under this name, as if it were a child who is heard throughout.
+const sound = "sound"
+
+pub fn account_of(file: Timeline) -> Account {
+  files = [Frozen.of(file)]
+  throughout = Voice { child: sound, span: Span { from: 0, to: file.duration } }
+  Account {
+    played: amendments.moments_of(files, [throughout]),
+    heard: amendments.moments_of(files, file.voices),
+  }
+}
+
+// Whether the other file plays one of these moments with other children.
+pub fn Account.is_contradicted_by(self, other: Timeline) -> Bool {
+  in_both = times(played_in(other, @played), sound)
+  if in_both.is_empty() { return false }
+  differing = differences(by_child(other.voices), played_in(other, @heard))
+  not without(in_both, outside(differing)).is_empty()
+}

@@ -1,0 +1,113 @@
+// Finds the kept files that say something else of who is heard in the same sound. One of the two
+// notes is then wrong, and an erasure that went by them would take one file and leave the other.
+part of state
+
+// Returns a kept file that an upload would contradict.
+pub fn State.contradiction(self, kind: Kind, audio: attachments.File, heard: Timeline) -> Text? {
+  @copy_with_other_children(audio.sha256, heard)
+    else @copy_with_other_times(audio.sha256, heard)
+    else @file_with_other_moments(kind, audio.sha256, heard)
+}
+
+// Returns a kept file that has this audio, but not just these children.
+fn State.copy_with_other_children(self, hash: Text, heard: Timeline) -> Text? {
+  claim if @is_clear_of_erased_audio() {
+    (result is none) == every id: Text {
+      if @files.row(id) is some(twin) and twin.audio.sha256 == hash {
+        every child: Text { twin.timeline.includes(child) == heard.includes(child) }
+      }
+    }
+  }
+
+  // The copies agree with one another, so the first speaks for them all.
+  for row in @files.all_with_key(it => it.sha256, hash) {
+    return if row.value().timeline.has_same_children(heard) { none } else { row.key() }
+  }
+
+  none
+}
+
+// Files with the same bytes have the same children at each time, as far as both last.
+spec fn State.copies_have_same_times(self) -> Bool {
+  every id: Text {
+    every other: Text {
+      if @files.row(id) is some(file)
+          and @files.row(other) is some(twin)
+          and file.audio.sha256 == twin.audio.sha256 {
+        same_times(file.timeline, twin.timeline)
+      }
+    }
+  }
+}
+
+// Returns a kept file that has this audio, but other children at some time.
+fn State.copy_with_other_times(self, hash: Text, heard: Timeline) -> Text? {
+  claim if @copies_have_same_times() {
+    (result is none) == every id: Text {
+      if @files.row(id) is some(twin) and twin.audio.sha256 == hash {
+        same_times(twin.timeline, heard)
+      }
+    }
+  }
+
+  id = try @fullest_copy(hash, heard.duration)
+  if have_same_times(@timeline_of(id), heard) { none } else { id }
+}
+
+fn State.timeline_of(self, id: Str) -> Frozen<Timeline> {
+  @files.get(id)?.timeline else panic("the index only has files that are there")
+}
+
+// Returns the first copy that lasts this long, or else the longest. So far, it speaks for them all.
+fn State.fullest_copy(self, hash: Text, duration: Ms) -> Text? {
+  var fullest: Text? = none, reach = -1
+  for row in @files.all_with_key(it => it.sha256, hash) {
+    lasts = row.value().timeline.duration
+    if lasts >= duration { return row.key() }
+    if lasts > reach {
+      fullest = row.key()
+      reach = lasts
+    }
+  }
+
+  fullest
+}
+
+// Returns a kept file that plays one of an upload's moments with other children.
+fn State.file_with_other_moments(self, kind: Kind, hash: Text, heard: Timeline) -> Text? {
+  if @is_vouched_for(kind, hash, heard) { return none }
+  account = agreement.account_of(heard)
+  for row in @files.all() {
+    if account.is_contradicted_by(row.value().timeline) { return row.key() }
+  }
+
+  none
+}
+
+// Whether the search of every file can be skipped. The kept files agree with one another, so it
+// can if each moment is new, or the upload has it just as one of them does. What's cut from them
+// always has, and so has a recording that agrees with a whole copy.
+fn State.is_vouched_for(self, kind: Kind, hash: Text, heard: Timeline) -> Bool {
+  if kind is not :recording or not @recordings.has(hash) { return true }
+  for row in @files.all_with_key(it => it.sha256, hash) {
+    twin = row.value()
+    if twin.kind is :recording and twin.timeline.duration >= heard.duration { return true }
+  }
+
+  false
+}
+
+// Returns the files that have erased audio, or that contradict a copy. The rules let in no more of
+// these, but say nothing of the files that are older than they are.
+pub fn State.misnoted(self) -> Set<Text> {
+  var found = Set<Text>()
+  for row in @files.all() {
+    file = row.value()
+    if @erased_audio.has(file.audio.sha256) { found.add(row.key()) }
+    if @copy_with_other_children(file.audio.sha256, file.timeline) is some(twin) {
+      found.extend([twin, row.key()])
+    }
+  }
+
+  found
+}
