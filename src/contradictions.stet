@@ -6,6 +6,7 @@ part of state
 pub fn State.contradiction(self, kind: Kind, audio: attachments.File, heard: Timeline) -> Text? {
   @copy_with_other_children(audio.sha256, heard)
     else @copy_with_other_times(audio.sha256, heard)
+    else @disputed_copy(audio.sha256, heard)
     else @file_with_other_moments(kind, audio.sha256, heard)
 }
 
@@ -73,6 +74,26 @@ fn State.fullest_copy(self, hash: Text, duration: Ms) -> Text? {
   fullest
 }
 
+fn could_be_copies(one: Timeline, other: Timeline) -> Bool {
+  one.has_same_children(other) and have_same_times(one, other)
+}
+
+// No copy of disputed audio speaks for the others, so this asks each.
+fn State.disputed_copy(self, hash: Text, heard: Timeline) -> Text? {
+  claim if result is some(id) {
+    @files.row(id) is some(twin)
+      and twin.audio.sha256 == hash
+      and not could_be_copies(twin.timeline, heard)
+  }
+
+  if not @disputed.has(hash) { return none }
+  for row in @files.all_with_key(it => it.sha256, hash) {
+    if not could_be_copies(row.value().timeline, heard) { return row.key() }
+  }
+
+  none
+}
+
 // Returns a kept file that plays one of an upload's moments with other children.
 fn State.file_with_other_moments(self, kind: Kind, hash: Text, heard: Timeline) -> Text? {
   if @is_vouched_for(kind, hash, heard) { return none }
@@ -84,10 +105,12 @@ fn State.file_with_other_moments(self, kind: Kind, hash: Text, heard: Timeline) 
   none
 }
 
-// Whether the search of every file can be skipped. The kept files agree with one another, so it
-// can if each moment is new, or the upload has it just as one of them does. What's cut from them
-// always has, and so has a recording that agrees with a whole copy.
+// Whether the search of every file can be skipped. Unless a recording is disputed, its kept files
+// agree. So it can if each moment is new, or the upload has it just as one of them does. That's
+// true of whatever is cut from them, and of a recording that agrees with a whole copy.
 fn State.is_vouched_for(self, kind: Kind, hash: Text, heard: Timeline) -> Bool {
+  in_dispute = Set.of(@disputed.all().keys().filter_map(it => @recordings.get(it)))
+  if heard.origins.any(it => in_dispute.has(it.passage.file)) { return false }
   if kind is not :recording or not @recordings.has(hash) { return true }
   for row in @files.all_with_key(it => it.sha256, hash) {
     twin = row.value()
@@ -100,12 +123,26 @@ fn State.is_vouched_for(self, kind: Kind, hash: Text, heard: Timeline) -> Bool {
 // Returns the files that have erased audio, or that contradict a copy. The rules let in no more of
 // these, but say nothing of the files that are older than they are.
 pub fn State.misnoted(self) -> Set<Text> {
-  var found = Set<Text>()
+  var found = Set.of(@disagreeing_copies().keys())
   for row in @files.all() {
-    file = row.value()
-    if @erased_audio.has(file.audio.sha256) { found.add(row.key()) }
-    if @copy_with_other_children(file.audio.sha256, file.timeline) is some(twin) {
-      found.extend([twin, row.key()])
+    if @erased_audio.has(row.value().audio.sha256) { found.add(row.key()) }
+  }
+
+  found
+}
+
+// Returns each file that disagrees with its longest copy, and that copy, with their audio's hash.
+// If none does, they all agree with one another.
+fn State.disagreeing_copies(self) -> Map<Text, Text> {
+  var longest = Map<Text, Text>(), found = Map<Text, Text>()
+  for row in @files.all() {
+    (file, hash) = (row.value(), row.value().audio.sha256)
+    twin = longest.get_or_insert_by(hash, () => {
+      @fullest_copy(hash, timeline.max_duration) else panic("a file is a copy of itself")
+    })
+
+    if twin != row.key() and not could_be_copies(@timeline_of(twin), file.timeline) {
+      for id in [twin, row.key()] { found[id] = hash }
     }
   }
 

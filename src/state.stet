@@ -111,6 +111,9 @@ pub type State {
   // Recordings with the same bytes are one recording. By the SHA-256 of those, this has the id of
   // the first copy, which is what every origin calls it. A row outlasts the recording's files.
   pub recordings: store.Table<Text, Text> = store.Table(),
+  // The SHA-256 of each audio whose copies already disagreed at the upgrade. A row stays when
+  // they're corrected or deleted, since what was cut from them may still disagree.
+  pub disputed: store.Table<Text, ()> = store.Table(),
   // Those that changed or erased a file, numbered from 0 in the order that they were made.
   pub corrections: store.Table<Int, Correction> = store.Table(),
   // What each of those since the start came to in the first recordings, so that an upload that was
@@ -523,12 +526,15 @@ pub State is saved_state.Stored {
       erased_files: _,
       erased_audio,
       recordings,
+      disputed,
       corrections,
       amendments: _,
       is_upgraded,
     } = after
 
-    kept_upgrade = tx.keeps_rule("an upgrade isn't undone", is_upgraded == before.is_upgraded)
+    upgrade_stands =
+      is_upgraded == before.is_upgraded and disputed.all_old_rows(before.disputed, _ => false)
+    kept_upgrade = tx.keeps_rule("an upgrade isn't undone", upgrade_stands)
     proved require kept_upgrade
 
     files_are_fixed = files.all_changes(before.files, (_, old_file, new_file) => {

@@ -31,6 +31,7 @@ fn sample_state() -> State {
     state.recordings.put(recording_of(child).audio.sha256, "of {child}")
   }
 
+  state.disputed.put("old hash", ())
   state.files.put("of ann", recording_of("ann"))
   state.files.put("of bo", recording_of("bo"))
   state.files.put("more of bo", recording_of("bo"))
@@ -77,8 +78,9 @@ fn correct(edit state: State, of: Str, add: [Text]) {
 fn add_ann(edit state: State) { correct(edit state, "bo", ["ann"]) }
 
 test "an upgrade isn't undone, so no later change gets past the rules as one" {
-  expect broken_rule("cora", :coordinator, state => state.is_upgraded = false)
-    == "an upgrade isn't undone"
+  rule = "an upgrade isn't undone"
+  expect broken_rule("cora", :coordinator, state => state.is_upgraded = false) == rule
+  expect broken_rule("cora", :coordinator, state => state.disputed.remove("old hash")) == rule
 }
 
 test "only who is heard in a file changes, and only by a correction" {
@@ -287,6 +289,21 @@ test "copies that disagreed before that rule are found, even once one is erased"
   expect state.misnoted() == Set.of(["of ann", "wrong"])
   erase_ann(edit state)
   expect state.misnoted() == Set.of(["wrong"])
+}
+
+test "an upload is compared with each of the copies that disagreed on times at the upgrade" {
+  var state = State {}
+  (whole, kind) = (recording_of("ann"), each(Kind.all))
+  for (id, length, to) in [("a", 5, 5), ("b", 9, 9), ("c", 9, 8)] {
+    voices: List<Voice> = [Voice { child: "ann", span: Span { from: 0, to } }]
+    timeline = Frozen.of(Timeline.of_recording(id, length, voices))
+    state.files.put(id, AudioFile { ..whole, kind, timeline })
+  }
+
+  state.upgrade()
+  expect state.misnoted() == Set.of(["b", "c"])
+  expect ["a", "b", "c"].map(id => state.contradiction(kind, whole.audio, state.timeline_of(id)))
+    == [none, some("c"), some("b")]
 }
 
 test "an erasure takes no other child's file" {

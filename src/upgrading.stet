@@ -14,10 +14,13 @@ pub fn State.upgrade(edit self) {
     files: @files,
     erased_files: @erased_files,
     recordings: @recordings,
+    disputed: @disputed,
     is_upgraded: true,
   })
 
   if @is_upgraded { return }
+  for _, hash in @disagreeing_copies() { @disputed.put(hash, ()) }
+
   first_copies = @list_recordings()
   ids = @files.all().keys()
   for id in ids {

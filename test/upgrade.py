@@ -3,6 +3,7 @@
 
 That data is upgrade.tar.gz. `upgrade.py fill` made it, with PROGRAM set to a build of c67c287.
 """
+import json
 import sys
 import tarfile
 from pathlib import Path
@@ -66,11 +67,19 @@ with running():
     assert details(cora) == Path("details").read_text()
     files = {file["title"]: file["id"] for file in cora.call("GET", "/files")["items"]}
     ann, bo, cy, di = (child["id"] for child in cora.call("GET", "/children")["items"])
+    log = Path("server.log").read_text()
+    assert [title for title, id in files.items() if id in log] == ["W", "W2"]
     cora.call("DELETE", f"/files/{files['S2']}")
 
 
 def correct(title, *add):
     return cora.call("POST", f"/files/{files[title]}/corrections", {"add": add})
+
+
+def rival_of_clip(title, span):
+    reply = cora.open("POST", f"/excerpts?title=Z&passage={files[title]}:{span}", "Z")
+    assert reply.status == 409
+    return json.load(reply)["file"]
 
 
 def remake():
@@ -91,3 +100,11 @@ with running():
     cora.call("DELETE", f"/files/{files['S']}")
     again = cora.upload("/recordings", "solo", title="S3", duration_ms=20000, heard=cy)
     assert remake() == {"passages": [{"file": again, "from_ms": 0, "to_ms": 4000}], "lost": []}
+
+    # Nothing more is cut from a moment that the kept files disagree on, even once a copy has gone.
+    assert rival_of_clip("W", "0-1001") == files["W2"]
+    cora.upload("/excerpts", "agreed", title="agreed", passage=f"{files['W']}:0-1000")
+    cora.call("DELETE", f"/files/{files['W']}")
+    assert rival_of_clip("W2", "1999-3000") == files["Y"]
+    assert correct("W2", f"{cy}:0-2000") == {"changed": [files["Y"]], "erased": []}
+    cora.upload("/excerpts", "Z", title="Z", passage=f"{files['W2']}:1999-3000")
