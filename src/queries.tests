@@ -1,0 +1,33 @@
+import server/scenarios
+import ./scenes {
+  child_json, correction_json, created, join, Library, open_library, refusal, with_server,
+}
+
+with scenarios
+
+test "a mistaken preview is refused, and isn't carried out" {
+  with_server(() => {
+    Library { cora, pat, quinn, ann, bo, .. } = open_library()
+    rae = join("rae")
+    cy = created(cora.client.post("/children", child_json("Cy", [rae.id])))
+    (r, s) = (created(cora.record("r", [bo])), created(cora.record("s", [cy])))
+    snapshot = cora.snapshot()
+    expect pat.erase(ann).status() == 200
+
+    add_ann = correction_json([ann], [])
+    for reply in [
+      cora.client.post("/files/{r}/corrections?preview=true", add_ann),
+      cora.client.post("/files/{r}/corrections/preview?preview=true", add_ann),
+      rae.client.post("/children/{cy}/erasure?preview=true", ""),
+      cora.client.post("/snapshots/{snapshot}/restore?preview=true", ""),
+      cora.client.delete("/snapshots/{snapshot}?preview=true"),
+      cora.client.delete("/files/{r}?preview=true"),
+    ] {
+      expect refusal(reply) == "400 unknown_key"
+    }
+
+    expect quinn.listen(r).status() == 200 and rae.listen(s).status() == 200
+    expect cora.listed("/corrections").is_empty() and cora.listed("/snapshots") == [snapshot]
+    expect pat.client.get("/children/{ann}/erasure?limit=1").status() == 200
+  })
+}
