@@ -20,13 +20,31 @@ import ./erasures
 import ./roles { Role }
 import ./sharing
 import ./snapshots
-import ./state { database }
+import ./state { database, State }
 import ./sweep
 import ./uploads
 
 // Audio leaves by one handler, and only if access.stet has let the caller hear it.
 claim never uses attachments.send except [sharing.listen]
 claim never uses attachments.show
+
+// No route corrects, erases, restores or deletes files until it has refused every query key, since
+// one such as `preview=true` may mean that its sender expects nothing to happen.
+claim before State.correct(_) inside http.run_route {
+  any uploads.refuse_unknown_keys(_, known) returned _ { known.is_empty() }
+}
+
+claim before State.erase(_) inside http.run_route {
+  any uploads.refuse_unknown_keys(_, known) returned _ { known.is_empty() }
+}
+
+claim before State.restore(_) inside http.run_route {
+  any uploads.refuse_unknown_keys(_, known) returned _ { known.is_empty() }
+}
+
+claim before State.drop_unheld(_) inside http.run_route {
+  any uploads.refuse_unknown_keys(_, known) returned _ { known.is_empty() }
+}
 
 const store_options = saved_state.Options {
   // An erasure rewrites the store at once. This is for one that a crash cuts short.
