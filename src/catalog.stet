@@ -6,6 +6,7 @@ import server/http { Request, Response, SignedIn, Staff }
 import server/verbs { Verbs }
 import ./access { Viewer }
 import ./paging { Listing, Wanted }
+import ./queries
 import ./state { AudioFile, database, Kind, State }
 import ./timeline { Passage }
 import ./waiting { WaitView }
@@ -119,6 +120,7 @@ fn details(state: State, viewer: Viewer, id: Str, file: AudioFile) -> Details {
 
 // Unlike an erasure, this leaves the file in any snapshot that has it, and what was made from it.
 fn delete(caller: Staff<Text>, request: Request, id: Str) -> Response {
+  queries.refuse_unknown_keys(request)
   database.write(request, caller, (state, _) => {
     if not state.collection.has(id) { fail error.not_found() }
     state.shelve(id)

@@ -2,12 +2,13 @@
 import error
 import json { Json }
 import system
-import server/http { Request, Response, SignedIn, Staff }
+import server/http { Later, Request, Response, SignedIn, Staff }
 import server/verbs { Verbs }
 import ./access
 import ./amendments { Amendment }
 import ./paging { Listing, Wanted }
 import ./plans { Plan, Refusal }
+import ./queries
 import ./state { Correction, database, State }
 import ./uploads
 
@@ -54,14 +55,18 @@ fn refuse(refusal: Refusal) -> Response {
   }
 }
 
-fn preview(_: Staff<Text>, request: Request, id: Str, new: NewCorrection) -> Response {
+fn preview(_: Staff<Text>, request: Request, id: Str, body: Later<NewCorrection>) -> Response {
+  queries.refuse_unknown_keys(request)
+  new = body.read()
   database.read(request, state => {
     amendment = amendment_of(state, id, new)
     reply(plans.plan(state, amendment) catch refusal { return refuse(refusal) })
   })
 }
 
-fn correct(caller: Staff<Text>, request: Request, id: Str, new: NewCorrection) -> Response {
+fn correct(caller: Staff<Text>, request: Request, id: Str, body: Later<NewCorrection>) -> Response {
+  queries.refuse_unknown_keys(request)
+  new = body.read()
   response = database.write(request, caller, (state, tx) => {
     amendment = Frozen.of(amendment_of(state, id, new))
     NewCorrection { add, remove } = new

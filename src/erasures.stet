@@ -8,6 +8,7 @@ import server/verbs { Verbs }
 import ./access { Viewer }
 import ./catalog { passage_view, PassageView }
 import ./paging { Wanted }
+import ./queries
 import ./remakes { Holders, Remake }
 import ./state { database, ErasedFile, Kind, State }
 
@@ -23,6 +24,7 @@ pub fn add_routes(edit router: http.Router<Text>) {
 
 // Asking again is harmless, and finishes what a crash cut short. So it needs no idempotency key.
 fn erase(caller: SignedIn<Text>, request: Request, id: Str) -> Report {
+  queries.refuse_unknown_keys(request)
   database.change(caller, (state, tx) => {
     access.writer_for(tx).require_guardian_of(state, id)
     tx.allow_when_full()

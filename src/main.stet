@@ -17,6 +17,7 @@ import ./catalog
 import ./children
 import ./corrections
 import ./erasures
+import ./queries
 import ./roles { Role }
 import ./sharing
 import ./snapshots
@@ -31,19 +32,19 @@ claim never uses attachments.show
 // No route corrects, erases, restores or deletes files until it has refused every query key, since
 // one such as `preview=true` may mean that its sender expects nothing to happen.
 claim before State.correct(_) inside http.run_route {
-  any uploads.refuse_unknown_keys(_, known) returned _ { known.is_empty() }
+  any queries.refuse_unknown_keys(_, known) returned _ { known.is_empty() }
 }
 
 claim before State.erase(_) inside http.run_route {
-  any uploads.refuse_unknown_keys(_, known) returned _ { known.is_empty() }
+  any queries.refuse_unknown_keys(_, known) returned _ { known.is_empty() }
 }
 
 claim before State.restore(_) inside http.run_route {
-  any uploads.refuse_unknown_keys(_, known) returned _ { known.is_empty() }
+  any queries.refuse_unknown_keys(_, known) returned _ { known.is_empty() }
 }
 
 claim before State.drop_unheld(_) inside http.run_route {
-  any uploads.refuse_unknown_keys(_, known) returned _ { known.is_empty() }
+  any queries.refuse_unknown_keys(_, known) returned _ { known.is_empty() }
 }
 
 const store_options = saved_state.Options {

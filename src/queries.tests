@@ -1,6 +1,6 @@
 import server/scenarios
 import ./scenes {
-  child_json, correction_json, created, join, Library, open_library, refusal, with_server,
+  child_json, correction_json, created, join, Library, open_library, outcome, refusal, with_server,
 }
 
 with scenarios
@@ -29,5 +29,22 @@ test "a mistaken preview is refused, and isn't carried out" {
     expect quinn.listen(r).status() == 200 and rae.listen(s).status() == 200
     expect cora.listed("/corrections").is_empty() and cora.listed("/snapshots") == [snapshot]
     expect pat.client.get("/children/{ann}/erasure?limit=1").status() == 200
+  })
+}
+
+test "any key is refused, whatever the body, and doesn't use up or repeat an idempotency key" {
+  with_server(() => {
+    Library { cora, ann, bo, .. } = open_library()
+    r = created(cora.record("r", [bo]))
+    keyed = cora.client.with_header("idempotency-key", "k")
+    (path, add_ann) = ("/files/{r}/corrections", correction_json([ann], []))
+    query = each("preview", "preview=", "=true", "&limit=1", "%70review=1")
+    for body in [add_ann, "\{"] {
+      expect refusal(keyed.post("{path}?{query}", body)) == "400 unknown_key"
+    }
+
+    // A query with no key is no query.
+    expect outcome(keyed.post("{path}?", add_ann)) == ([r], [])
+    expect refusal(keyed.post("{path}?{query}", add_ann)) == "400 unknown_key"
   })
 }

@@ -6,6 +6,7 @@ import server/http { Created, Reply, Request, Response, Staff }
 import server/saved_state { Tx }
 import server/verbs { Verbs }
 import ./paging { Listing, Wanted }
+import ./queries
 import ./state { database, max_snapshots, Snapshot, State }
 
 pub fn add_routes(edit router: http.Router<Text>) {
@@ -72,6 +73,7 @@ fn new_snapshot_id(state: State, edit tx: Tx) -> Text {
 data Restored is Json { files: Int, left_out_as_erased: Int, undo_snapshot: Text }
 
 fn restore(caller: Staff<Text>, request: Request, id: Str) -> Response {
+  queries.refuse_unknown_keys(request)
   database.write(request, caller, (state, tx) => {
     snapshot = error.found(state.snapshots.get(id))
     undo_snapshot = new_snapshot_id(state, edit tx)
@@ -86,6 +88,7 @@ fn restore(caller: Staff<Text>, request: Request, id: Str) -> Response {
 }
 
 fn delete(caller: Staff<Text>, request: Request, id: Str) -> Response {
+  queries.refuse_unknown_keys(request)
   database.write(request, caller, (state, _) => {
     snapshot = error.found(state.snapshots.get(id))
     state.snapshots.remove(id)

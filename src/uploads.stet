@@ -4,12 +4,12 @@ import error
 import json { Json }
 import logging
 import tasks
-import url
 import server/attachments
 import server/http { Created, Reply, Request, SignedIn }
 import server/rules
 import server/verbs { Verbs }
 import ./access
+import ./queries { refuse_unknown_keys }
 import ./state { AudioFile, database, Kind, max_files, State, Title }
 import ./timeline { Cut, Ms, Passage, Span, Timeline, Voice }
 
@@ -65,18 +65,6 @@ fn add_compilation(
     new.title,
     (state, _) => describe_cuts(state, :compilation, new.passage),
   )
-}
-
-// The library skips a key that it doesn't know. If that were a misspelled `heard` or `passage`, a
-// child would go untraced.
-fn refuse_unknown_keys(request: Request, known: [Str]) {
-  for param in url.parse_query(request.target().cut('?').1 else "") {
-    error.check(
-      known.has(param.name),
-      "the query has a key that this upload doesn't take",
-      code: "unknown_key",
-    )
-  }
 }
 
 // What an upload says that its audio holds.
