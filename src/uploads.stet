@@ -16,7 +16,8 @@ import ./timeline { Cut, Ms, Passage, Span, Timeline, Voice }
 const max_audio_bytes = 1 << 30  // That's over an hour and a half of uncompressed CD audio.
 
 pub fn add_routes(edit router: http.Router<Text>) {
-  options = http.Options { max_body: max_audio_bytes, stream_body: true, time_limit: 2h, cpu: 5s }
+  // Like a correction, a recording that comes back may have to be compared with every file.
+  options = http.Options { max_body: max_audio_bytes, stream_body: true, time_limit: 2h, cpu: 60s }
   router.with(options, group => {
     group.write_stream("POST /recordings", add_recording)
     group.write_stream("POST /excerpts", add_excerpt)

@@ -100,6 +100,34 @@ def correct_the_most_intricate_files(cora, pat):
     assert reply["changed"] == [] and len(reply["erased"]) == 202
 
 
+def bring_back_the_most_intricate_recording(cora, pat):
+    """A deleted recording with the most notes, and many compilations of it with the most parts."""
+    gil, hal = cora.register("Gil", pat), cora.register("Hal", pat)
+    beats = [f"{2 * n}-{2 * n + 1}" for n in range(400)]
+    notes = [f"{gil}:{beat}" for beat in beats]
+
+    def record(heard):
+        query = "".join(f"&heard={note}" for note in heard)
+        reply = cora.open("POST", f"/recordings?title=t&duration_ms={DAY}{query}", b"returning")
+        return reply.status, json.load(reply)
+
+    solo = record(notes)[1]["id"]
+    passages = [f"{solo}:{beat}" for beat in beats]
+    chopped = cora.upload("/compilations", b"beats", title="t", passage=passages)
+    for _ in range(200):
+        cora.upload("/compilations", b"more beats", title="t", passage=[f"{chopped}:0-400"] * 5)
+    rest = cora.upload("/excerpts", b"rest", title="t", passage=f"{solo}:800-{DAY}")
+    cora.call("DELETE", f"/files/{solo}")
+    cora.call("POST", f"/files/{rest}/corrections", {"add": [f"{hal}:0-1"]})
+
+    with timed("refusing it for the last of them"):
+        status, refusal = record(notes)
+    assert (status, refusal["file"]) == (409, rest)
+    cora.call("DELETE", f"/files/{rest}")
+    with timed("taking it back"):
+        assert record(reversed(notes))[0] == 201
+
+
 def wait_for_the_most_guardians(cora):
     """A compilation of 2,000 children, each with 20 guardians, who all have the longest names."""
     guardians = [Member("/join", f"{n:064}") for n in range(20)]
@@ -126,6 +154,7 @@ with running():
     snapshot = erase_the_largest_file(cora, pat)
     erase_the_most_intricate_files(cora, pat)
     correct_the_most_intricate_files(cora, pat)
+    bring_back_the_most_intricate_recording(cora, pat)
     wait_for_the_most_guardians(cora)
 
 with running() as server:
