@@ -18,6 +18,12 @@ pub fn have_same_times(one: Timeline, other: Timeline) -> Bool {
 
   if one.voices == other.voices { return true }
   differing = differences(by_child(one.voices), by_child(other.voices))
+  prove every time: Int {
+    covers(differing, time)
+      == any child: Text { one.hears_at(child, time) != other.hears_at(child, time) }
+  }
+
+  prove every span in differing { covers(differing, span.from) }
   differing.all(span => span.from >= min(one.duration, other.duration))
 }
 
@@ -29,8 +35,14 @@ fn differences(one: Stretches, other: Stretches) -> List<Span> {
   }
 
   var found = List<Span>()
-  for child in Set.of(one.keys() + other.keys()).keys() {
-    (own, others) = (times(one, child), times(other, child))
+  children = Set.of(one.keys() + other.keys()).keys()
+  for done, next in children {
+    invariant every time: Int {
+      covers(found, time)
+        == any child in children[..done] { has_at(one, child, time) != has_at(other, child, time) }
+    }
+
+    (own, others) = (times(one, next), times(other, next))
     if own != others { found += without(own, others) + without(others, own) }
   }
 

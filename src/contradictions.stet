@@ -61,8 +61,32 @@ fn State.timeline_of(self, id: Str) -> Frozen<Timeline> {
 
 // Returns the first copy that lasts this long, or else the longest. So far, it speaks for them all.
 fn State.fullest_copy(self, hash: Text, duration: Ms) -> Text? {
+  claim every id: Text {
+    if @files.row(id) is some(twin) and twin.audio.sha256 == hash {
+      result is some(chosen)
+        and @files.row(chosen) is some(file)
+        and file.timeline.duration >= min(duration, twin.timeline.duration)
+    }
+  }
+
+  claim if result is some(id) { @files.row(id)?.audio.sha256 == hash }
+
   var fullest: Text? = none, reach = -1
   for row in @files.all_with_key(it => it.sha256, hash) {
+    invariant reach < duration
+    invariant match fullest {
+      some(id) => @files.row(id) is some(file)
+        and file.audio.sha256 == hash
+        and file.timeline.duration == reach
+      none => reach == -1
+    }
+
+    invariant every id: Text {
+      if @files.row(id) is some(twin) and twin.audio.sha256 == hash {
+        twin.timeline.duration <= reach or _rest.rows_left().has(id)
+      }
+    }
+
     lasts = row.value().timeline.duration
     if lasts >= duration { return row.key() }
     if lasts > reach {

@@ -211,6 +211,10 @@ fn Plan.copy_of_erased(self, state: State) -> Text? {
 // Returns one of two files that have the same bytes, and would stop having the same children, at
 // all or at each time.
 fn Plan.copy_that_parts(self, state: State) -> Text? {
+  proved require every id: Text {
+    if @changed.get(id) is some(after) { state.files.row(id)?.timeline.duration == after.duration }
+  }
+
   claim if result is none { @keeps_copies_alike(state) and @keeps_times_alike(state) }
 
   hashes = hashes_of(state, @changed)
@@ -276,6 +280,21 @@ spec fn stay_in_step(one: Stayer, other: Stayer) -> Bool {
   if same_times(one.before, other.before) { same_times(one.after, other.after) }
 }
 
+spec fn leads(leader: Stayer, follower: Stayer) -> Bool {
+  leader.before.duration >= follower.before.duration
+    and same_times(leader.before, follower.before)
+    and same_times(leader.after, follower.after)
+}
+
+proof fn follows_through(leader: Stayer, one: Stayer, shorter: Stayer) {
+  require leads(leader, one) and stay_in_step(leader, shorter)
+  require shorter.before.duration <= one.before.duration
+  require leader.after.duration == leader.before.duration
+  require one.after.duration == one.before.duration
+  require shorter.after.duration == shorter.before.duration
+  claim stay_in_step(one, shorter) and stay_in_step(shorter, one)
+}
+
 // Returns one of two that would stop having the same children at each time. If one of them would be
 // as it was, it's that one.
 fn first_to_drift(copies: [Stayer]) -> Text? {
@@ -289,10 +308,28 @@ fn first_to_drift(copies: [Stayer]) -> Text? {
   // A leader speaks for the shorter copies that agree with it. There's just one, except in data
   // from an earlier release.
   var leaders = List<Stayer>()
-  for next in copies.sorted_by(it => -it.before.duration) {
+  longest_first = copies.sorted_by(it => -it.before.duration)
+  for done, next in longest_first {
+    invariant every leader in leaders { longest_first[..done].has(leader) }
+    invariant every one in longest_first[..done] {
+      any leader in leaders { leads(leader, one) }
+    }
+
+    invariant every one in longest_first[..done] {
+      every other in longest_first[..done] { stay_in_step(one, other) }
+    }
+
     agreeing = leaders.filter(it => have_same_times(it.before, next.before))
     if agreeing.first_where(it => not have_same_times(it.after, next.after)) is some(leader) {
       return if leader.after == leader.before { leader.id } else { next.id }
+    }
+
+    prove every one in longest_first[..done] {
+      stay_in_step(one, next) and stay_in_step(next, one)
+    } by {
+      if leaders.first_where(it => leads(it, one)) is some(leader) {
+        follows_through(leader, one, next)
+      }
     }
 
     if agreeing.is_empty() { leaders.push(next) }
