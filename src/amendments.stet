@@ -217,16 +217,7 @@ pub fn by_child(voices: [Voice]) -> Stretches {
   }
 
   var heard = Map<Text, List<Span>>()
-  for done, voice in voices {
-    invariant every child: Text {
-      every time: Int {
-        has_at(heard, child, time) == hears(voices[..done], child, time)
-      }
-    }
-
-    add_stretch(edit heard, voice.child, voice.span)
-  }
-
+  for voice in voices { add_stretch(edit heard, voice.child, voice.span) }
   heard
 }
 

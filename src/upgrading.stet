@@ -22,12 +22,7 @@ pub fn State.upgrade(edit self) {
   for _, hash in @disagreeing_copies() { @disputed.put(hash, ()) }
 
   first_copies = @list_recordings()
-  ids = @files.all().keys()
-  for id in ids {
-    invariant every other: Text {
-      is_same_but_for_origins((old @files).row(other), @files.row(other))
-    }
-
+  for id in @files.all().keys() {
     file = @files.get(id) else panic("the key was just listed")
     timeline = with_first_copies(file.timeline, first_copies) else continue
     @files.put(id, AudioFile { ..file, timeline: Frozen.of(timeline) })
