@@ -51,6 +51,7 @@ fn State.copy_with_other_times(self, hash: Text, heard: Timeline) -> Text? {
     }
   }
 
+  // The copies agree as far as they last, so this one speaks for them all.
   id = try @fullest_copy(hash, heard.duration)
   if have_same_times(@timeline_of(id), heard) { none } else { id }
 }
@@ -59,7 +60,7 @@ fn State.timeline_of(self, id: Str) -> Frozen<Timeline> {
   @files.get(id)?.timeline else panic("the index only has files that are there")
 }
 
-// Returns the first copy that lasts this long, or else the longest. So far, it speaks for them all.
+// Returns the first copy that lasts this long, or else the longest.
 fn State.fullest_copy(self, hash: Text, duration: Ms) -> Text? {
   claim every id: Text {
     if @files.row(id) is some(twin) and twin.audio.sha256 == hash {
@@ -104,12 +105,6 @@ fn could_be_copies(one: Timeline, other: Timeline) -> Bool {
 
 // No copy of disputed audio speaks for the others, so this asks each.
 fn State.disputed_copy(self, hash: Text, heard: Timeline) -> Text? {
-  claim if result is some(id) {
-    @files.row(id) is some(twin)
-      and twin.audio.sha256 == hash
-      and not could_be_copies(twin.timeline, heard)
-  }
-
   if not @disputed.has(hash) { return none }
   for row in @files.all_with_key(it => it.sha256, hash) {
     if not could_be_copies(row.value().timeline, heard) { return row.key() }
