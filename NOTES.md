@@ -1,15 +1,13 @@
 # Notes
 
 ## Open questions about the spec
-- **Should a family's `waiting_for` have other families' children?** The ticket asks for an entry
-  for each child in the file, but rule 8 forbids telling a family who they are. So a family gets
-  only its own children's entries, and its list can be empty while the file isn't shareable. Staff
-  get them all.
-- **Should a consent last while its giver is still a guardian of another child in the file?** It
-  now does, since the ticket's case 4 needs that: pat stops being Bo's guardian, is still Ann's, and
-  isn't waited for. Before, that ended pat's consent, and the case would have ended with Ann (pat)
-  and Bo (quinn). The ticket also says that who may hear a file stays as it is, and such a file can
-  now be shared without pat being asked again.
+- **Should a shorter copy stop a correction that's past its end?** It still does. Say that R is
+  noted as 20000 ms, R2 as 20010 ms, and a child is added to just R2's last 10 ms, or to a clip of
+  them. That gets 409 `other_children` naming R, since an erasure would take R2 and leave its bytes
+  in R, against rule 2. Adding the child to a moment of R too gets past it.
+- **Should a deleted recording be refused if it comes back without a child who was erased from its
+  clips?** It isn't, once no kept file plays those moments, as was decided below. But the service now
+  keeps its hash, so it could tell.
 
 ## Rules that must always hold
 1. Once I've asked for my child's erasure, no file in which my child is heard is kept, in the
@@ -28,8 +26,8 @@
    children is in. That leaves out what a volunteer writes in a title, and the shared audio itself.
 9. A file in the collection or in a snapshot never loses its audio to a start, even if the power
    goes during it.
-10. Each moment of a recording has the same children in every kept file that plays it, and a
-    correction changes no moment but those it names. No restore undoes one.
+10. Each moment of a recording has the same children in every kept file that plays it, by whichever
+    copy, and a correction changes no moment but those it names. No restore undoes one.
 11. Once a correction shows that my erased child is in a file, that file is gone for good. A
     correction erases no other file.
 12. A file is never shared on a consent that was given before one of its children was added to it.
@@ -38,6 +36,13 @@
 14. A file never lists me as someone it's waiting for if I've already consented to it, or if it
     doesn't need my consent.
 15. A file that lists anyone as waited for isn't shareable.
+16. If a kept file notes my child at a moment of a recording, their erasure leaves no file that plays
+    that moment, whichever copy it was cut from.
+17. A remake never calls a passage lost while the collection has it, by any copy of its recording.
+18. Files with the same bytes have the same children, and the same at each time as far as both last.
+19. A request that's refused for its query changes nothing.
+
+README.md gives the limits of rules 10 and 16 to 18, under Copies.
 
 ## Other rules
 - A consent is to one file, and covers all of that guardian's children in it. It doesn't carry over
@@ -71,12 +76,21 @@
   an idempotency key, that may get 404 because the file has gone.
 - A correction joins up the stretches of each child whose times it changes in a file, and leaves the
   other children's as they were. Each stretch is a part, in a recording too.
-- A correction's `other_children` names the copy that it would have left as it was, if there's one.
-  Copies that already disagreed, or already had erased bytes, don't stop it.
+- A correction's `other_children` names one of two copies that would come to differ. If it would
+  have left one of them as it was, it's that one. Two that already differed on who is heard don't
+  stop it for that, and nor do two that already differed on when, or already had erased bytes.
+- An upload's `other_children` names a file with the same bytes if one disagrees, and otherwise the
+  oldest that plays one of its moments with other children.
+- `lost` names the first copy of a recording that the service knows of. Its times may run past the
+  length that was noted for that copy.
+- On a route that takes no query, `unknown_key` comes after a 401 or a coordinators' route's 403, and
+  before a 404 or a bad body. A `?` with no key after it is no query. The routes that README.md doesn't
+  name for this ignore a key that they don't take.
 - A repeat of an upload under its idempotency key gets the first reply, even after an erasure, and
   stores nothing.
 - A recording always notes at least one child. A passage has to name a file of the collection.
 - A deleted file's audio goes for good once no snapshot has it. What was made from it stays.
+  A recording's hash and its first copy's id are kept for good.
 - Each start deletes all audio that no saved file has, whole or partial, before it answers any
   request, and logs how many files that was. A file that's only in a snapshot is a saved file. Any
   file directly in `DATA/blobs` counts as audio, unless its name begins with a hyphen. If more of
@@ -84,7 +98,7 @@
 - After a disk error or a 500 in an upload, its audio may stay until the next start, even through an
   erasure. The log then asks for a restart, unless the request was stopped partway.
 - A start that can't open the records deletes nothing. Records that are merely older than the audio
-  do open, and the newer audio is deleted.
+  do open, and the newer audio is deleted. So do records that were cut short after a crash.
 - If the data folder has audio but no records, the service refuses to start and says why, until the
   records are put back or the audio is removed. Records without a single account count as none.
 - A coordinator can't change their own role, so there's always one. Accounts aren't deleted.
@@ -114,8 +128,13 @@ The owner has decided these:
 - A remake may list more passages than one upload takes. It's then compiled in parts, which are
   compiled in turn.
 - Staff get all the harmless passages, and a guardian gets only those in their own children's files.
-- Only the named file's copies are corrected with it, so two pairs of copies can block a correction
-  from both sides, even for an erased child. A coordinator deletes a copy first, and the snapshots
-  that have it.
+- Of the excerpts and compilations that have copies, only the named file's are corrected with it.
+  So two pairs of copies can block a correction from both sides, even for an erased child. A
+  coordinator deletes a copy first, and the snapshots that have it.
+- A family's `waiting_for` has only its own children's entries, so it may be empty.
+- A consent lasts while its giver is a guardian of any child in the file, and covers all their
+  children in it.
+- Records that are cut short after a crash can't be told from older ones.
+- Names that look alike may join.
 - A very large correction may meet the limits that README.md gives, and has to be split up or sent
   at a quiet time.
