@@ -1,17 +1,11 @@
+import ./samples { span_of, voice_of }
 import ./timeline { Cut }
 
 type Time = Int where 0 <= it <= 5
 type Notes = List<(Bool, Time, Time)>
 
-fn span_of(one: Time, other: Time) -> Span {
-  Span { from: min(one, other), to: max(one, other) + 1 }
-}
-
 fn recording(id: Str, notes: Notes) -> Frozen<Timeline> {
-  voices = notes.map(((is_ann, one, other)) => {
-    Voice { child: if is_ann { "ann" } else { "bo" }, span: span_of(one, other) }
-  })
-
+  voices = notes.map(((is_ann, one, other)) => voice_of(is_ann, one, other))
   Frozen.of(Timeline.of_recording(id, 6, voices))
 }
 

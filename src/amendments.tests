@@ -1,6 +1,5 @@
+import ./samples { span_of, voice, voice_of }
 import ./timeline { Cut }
-
-fn voice(child: Str, from: Int, to: Int) -> Voice { Voice { child, span: Span { from, to } } }
 
 fn cut(source: Timeline, spans: [Span]) -> Timeline {
   timeline.assemble(spans.map(span => Cut { source: Frozen.of(source), span }))
@@ -46,14 +45,8 @@ type Time = Int where 0 <= it <= 7
 type Ends = List<(Time, Time)>
 type Notes = List<(Bool, Time, Time)>
 
-fn span_of(one: Time, other: Time) -> Span {
-  Span { from: min(one, other), to: max(one, other) + 1 }
-}
-
 fn voices_of(notes: Notes) -> List<Voice> {
-  notes.map(((is_ann, one, other)) => {
-    Voice { child: if is_ann { "ann" } else { "bo" }, span: span_of(one, other) }
-  })
+  notes.map(((is_ann, one, other)) => voice_of(is_ann, one, other))
 }
 
 fn has(voices: [Voice], child: Str, time: Int) -> Bool {

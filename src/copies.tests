@@ -1,55 +1,24 @@
 // Scenes in which the same bytes are uploaded more than once.
 import tasks
-import server/scenarios { Reply, kill, start, wait }
+import server/scenarios { Reply, wait }
 import ./scenes {
-  child_json, created, join, log_in, outcome, passages_at, Person, refusal, times, trickle,
+  Cast, created, new_cast, outcome, passages_at, recording_path, refusal, restart, times, trickle,
   with_server,
 }
 
 with scenarios
 
-// Ann's guardian is Pat, Bo's is Quinn and Cy's is Rae.
-data Cast { cora: Person, pat: Person, quinn: Person, ann: Text, bo: Text, cy: Text }
-
-fn new_cast() -> Cast {
-  (cora, pat, quinn, rae) = (log_in("cora"), join("pat"), join("quinn"), join("rae"))
-  ann = created(cora.client.post("/children", child_json("Ann", [pat.id])))
-  bo = created(cora.client.post("/children", child_json("Bo", [quinn.id])))
-  cy = created(cora.client.post("/children", child_json("Cy", [rae.id])))
-  Cast { cora, pat, quinn, ann, bo, cy }
-}
-
-fn recording_path(length: Int, heard: [Text]) -> Text {
-  "/recordings?duration_ms={length}{heard.map(note => "&heard={note}").join("")}"
-}
-
-// Uploads with the same title have the same bytes.
-fn Cast.record(self, title: Str, length: Int, heard: [Text]) -> Reply {
-  @cora.upload("{recording_path(length, heard)}&title={title}", title)
-}
-
-fn Cast.duet_notes(self) -> List<Text> { ["{@ann}:0-10000", "{@bo}:10000-20000"] }
-
-fn Cast.record_duet(self, also_heard: [Text] = []) -> Reply {
-  @record("duet", 20000, @duet_notes() + also_heard)
-}
-
 // Uploads the duet as R and as R2, then E, a clip of Bo in R, and X, a longer one from R2.
-fn Cast.clip_both_copies(self) -> (Text, Text, Text, Text) {
-  (r, r2) = (created(@record_duet()), created(@record_duet()))
-  e = created(@cora.excerpt("e", "{r}:12000-18000"))
-  (r, r2, e, created(@cora.excerpt("x", "{r2}:11000-19000")))
-}
-
-fn restart() {
-  kill()
-  start([])
+fn clip_both_copies(cast: Cast) -> (Text, Text, Text, Text) {
+  (r, r2) = (created(cast.record_duet()), created(cast.record_duet()))
+  e = created(cast.cora.excerpt("e", "{r}:12000-18000"))
+  (r, r2, e, created(cast.cora.excerpt("x", "{r2}:11000-19000")))
 }
 
 test "a correction on a clip reaches the recording's other copy, and so does the erasure" {
   with_server(() => {
     cast = new_cast()
-    (Cast { cora, pat, quinn, ann, .. }, (r, r2, e, x)) = (cast, cast.clip_both_copies())
+    (Cast { cora, pat, quinn, ann, .. }, (r, r2, e, x)) = (cast, clip_both_copies(cast))
     expect outcome(cora.preview(e, ["{ann}:1000-2000"])) == ([r, r2, e, x], [])
     expect outcome(cora.correct(e, ["{ann}:1000-2000"])) == ([r, r2, e, x], [])
     expect times(cora, x, ann) == "2000-3000" and refusal(quinn.listen(x)) == "403 consent_needed"
@@ -62,7 +31,7 @@ test "a correction on a clip reaches the recording's other copy, and so does the
 test "a correction on a clip reaches the other copy's clips once both copies are erased" {
   with_server(() => {
     cast = new_cast()
-    (Cast { cora, pat, ann, .. }, (_, _, e, x)) = (cast, cast.clip_both_copies())
+    (Cast { cora, pat, ann, .. }, (_, _, e, x)) = (cast, clip_both_copies(cast))
     expect pat.erase(ann).status() == 200 and cora.listed("/files") == [e, x]
     restart()
     expect outcome(cora.correct(e, ["{ann}:1000-2000"])) == ([], [e, x])
@@ -72,7 +41,7 @@ test "a correction on a clip reaches the other copy's clips once both copies are
 test "a correction on a clip may give both copies a new child" {
   with_server(() => {
     cast = new_cast()
-    (Cast { cora, cy, .. }, (r, r2, e, x)) = (cast, cast.clip_both_copies())
+    (Cast { cora, cy, .. }, (r, r2, e, x)) = (cast, clip_both_copies(cast))
     expect outcome(cora.correct(e, [cy])) == ([r, r2, e, x], [])
     expect times(cora, x, cy) == "1000-7000"
   })
@@ -80,9 +49,8 @@ test "a correction on a clip may give both copies a new child" {
 
 test "a correction reaches the clips of a deleted copy" {
   with_server(() => {
-    cast = new_cast()
-    Cast { cora, pat, quinn, ann, bo, .. } = cast
-    (r, r2) = (created(cast.record("bo", 10000, [bo])), created(cast.record("bo", 10000, [bo])))
+    Cast { cora, pat, quinn, ann, bo, .. } = new_cast()
+    (r, r2) = (created(cora.record("bo", [bo], 10000)), created(cora.record("bo", [bo], 10000)))
     x = created(cora.excerpt("x", "{r2}:0-5000"))
     expect cora.delete(r2).status() == 204
     restart()
@@ -95,13 +63,12 @@ test "a correction reaches the clips of a deleted copy" {
 
 test "a remake finds a passage in another copy, even one that came after its source had gone" {
   with_server(() => {
-    cast = new_cast()
-    Cast { cora, pat, quinn, ann, bo, .. } = cast
-    early = if each(true, false) { some(created(cast.record("bo", 10000, [bo]))) } else { none }
-    (r2, t) = (created(cast.record("bo", 10000, [bo])), created(cast.record("ann", 5000, [ann])))
+    Cast { cora, pat, quinn, ann, bo, .. } = new_cast()
+    early = if each(true, false) { some(created(cora.record("bo", [bo], 10000))) } else { none }
+    (r2, t) = (created(cora.record("bo", [bo], 10000)), created(cora.record("ann", [ann], 5000)))
     _ = created(cora.compile("k", ["{t}:0-5000", "{r2}:0-4000"]))
     expect cora.delete(r2).status() == 204
-    r = early else created(cast.record("bo", 10000, [bo]))
+    r = early else created(cora.record("bo", [bo], 10000))
     expect passages_at(pat.erase(ann), "items.1.remake.passages").is_empty()
 
     path = "/children/{ann}/erasure"
@@ -128,14 +95,14 @@ test "a second upload has to have the corrected times, however it words them" {
 
     _ = created(cast.record_duet([missed]))
     reworded: List<Text> = [missed, "{bo}:15000-20010", "{bo}:10000-15000", "{ann}:0-10000"]
-    _ = created(cast.record("duet", 20010, reworded))
+    _ = created(cora.record("duet", reworded, 20010))
   })
 }
 
 test "a second upload that's half sent at a correction is refused for its old notes" {
   with_server(() => {
     cast = new_cast()
-    (Cast { cora, ann, .. }, path) = (cast, recording_path(20000, cast.duet_notes()))
+    (Cast { cora, ann, .. }, path) = (cast, recording_path(cast.duet_notes(), 20000))
     r = created(trickle(cora, path, "duet", 1s))
     (again, _) = tasks.all(
       () => trickle(cora, path, "duet", 60s),
@@ -170,8 +137,8 @@ test "a clip and a recording with the same bytes have the same children at each 
     Cast { cora, ann, bo, .. } = cast
     r = created(cast.record_duet())
     e = created(cora.excerpt("e", "{r}:8000-14000"))
-    expect rival(cast.record("e", 6000, ["{ann}:0-3000", "{bo}:3000-6000"])) == e
-    c = created(cast.record("e", 6000, ["{ann}:0-2000", "{bo}:2000-6000"]))
+    expect rival(cora.record("e", ["{ann}:0-3000", "{bo}:3000-6000"], 6000)) == e
+    c = created(cora.record("e", ["{ann}:0-2000", "{bo}:2000-6000"], 6000))
     expect rival(cora.excerpt("e", "{r}:7000-13000")) == e
 
     missed: List<Text> = ["{ann}:13000-14000"]

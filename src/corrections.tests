@@ -1,52 +1,28 @@
 import tasks
-import server/scenarios { Reply, becomes_true, count_files_containing, kill, start, wait }
+import server/scenarios { Reply, becomes_true, count_files_containing, wait }
 import ./scenes {
-  audio_of, child_json, correction_json, created, is_on_disk, join, log_in, outcome, passages_at,
-  Person, refusal, texts_at, times, trickle, with_server,
+  audio_of, Cast, correction_json, created, is_on_disk, is_true, join, new_cast, outcome,
+  passages_at, Person, refusal, restart, texts_at, times, trickle, with_server,
 }
 
 with scenarios
 
-// Ann's guardian is Pat, Bo's is Quinn and Cy's is Rae. R is a recording of Ann and then Bo, E is
-// an excerpt of Bo in R, F is the end of E, and K is a compilation of Ann in R and then E.
-data Shelf {
-  cora: Person,
-  pat: Person,
-  quinn: Person,
-  rae: Person,
-  ann: Text,
-  bo: Text,
-  cy: Text,
-  r: Text,
-  e: Text,
-  f: Text,
-  k: Text,
-}
+// R is the duet, E is an excerpt of Bo in R, F is the end of E, and K is a compilation of Ann in R
+// and then E.
+data Shelf { r: Text, e: Text, f: Text, k: Text }
 
-fn record_duet(cora: Person, ann: Str, bo: Str) -> Reply {
-  notes = "heard={ann}:0-10000&heard={bo}:10000-20000"
-  cora.upload("/recordings?title=duet&duration_ms=20000&{notes}", "duet")
-}
-
-fn fill_shelf() -> Shelf {
-  (cora, pat, quinn, rae) = (log_in("cora"), join("pat"), join("quinn"), join("rae"))
-  ann = created(cora.client.post("/children", child_json("Ann", [pat.id])))
-  bo = created(cora.client.post("/children", child_json("Bo", [quinn.id])))
-  cy = created(cora.client.post("/children", child_json("Cy", [rae.id])))
-  r = created(record_duet(cora, ann, bo))
-  e = created(cora.excerpt("boreadstoad", "{r}:12000-18000"))
-  f = created(cora.excerpt("ending", "{e}:4000-6000"))
-  k = created(cora.compile("keepsake", ["{r}:0-5000", "{e}:0-6000"]))
-  Shelf { cora, pat, quinn, rae, ann, bo, cy, r, e, f, k }
-}
-
-fn is_true(viewer: Person, file: Str, field: Str) -> Bool {
-  viewer.client.get("/files/{file}").json_at(field) == "true"
+fn fill_shelf() -> (Cast, Shelf) {
+  cast = new_cast()
+  r = created(cast.record_duet())
+  e = created(cast.cora.excerpt("boreadstoad", "{r}:12000-18000"))
+  f = created(cast.cora.excerpt("ending", "{e}:4000-6000"))
+  k = created(cast.cora.compile("keepsake", ["{r}:0-5000", "{e}:0-6000"]))
+  (cast, Shelf { r, e, f, k })
 }
 
 test "a missed child is added to every file that plays those moments" {
   with_server(() => {
-    Shelf { cora, quinn, rae, cy, r, e, f, k, .. } = fill_shelf()
+    (Cast { cora, quinn, rae, cy, .. }, Shelf { r, e, f, k }) = fill_shelf()
     add: List<Text> = ["{cy}:13000-14000"]
     previewed = cora.preview(r, add)
     expect outcome(previewed) == ([r, e, k], [])
@@ -58,8 +34,7 @@ test "a missed child is added to every file that plays those moments" {
     expect rae.listed("/children/{cy}/files") == [r, e, k]
     expect outcome(cora.correct(r, add)) == ([], []) and cora.listed("/corrections").size == 1
 
-    kill()
-    start([])
+    restart()
     expect rae.erase(cy).status() == 200 and rae.listed("/children/{cy}/erasure") == [r, e, k]
     expect cora.listed("/files") == [f]
   })
@@ -67,7 +42,7 @@ test "a missed child is added to every file that plays those moments" {
 
 test "a wrong child who is found in a clip is corrected in a snapshot too" {
   with_server(() => {
-    Shelf { cora, quinn, rae, ann, bo, cy, r, e, f, k, .. } = fill_shelf()
+    (Cast { cora, quinn, rae, ann, bo, cy, .. }, Shelf { r, e, f, k }) = fill_shelf()
     expect cora.delete(e).status() == 204
     snapshot = cora.snapshot()
     expect cora.delete(r).status() == 204
@@ -85,7 +60,7 @@ test "a wrong child who is found in a clip is corrected in a snapshot too" {
 
 test "a file in which an erased child turns up is erased" {
   with_server(() => {
-    Shelf { cora, pat, ann, bo, r, e, f, k, .. } = fill_shelf()
+    (Cast { cora, pat, ann, bo, .. }, Shelf { r, e, f, k }) = fill_shelf()
     (snapshot, report) = (cora.snapshot(), "/children/{ann}/erasure")
     expect pat.erase(ann).status() == 200 and cora.listed(report) == [r, k]
     expect passages_at(cora.client.get(report), "items.1.remake.passages") == ["{e}:0-6000"]
@@ -106,7 +81,7 @@ test "a file in which an erased child turns up is erased" {
 
 test "a file loses all its consents if it gains a child, and otherwise only a leaver's" {
   with_server(() => {
-    Shelf { cora, pat, quinn, rae, ann, bo, cy, r, k, .. } = fill_shelf()
+    (Cast { cora, pat, quinn, rae, ann, bo, cy }, Shelf { r, k, .. }) = fill_shelf()
     for guardian in [pat, quinn] {
       expect [r, k].all(it => guardian.consent(it).status() == 204)
     }
@@ -131,7 +106,7 @@ test "a file loses all its consents if it gains a child, and otherwise only a le
 
 test "where one moment is played twice, adding wins" {
   with_server(() => {
-    Shelf { cora, cy, r, e, f, k, .. } = fill_shelf()
+    (Cast { cora, cy, .. }, Shelf { r, e, f, k }) = fill_shelf()
     t = created(cora.compile("twice", ["{f}:0-2000", "{f}:0-2000"]))
     expect outcome(cora.correct(t, ["{cy}:0-500"], ["{cy}:2000-2500"])) == ([r, e, f, k, t], [])
     expect [t, r, k].map(file => times(cora, file, cy))
@@ -141,8 +116,9 @@ test "where one moment is played twice, adding wins" {
 
 test "a second copy is corrected with the named file, and is never left behind" {
   with_server(() => {
-    Shelf { cora, ann, bo, cy, r, e, k, .. } = fill_shelf()
-    r2 = created(record_duet(cora, ann, bo))
+    (cast, Shelf { r, e, k, .. }) = fill_shelf()
+    Cast { cora, bo, cy, .. } = cast
+    r2 = created(cast.record_duet())
 
     // This has E's bytes, but nothing says that it's from R.
     c = created(cora.upload("/recordings?title=c&duration_ms=6000&heard={bo}", "boreadstoad"))
@@ -153,13 +129,13 @@ test "a second copy is corrected with the named file, and is never left behind" 
     expect cora.listed("/children/{cy}/files").is_empty() and cora.listed("/corrections").is_empty()
     expect outcome(cora.correct(r2, ["{cy}:0-1000"])) == ([r, k, r2], [])
     expect outcome(cora.correct(e, ["{cy}:1000-2000"])) == ([r, e, k, r2, c], [])
-    expect refusal(record_duet(cora, ann, bo)) == "409 other_children"
+    expect refusal(cast.record_duet()) == "409 other_children"
   })
 }
 
 test "a correction and its preview are refused alike, and change nothing" {
   with_server(() => {
-    Shelf { cora, pat, ann, bo, cy, r, e, f, k, .. } = fill_shelf()
+    (Cast { cora, pat, ann, bo, cy, .. }, Shelf { r, e, f, k }) = fill_shelf()
     val = join("val")
     expect cora.set_role(val, "volunteer").status() == 204
     for person in [val, pat] {
@@ -193,7 +169,7 @@ test "a correction and its preview are refused alike, and change nothing" {
 
 test "staff can page through the corrections, oldest first" {
   with_server(() => {
-    Shelf { cora, bo, cy, e, f, .. } = fill_shelf()
+    (Cast { cora, bo, cy, .. }, Shelf { e, f, .. }) = fill_shelf()
     expect cora.correct(f, ["{cy}:0-5"], [bo]).status() == 200
     expect cora.correct(e, [cy]).status() == 200
 
@@ -211,9 +187,9 @@ test "staff can page through the corrections, oldest first" {
 }
 
 // Uploads an excerpt of F over a minute, and does something when it's half sent.
-fn cut_slowly(shelf: Shelf, meanwhile: fn()) -> Reply {
+fn cut_slowly(cora: Person, f: Str, meanwhile: fn()) -> Reply {
   (reply, _) = tasks.all(
-    () => trickle(shelf.cora, "/excerpts?passage={shelf.f}:0-2000", "late", 60s),
+    () => trickle(cora, "/excerpts?passage={f}:0-2000", "late", 60s),
     () => {
       wait(30s)
       expect is_on_disk("late")
@@ -226,9 +202,8 @@ fn cut_slowly(shelf: Shelf, meanwhile: fn()) -> Reply {
 
 test "an upload that's under way gets the corrected notes" {
   with_server(() => {
-    shelf = fill_shelf()
-    Shelf { cora, bo, cy, f, .. } = shelf
-    late = created(cut_slowly(shelf, () => { expect cora.correct(f, [cy]).status() == 200 }))
+    (Cast { cora, bo, cy, .. }, Shelf { f, .. }) = fill_shelf()
+    late = created(cut_slowly(cora, f, () => { expect cora.correct(f, [cy]).status() == 200 }))
     expect times(cora, late, bo) == "0-2000" and times(cora, late, cy) == "0-2000"
   })
 }
@@ -237,10 +212,9 @@ type Order = correction_first | erasure_first | source_deleted_first
 
 test "an upload that's under way is stopped if it turns out to have an erased child" {
   with_server(() => {
-    shelf = fill_shelf()
-    Shelf { cora, rae, cy, r, f, .. } = shelf
+    (Cast { cora, rae, cy, .. }, Shelf { r, f, .. }) = fill_shelf()
     order = each(Order.all)
-    reply = cut_slowly(shelf, () => {
+    reply = cut_slowly(cora, f, () => {
       if order is :erasure_first { expect rae.erase(cy).status() == 200 }
       if order is :source_deleted_first { expect cora.delete(f).status() == 204 }
       expect cora.correct(r, ["{cy}:17999-19000"]).status() == 200
@@ -254,9 +228,8 @@ test "an upload that's under way is stopped if it turns out to have an erased ch
 
 test "an upload that's under way isn't stopped for a child who was corrected out of it" {
   with_server(() => {
-    shelf = fill_shelf()
-    Shelf { cora, quinn, rae, bo, cy, r, f, .. } = shelf
-    reply = cut_slowly(shelf, () => {
+    (Cast { cora, quinn, rae, bo, cy, .. }, Shelf { r, f, .. }) = fill_shelf()
+    reply = cut_slowly(cora, f, () => {
       expect cora.correct(r, ["{cy}:15000-19000"]).status() == 200
       expect cora.correct(f, remove: [bo, cy]).status() == 200
       expect quinn.erase(bo).status() == 200 and rae.erase(cy).status() == 200
@@ -268,7 +241,7 @@ test "an upload that's under way isn't stopped for a child who was corrected out
 
 test "a file that gains two erased children joins both reports, and one that was erased joins none" {
   with_server(() => {
-    Shelf { cora, pat, rae, ann, cy, r, e, f, k, .. } = fill_shelf()
+    (Cast { cora, pat, rae, ann, cy, .. }, Shelf { r, e, f, k }) = fill_shelf()
     expect pat.erase(ann).status() == 200 and rae.erase(cy).status() == 200
     expect outcome(cora.correct(e, remove: [ann])) == ([], [])
     expect outcome(cora.correct(e, ["{ann}:0-1", "{cy}:3999-4000"])) == ([], [e])
@@ -278,19 +251,14 @@ test "a file that gains two erased children joins both reports, and one that was
   })
 }
 
-fn Person.with_key(self) -> Person {
-  Person { ..self, client: @client.with_header("idempotency-key", "k") }
-}
-
 test "a repeat under an idempotency key gets the first reply, and a preview uses up no key" {
   with_server(() => {
-    Shelf { cora, cy, r, e, f, k, .. } = fill_shelf()
+    (Cast { cora, cy, .. }, Shelf { r, e, f, k }) = fill_shelf()
     expect cora.with_key().preview(f, [cy]).status() == 200
     expect outcome(cora.with_key().correct(f, [cy])) == ([r, e, f, k], [])
     expect cora.correct(f, remove: [cy]).status() == 200
 
-    kill()
-    start([])
+    restart()
     expect outcome(cora.with_key().correct(f, [cy])) == ([r, e, f, k], [])
     expect cora.listed("/children/{cy}/files").is_empty() and cora.listed("/corrections").size == 2
   })
@@ -298,7 +266,7 @@ test "a repeat under an idempotency key gets the first reply, and a preview uses
 
 test "whatever fails, a correction is all or nothing, and asking again finishes it" {
   with_server(() => {
-    Shelf { cora, pat, ann, cy, e, f, .. } = fill_shelf()
+    (Cast { cora, pat, ann, cy, .. }, Shelf { e, f, .. }) = fill_shelf()
     expect pat.erase(ann).status() == 200
     (add, is_keyed) = (["{ann}:1000-2000", copy cy], each(true, false))
     sender = if is_keyed { cora.with_key() } else { cora }
@@ -324,7 +292,7 @@ test "whatever fails, a correction is all or nothing, and asking again finishes 
 
 test "a correction, an erasure and an upload at once leave no file that has the erased child" {
   with_server(() => {
-    Shelf { cora, rae, cy, r, f, .. } = fill_shelf()
+    (Cast { cora, rae, cy, .. }, Shelf { r, f, .. }) = fill_shelf()
     (corrected, erased, _) = simulate(only: [], () => {
       tasks.all(
         () => cora.correct(f, ["{cy}:0-1"]),
@@ -340,7 +308,7 @@ test "a correction, an erasure and an upload at once leave no file that has the 
 
 test "two corrections at once both take effect" {
   with_server(() => {
-    Shelf { cora, ann, bo, cy, e, f, k, .. } = fill_shelf()
+    (Cast { cora, ann, bo, cy, .. }, Shelf { e, f, k, .. }) = fill_shelf()
     _ = simulate(only: [], () => {
       tasks.all(() => cora.correct(f, [cy], [bo]), () => cora.correct(e, ["{ann}:3000-5000"]))
     })

@@ -39,7 +39,7 @@ test "the audio, the titles and the name leave the disk, and were never logged" 
   with_server(() => {
     since = checkpoint()
     Library { val, pat, ann, bo, .. } = open_library()
-    keyed = Person { ..val, client: val.client.with_header("idempotency-key", "k") }
+    keyed = val.with_key()
     _ = created(keyed.record("annreadsfrog", [ann]))
     _ = created(val.record("boreadstoad", [bo]))
     expect val.record("annreadsfrog", ["nobody"]).status() == 422
@@ -188,7 +188,7 @@ test "an upload that ends around the time of the erasure leaves nothing" {
 test "a repeat of an upload gets its first reply after the erasure, and saves nothing" {
   with_server(() => {
     Library { val, pat, ann, .. } = open_library()
-    keyed = Person { ..val, client: val.client.with_header("idempotency-key", "k") }
+    keyed = val.with_key()
     solo = created(keyed.record("solo", [ann]))
     expect pat.erase(ann).status() == 200
     expect created(keyed.record("solo", [ann])) == solo

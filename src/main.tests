@@ -2,14 +2,14 @@
 import server/access_test { Customer }
 import server/request_search
 import server/scenarios
-import ./scenes { child_json, created, guardians_json, join, log_in, with_server }
+import ./scenes { created, guardians_json, join, log_in, with_server }
 
 // Here a customer is one family.
 fn set_up_family(name: Str) -> Customer {
   (cora, guardian, leaver) = (log_in("cora"), join(name), join("{name}-leaver"))
   volunteer = join("{name}-volunteer")
   expect cora.set_role(volunteer, "volunteer").status() == 204
-  child = created(cora.client.post("/children", child_json("{name} junior", [guardian.id])))
+  child = cora.register("{name} junior", [guardian])
   path = "/children/{child}/guardians"
   expect cora.client.put(path, guardians_json([guardian.id, leaver.id])).status() == 204
   recording = created(volunteer.record("{name}-reads", [child]))
@@ -21,7 +21,7 @@ fn set_up_family(name: Str) -> Customer {
   expect guardian.consent(recording).status() == 204
     and guardian.withdraw(recording).status() == 204
 
-  sibling = created(cora.client.post("/children", child_json("{name} minor", [guardian.id])))
+  sibling = cora.register("{name} minor", [guardian])
   (add, remove) = (["{sibling}:0-2", "{sibling}:4-6"], ["{child}:0-2", "{child}:4-6"])
   expect cora.preview(excerpt, add, remove).status() == 200
   expect cora.correct(excerpt, add, remove).status() == 200

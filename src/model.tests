@@ -1,10 +1,10 @@
 // Compares the server with a plain model of SPEC.md, in which a file is a list of its milliseconds
 // and a snapshot is a full copy of the collection. The model calls none of the server's code.
 import sim
-import server/scenarios { Reply, kill, start, wait }
+import server/scenarios { Reply, start, wait }
 import ./scenes {
-  audio_of, child_json, created, is_on_disk, join, Library, open_library, outcome, passages_at,
-  Person, refusal, with_server,
+  audio_of, created, is_on_disk, join, Library, open_library, outcome, passages_at, Person, refusal,
+  restart, with_server,
 }
 
 const recording_length = 8
@@ -445,7 +445,7 @@ fn new_model() -> Model {
 
   // Cy is Bo's brother, and has a second guardian.
   rae = join("rae")
-  cy = created(cora.client.post("/children", child_json("Cy", [rae.id, quinn.id])))
+  cy = cora.register("Cy", [rae, quinn])
   Model {
     library,
     children: [ann, bo, cy],
@@ -463,8 +463,7 @@ test "the server agrees with a plain model" (_run: u32) with scenarios {
     model.check_all()
 
     model.erase(pick(3))
-    kill()
-    start([])
+    restart()
     for _ in 0..9 { model.step() }
     model.check_all()
   })

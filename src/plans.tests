@@ -1,8 +1,7 @@
 import server/attachments
+import ./samples { voice }
 import ./state { AudioFile, Child, Kind }
 import ./timeline { Cut, Span, Voice }
-
-fn voice(child: Str, from: Int, to: Int) -> Voice { Voice { child, span: Span { from, to } } }
 
 // Only Di is erased.
 fn new_library() -> State {

@@ -8,11 +8,6 @@ import ./scenes {
 
 with scenarios
 
-// Adds a third family's child.
-fn register_cy(library: Library) -> Text {
-  created(library.cora.client.post("/children", child_json("Cy", [join("rae").id])))
-}
-
 // two_worlds can't make up these requests by itself.
 fn try_to_cut(outsider: Person, file: Str) {
   expect outsider.excerpt("part", "{file}:0-5").status() == 403
@@ -22,8 +17,8 @@ fn try_to_cut(outsider: Person, file: Str) {
 test "a family can't tell who the other child in a recording is, or when they're heard" {
   set_time_limit(5m)
   two_worlds.run(with_server, worlds => {
-    library = open_library()
-    (Library { val, pat, ann, bo, .. }, cy) = (library, register_cy(library))
+    Library { cora, val, pat, ann, bo, .. } = open_library()
+    cy = cora.register("Cy", [join("rae")])
     duet = worlds.secretly_either(
       owner: val.client,
       outsiders: [pat.client],
@@ -38,8 +33,8 @@ test "a family can't tell which other family's files a compilation has, even fro
   set_time_limit(5m)
   is_erased = each(false, true)
   two_worlds.run(with_server, worlds => {
-    library = open_library()
-    (Library { val, pat, ann, bo, .. }, cy) = (library, register_cy(library))
+    Library { cora, val, pat, ann, bo, .. } = open_library()
+    cy = cora.register("Cy", [join("rae")])
     own = created(val.record("own", [ann]))
     (of_bo, of_cy) = (created(val.record("bo", [bo])), created(val.record("cy", [cy])))
     _ = worlds.secretly_either(
@@ -76,7 +71,7 @@ test "a family can't tell what happens to another family's child or files" {
   event = each(Event.all)
   two_worlds.run(with_server, worlds => {
     Library { cora, val, pat, quinn, ann, bo, .. } = open_library()
-    di = created(cora.client.post("/children", child_json("Di", [pat.id])))
+    di = cora.register("Di", [pat])
     trio = created(val.record("trio", ["{ann}:0-10", "{bo}:10-20", "{di}:30-40"]))
     _ = created(val.compile("keepsake", ["{trio}:0-50"]))
     of_bo = created(val.excerpt("bo", "{trio}:10-28"))

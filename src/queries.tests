@@ -1,6 +1,6 @@
 import server/scenarios
 import ./scenes {
-  child_json, correction_json, created, join, Library, open_library, outcome, refusal, with_server,
+  correction_json, created, join, Library, open_library, outcome, refusal, with_server,
 }
 
 with scenarios
@@ -9,7 +9,7 @@ test "a mistaken preview is refused, and isn't carried out" {
   with_server(() => {
     Library { cora, pat, quinn, ann, bo, .. } = open_library()
     rae = join("rae")
-    cy = created(cora.client.post("/children", child_json("Cy", [rae.id])))
+    cy = cora.register("Cy", [rae])
     (r, s) = (created(cora.record("r", [bo])), created(cora.record("s", [cy])))
     snapshot = cora.snapshot()
     expect pat.erase(ann).status() == 200
@@ -36,7 +36,7 @@ test "any key is refused, whatever the body, and doesn't use up or repeat an ide
   with_server(() => {
     Library { cora, ann, bo, .. } = open_library()
     r = created(cora.record("r", [bo]))
-    keyed = cora.client.with_header("idempotency-key", "k")
+    keyed = cora.with_key().client
     (path, add_ann) = ("/files/{r}/corrections", correction_json([ann], []))
     query = each("preview", "preview=", "=true", "&limit=1", "%70review=1")
     for body in [add_ann, "\{"] {

@@ -3,7 +3,7 @@
 // out from just the files that they may know of, so that it tells them nothing about the others.
 import ./access { Viewer }
 import ./state { ErasedFile, State }
-import ./timeline { Ms, Origin, Passage, Span, Timeline }
+import ./timeline { Ms, Passage, Span, Timeline }
 
 // The parts of a compilation in which no erased child is heard, in the order that they played.
 // - `passages` are in files of the collection, so an upload can name them as they are.

@@ -1,5 +1,5 @@
 import server/scenarios
-import ./scenes { child_json, created, Library, open_library, passages_at, with_server }
+import ./scenes { created, Library, open_library, passages_at, with_server }
 
 with scenarios
 
@@ -45,7 +45,7 @@ test "a harmless passage of an erased source is found in the files that are left
 test "a family's report has just the passages that are in its own children's files" {
   with_server(() => {
     Library { cora, val, pat, ann, bo, .. } = open_library()
-    di = created(cora.client.post("/children", child_json("Di", [pat.id])))
+    di = cora.register("Di", [pat])
     trio = created(val.record("trio", ["{ann}:0-10", "{bo}:10-20", "{di}:30-40"]))
     (of_bo, of_di) = (created(val.record("bo", [bo])), created(val.record("di", [di])))
     _ = created(val.compile("keepsake", ["{trio}:0-50", "{of_bo}:0-5", "{of_di}:0-5"]))

@@ -1,11 +1,16 @@
 // What the scenario tests share. They run the real server on a simulated network, disk and clock.
 import json
-import server/scenarios { Reply, TestClient, anonymous, as_user }
+import server/scenarios { Reply, TestClient, anonymous, as_user, kill, start }
 import ./main
 
 pub fn with_server(scene: fn()) {
   settings = ["COORDINATOR_NAME=cora", "COORDINATOR_PASSWORD=cora password"]
   scenarios.run(main.main, settings: settings, scene)
+}
+
+pub fn restart() {
+  kill()
+  start([])
 }
 
 // A member who is signed in.
@@ -19,8 +24,22 @@ fn enter(path: Str, name: Str) -> Person {
 pub fn join(name: Str) -> Person { enter("/join", name) }
 pub fn log_in(name: Str) -> Person { enter("/login", name) }
 
+// The same member, whose requests all have one idempotency key.
+pub fn Person.with_key(self) -> Person {
+  Person { ..self, client: @client.with_header("idempotency-key", "k") }
+}
+
 pub fn Person.set_role(self, member: Person, role: Str) -> Reply {
   @client.put("/members/{member.id}/role", json.object().put("role", role).finish())
+}
+
+pub fn child_json(name: Str, guardians: [Text]) -> Text {
+  json.object().put("name", name).put("guardians", guardians).finish()
+}
+
+// Returns the new child's id.
+pub fn Person.register(self, name: Str, guardians: [Person]) -> Text {
+  created(@client.post("/children", child_json(name, guardians.map(it => it.id))))
 }
 
 pub fn guardians_json(guardians: [Text]) -> Text {
@@ -44,23 +63,46 @@ pub data Library {
   bo: Text,
 }
 
-pub fn open_library() -> Library {
+// The children have full names by default, so that a test can search the disk for one.
+pub fn open_library(ann_name: Str = "Ann Arbuckle", bo_name: Str = "Bo Bellweather") -> Library {
   (cora, val) = (log_in("cora"), join("val"))
   (pat, pam, quinn) = (join("pat"), join("pam"), join("quinn"))
   expect cora.set_role(val, "volunteer").status() == 204
-  ann = created(cora.client.post("/children", child_json("Ann Arbuckle", [pat.id, pam.id])))
-  bo = created(cora.client.post("/children", child_json("Bo Bellweather", [quinn.id])))
+  (ann, bo) = (cora.register(ann_name, [pat, pam]), cora.register(bo_name, [quinn]))
   Library { cora, val, pat, pam, quinn, ann, bo }
+}
+
+// A library with a coordinator and three families. Ann's guardian is Pat, Bo's is Quinn and Cy's is
+// Rae.
+pub data Cast {
+  cora: Person,
+  pat: Person,
+  quinn: Person,
+  rae: Person,
+  ann: Text,
+  bo: Text,
+  cy: Text,
+}
+
+pub fn new_cast() -> Cast {
+  (cora, pat, quinn, rae) = (log_in("cora"), join("pat"), join("quinn"), join("rae"))
+  ann = cora.register("Ann", [pat])
+  bo = cora.register("Bo", [quinn])
+  cy = cora.register("Cy", [rae])
+  Cast { cora, pat, quinn, rae, ann, bo, cy }
+}
+
+pub fn Cast.duet_notes(self) -> List<Text> { ["{@ann}:0-10000", "{@bo}:10000-20000"] }
+
+// Uploads a recording of Ann and then Bo, which has the same bytes each time.
+pub fn Cast.record_duet(self, also_heard: [Text] = []) -> Reply {
+  @cora.record("duet", @duet_notes() + also_heard, 20000)
 }
 
 // Returns the ids on the first page of a list.
 pub fn Person.listed(self, path: Str) -> List<Text> {
   reply = @client.get(path)
   List.filled_by(reply.int_at("items.size"), at => reply.text_at("items.{at}.id"))
-}
-
-pub fn child_json(name: Str, guardians: [Text]) -> Text {
-  json.object().put("name", name).put("guardians", guardians).finish()
 }
 
 // Returns the id of what a request created.
@@ -72,10 +114,13 @@ pub fn created(reply: Reply) -> Text {
 // The bytes that are uploaded under a title, which a test can look for in a reply or on the disk.
 pub fn audio_of(title: Str) -> Text { "<audio of {title.upper_ascii()}>" }
 
-// Uploads a recording of a minute.
-pub fn Person.record(self, title: Str, heard: [Text]) -> Reply {
-  notes = heard.map(note => "&heard={note}").join("")
-  @upload("/recordings?title={title}&duration_ms=60000{notes}", title)
+pub fn recording_path(heard: [Text], duration_ms: Int) -> Text {
+  "/recordings?duration_ms={duration_ms}{heard.map(note => "&heard={note}").join("")}"
+}
+
+// Uploads with the same title have the same bytes.
+pub fn Person.record(self, title: Str, heard: [Text], duration_ms: Int = 60000) -> Reply {
+  @upload("{recording_path(heard, duration_ms)}&title={title}", title)
 }
 
 pub fn Person.excerpt(self, title: Str, passage: Str) -> Reply {
@@ -159,3 +204,8 @@ pub fn times(viewer: Person, file: Str, child: Str) -> Text {
 }
 
 pub fn refusal(reply: Reply) -> Text { "{reply.status()} {reply.text_at("error")}" }
+
+// Whether a field such as `is_shareable` is true in the viewer's description of a file.
+pub fn is_true(viewer: Person, file: Str, field: Str) -> Bool {
+  viewer.client.get("/files/{file}").json_at(field) == "true"
+}

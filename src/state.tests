@@ -1,10 +1,10 @@
 // These tests break each rule in `State.rules` on purpose. The routes never do, so nothing else
 // would notice if a rule were weakened or removed.
 
-import ./timeline { Span, Voice }
+import ./samples { voice }
+import ./timeline { Span }
 
 fn recording_of(child: Str) -> AudioFile {
-  voices: List<Voice> = [Voice { child, span: Span { from: 0, to: 9 } }]
   AudioFile {
     kind: :recording,
     title: "Frog and Toad",
@@ -13,7 +13,7 @@ fn recording_of(child: Str) -> AudioFile {
     media_type: "audio/ogg",
     audio: attachments.fake_file(child),
     passages: [],
-    timeline: Frozen.of(Timeline.of_recording("of {child}", 9, voices)),
+    timeline: Frozen.of(Timeline.of_recording("of {child}", 9, [voice(child, 0, 9)])),
   }
 }
 
@@ -69,7 +69,7 @@ fn correction_of(file: Str, add: [Text], remove: [Text]) -> Correction {
 
 // Adds children to the whole of a child's recording.
 fn correct(edit state: State, of: Str, add: [Text]) {
-  voices = add.map(child => Voice { child, span: Span { from: 0, to: 9 } })
+  voices = add.map(child => voice(child, 0, 9))
   added = amendments.moments_of([recording_of(of).timeline], voices)
   amendment = Frozen.of(Amendment { added, removed: Map() })
   _ = state.correct(correction_of(of, add, []), amendment) catch _ { panic("it was refused") }
@@ -295,8 +295,7 @@ test "an upload is compared with each of the copies that disagreed on times at t
   var state = State {}
   (whole, kind) = (recording_of("ann"), each(Kind.all))
   for (id, length, to) in [("a", 5, 5), ("b", 9, 9), ("c", 9, 8)] {
-    voices: List<Voice> = [Voice { child: "ann", span: Span { from: 0, to } }]
-    timeline = Frozen.of(Timeline.of_recording(id, length, voices))
+    timeline = Frozen.of(Timeline.of_recording(id, length, [voice("ann", 0, to)]))
     state.files.put(id, AudioFile { ..whole, kind, timeline })
   }
 

@@ -206,7 +206,7 @@ test "however the server ends, a start leaves just the audio that saved files ha
 test "an upload that was killed can be sent again under its key, and is then kept" {
   with_server(() => {
     library = open_library()
-    val = Person { ..library.val, client: library.val.client.with_header("idempotency-key", "k") }
+    val = library.val.with_key()
     kill_during_upload(library, val)
     start([])
     frog = created(val.record("frog", [library.ann]))

@@ -1,10 +1,10 @@
+import ./samples { voice }
+
 test "a span is two times in order, within a day" {
   expect parse_span("0-86400000") == Span { from: 0, to: max_duration }
   text = each("", "5", "5-", "-5", "5-5", "6-5", "1-2-3", "-1-2", "1.5-2", "0-86400001")
   expect parse_span(text) is none
 }
-
-fn voice(child: Str, from: Ms, to: Ms) -> Voice { Voice { child, span: Span { from, to } } }
 
 test "cuts are clipped and laid end to end, and one that only touches a voice leaves it out" {
   source = Frozen.of(Timeline.of_recording("duet", 30, [voice("ann", 0, 10), voice("bo", 10, 25)]))

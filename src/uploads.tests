@@ -1,6 +1,6 @@
 import tasks
-import server/scenarios { becomes_true, checkpoint, kill, start }
-import ./scenes { audio_of, created, is_on_disk, Library, open_library, Person, with_server }
+import server/scenarios { becomes_true, checkpoint }
+import ./scenes { audio_of, created, is_on_disk, Library, open_library, restart, with_server }
 
 with scenarios
 
@@ -9,12 +9,11 @@ test "a volunteer uploads a recording once for each idempotency key, and it surv
     Library { val, pat, ann, .. } = open_library()
     expect pat.record("frog", [ann]).status() == 403
 
-    retrying = Person { ..val, client: val.client.with_header("idempotency-key", "k") }
+    retrying = val.with_key()
     id = created(retrying.record("frog", [ann]))
     expect created(retrying.record("frog", [ann])) == id
 
-    kill()
-    start([])
+    restart()
     expect val.listed("/files") == [id]
   })
 }
@@ -171,12 +170,7 @@ fn retry_and_erase(library: Library, first: scenarios.Reply) {
 }
 
 fn record_with_key(library: Library) -> scenarios.Reply {
-  retrying = Person {
-    ..library.val,
-    client: library.val.client.with_header("idempotency-key", "k"),
-  }
-
-  retrying.record("frog", [library.ann])
+  library.val.with_key().record("frog", [library.ann])
 }
 
 test "whatever fails, an acknowledged upload is kept and a retry doesn't save it twice" {
@@ -210,8 +204,7 @@ test "a restart deletes any audio that a failed upload left behind" {
 
     // Neither a request that's stopped nor a server that crashes too has a chance to warn.
     expect since.was_logged("Restart to delete it") or reply.end is not :status(503)
-    kill()
-    start([])
+    restart()
     expect not is_on_disk("frog")
   })
 }

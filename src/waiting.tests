@@ -1,7 +1,9 @@
 import json
 import tasks
-import server/scenarios { Reply, kill, start }
-import ./scenes { audio_of, child_json, created, join, log_in, Person, with_server }
+import server/scenarios { Reply }
+import ./scenes {
+  audio_of, created, is_true, join, Library, log_in, open_library, Person, restart, with_server,
+}
 
 with scenarios
 
@@ -22,17 +24,12 @@ data Term {
 }
 
 fn begin_term() -> Term {
-  cora = log_in("cora")
-  (pat, pam, quinn, val) = (join("pat"), join("pam"), join("quinn"), join("val"))
-  expect cora.set_role(val, "volunteer").status() == 204
-  ann = created(cora.client.post("/children", child_json("Ann", [pam.id, pat.id])))
-  bo = created(cora.client.post("/children", child_json("Bo", [quinn.id])))
-  al = created(cora.client.post("/children", child_json("Al", [pat.id])))
-  in_r = "heard={bo}:0-5000&heard={ann}:5000-15000&heard={bo}:15000-20000"
-  r = created(cora.upload("/recordings?title=r&duration_ms=20000&{in_r}", "r"))
+  Library { cora, val, pat, pam, quinn, ann, bo } = open_library("Ann", "Bo")
+  cora.set_guardians(ann, [pam, pat])  // This isn't the order in which they joined.
+  al = cora.register("Al", [pat])
+  r = created(cora.record("r", ["{bo}:0-5000", "{ann}:5000-15000", "{bo}:15000-20000"], 20000))
   e = created(cora.excerpt("e", "{r}:0-5000"))
-  in_s = "heard={al}:0-5000&heard={ann}:5000-10000"
-  s = created(cora.upload("/recordings?title=s&duration_ms=10000&{in_s}", "s"))
+  s = created(cora.record("s", ["{al}:0-5000", "{ann}:5000-10000"], 10000))
   Term { cora, pat, pam, quinn, val, ann, bo, al, r, e, s }
 }
 
@@ -49,10 +46,6 @@ fn awaited_to_listen(listener: Person, file: Str) -> Text {
   expect reply.status() == 403 and reply.text_at("error") == "consent_needed"
   expect reply.text_at("message") == "not every guardian has consented"
   listed_in(reply)
-}
-
-fn is_shareable(viewer: Person, file: Str) -> Bool {
-  viewer.client.get("/files/{file}").json_at("is_shareable") == "true"
 }
 
 fn all_consent(guardians: [Person], file: Str) {
@@ -82,11 +75,12 @@ test "a file waits for fewer as the answers come in, and again for one who withd
     all_consent([pam], r)
     expect awaited(cora, r) == "Bo (quinn)"
     all_consent([quinn], r)
-    expect awaited(cora, r) == "" and is_shareable(cora, r) and val.listen(r).body == audio_of("r")
+    expect awaited(cora, r) == ""
+      and is_true(cora, r, "is_shareable")
+      and val.listen(r).body == audio_of("r")
 
     expect pat.withdraw(r).status() == 204 and awaited(cora, r) == "Ann (pat)"
-    kill()
-    start([])
+    restart()
     expect awaited(cora, r) == "Ann (pat)"
   })
 }
@@ -146,7 +140,7 @@ test "a family isn't told that a file waits for another family" {
     expect awaited_to_listen(quinn, r) == "Bo (quinn)"
     expect quinn.listen(s).status() == 404 and not quinn.listen(s).contains("waiting_for")
     all_consent([quinn], r)
-    expect awaited(quinn, r) == "" and not is_shareable(quinn, r)
+    expect awaited(quinn, r) == "" and not is_true(quinn, r, "is_shareable")
     expect awaited_to_listen(quinn, r) == ""
 
     // A guardian gets the whole list only while they're on the staff.
