@@ -1,6 +1,6 @@
 import tasks
 import server/scenarios
-import ./scenes { Library, open_library, with_server }
+import ./scenes { Library, new_cast, open_library, restart, with_server }
 
 with scenarios
 
@@ -25,5 +25,15 @@ test "one coordinator is left, even if two dismiss each other at once" {
     })
 
     expect [cora, val].count(person => person.client.get("/members").status() == 200) == 1
+  })
+}
+
+test "logging out ends just that session, even after a restart" {
+  with_server(() => {
+    (first, second) = (new_cast().pat.client, scenes.log_in("pat").client)
+    expect first.post("/logout", "").status() == 204
+    expect first.get("/children").status() == 401 and second.get("/children").status() == 200
+    restart()
+    expect first.get("/children").status() == 401 and second.get("/children").status() == 200
   })
 }

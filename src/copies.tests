@@ -163,3 +163,59 @@ test "of a correction and a second upload at once, the upload is corrected or re
     for file in cora.listed("/files") { expect times(cora, file, ann) == "0-10000 13000-14000" }
   })
 }
+
+test "a shorter copy stops a correction that gives a new child only to moments past its end" {
+  with_server(() => {
+    cast = new_cast()
+    Cast { cora, cy, .. } = cast
+    (r, r2) = (created(cast.record_duet()), created(cora.record("duet", cast.duet_notes(), 20010)))
+    expect rival(cora.correct(r2, ["{cy}:20000-20010"])) == r
+    expect outcome(cora.correct(r2, ["{cy}:19999-20010"])) == ([r, r2], [])
+    expect times(cora, r, cy) == "19999-20000" and times(cora, r2, cy) == "19999-20010"
+  })
+}
+
+test "a deleted recording may come back without an erased child once no file plays their moments" {
+  with_server(() => {
+    cast = new_cast()
+    Cast { cora, pat, ann, bo, .. } = cast
+    r = created(cast.record_duet())
+    e = created(cora.excerpt("e", "{r}:0-5000"))
+    expect cora.delete(r).status() == 204
+    only_bo: List<Text> = ["{bo}:10000-20000"]
+    expect rival(cora.record("duet", only_bo, 20000)) == e
+
+    expect pat.erase(ann).status() == 200 and pat.listed("/children/{ann}/erasure") == [e]
+    expect refusal(cast.record_duet()) == "409 child_erased"
+    expect cora.record("duet", only_bo, 20000).status() == 201
+  })
+}
+
+test "what's lost is named by the first copy, even past that copy's end" {
+  with_server(() => {
+    Cast { cora, pat, ann, bo, .. } = new_cast()
+    (r, r2) = (created(cora.record("bo", [bo], 10000)), created(cora.record("bo", [bo], 10010)))
+    t = created(cora.record("ann", [ann], 5000))
+    _ = created(cora.compile("k", ["{t}:0-5000", "{r2}:9000-10010"]))
+    expect cora.delete(r2).status() == 204 and pat.erase(ann).status() == 200
+
+    report = cora.client.get("/children/{ann}/erasure")
+    expect passages_at(report, "items.1.remake.passages") == ["{r}:9000-10000"]
+    expect passages_at(report, "items.1.remake.lost") == ["{r}:10000-10010"]
+  })
+}
+
+test "an upload's refusal names a copy, or else the oldest file that disagrees" {
+  with_server(() => {
+    cast = new_cast()
+    Cast { cora, ann, bo, .. } = cast
+    r = created(cast.record_duet())
+    e = created(cora.excerpt("e", "{r}:12000-18000"))
+    f = created(cora.excerpt("f", "{r}:11000-19000"))
+    r2 = created(cast.record_duet())
+    for (deleted, named) in [(r, r2), (r2, e), (e, f)] {
+      expect cora.delete(deleted).status() == 204
+      expect rival(cora.record("duet", ["{ann}:0-15000", "{bo}:15000-20000"], 20000)) == named
+    }
+  })
+}

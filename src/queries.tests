@@ -1,6 +1,7 @@
-import server/scenarios
+import server/scenarios { anonymous }
 import ./scenes {
-  correction_json, created, join, Library, open_library, outcome, refusal, with_server,
+  Cast, correction_json, created, is_true, join, Library, new_cast, open_library, outcome, refusal,
+  with_server,
 }
 
 with scenarios
@@ -46,5 +47,20 @@ test "any key is refused, whatever the body, and doesn't use up or repeat an ide
     // A query with no key is no query.
     expect outcome(keyed.post("{path}?", add_ann)) == ([r], [])
     expect refusal(keyed.post("{path}?{query}", add_ann)) == "400 unknown_key"
+  })
+}
+
+test "a query is refused after the caller's role and before a 404, and other routes ignore one" {
+  with_server(() => {
+    cast = new_cast()
+    (Cast { cora, pat, quinn, ann, .. }, r) = (cast, created(cast.record_duet()))
+    path = "/files/nothing?x=1"
+    expect anonymous().delete(path).status() == 401 and pat.client.delete(path).status() == 403
+    expect refusal(cora.client.delete(path)) == "400 unknown_key"
+    expect cora.delete("nothing").status() == 404
+    expect refusal(quinn.client.post("/children/{ann}/erasure?x=1", "")) == "400 unknown_key"
+
+    expect pat.client.put("/files/{r}/consent?x=1", "").status() == 204
+    expect is_true(pat, r, "you_consent")
   })
 }

@@ -1,6 +1,9 @@
 import tasks
 import server/scenarios { becomes_true, checkpoint }
-import ./scenes { audio_of, created, is_on_disk, Library, open_library, restart, with_server }
+import ./scenes {
+  audio_of, Cast, created, is_on_disk, Library, new_cast, open_library, recording_path, restart,
+  with_server,
+}
 
 with scenarios
 
@@ -218,5 +221,24 @@ test "the log asks for a restart if a failed upload's audio couldn't be deleted"
     )
 
     expect reply.status() == 503 and is_on_disk("frog") and since.was_logged("Restart to delete it")
+  })
+}
+
+test "audio is sent back with its bare type, or as plain bytes if that isn't a kind of audio" {
+  with_server(() => {
+    Cast { cora, pat, ann, .. } = new_cast()
+    longest = "audio/{"x".repeat(94)}"
+    types: List<(Text, Text)> = [
+      ("Audio/OGG; codecs=opus", "audio/ogg"),
+      ("text/html", "application/octet-stream"),
+      (longest, longest),
+      ("{longest}x", "application/octet-stream"),
+    ]
+    path = "{recording_path([ann], 9)}&title=t"
+    for (sent, served) in types {
+      client = cora.client.with_header("content-type", sent)
+      file = created(client.call_with_bytes("POST", path, audio_of(sent)))
+      expect pat.listen(file).header("content-type") == served
+    }
   })
 }
