@@ -23,17 +23,14 @@ with running():
         pat.call("PUT", f"/files/{file}/consent")
         return file
 
-    def set_guardian(child, guardian):
-        cora.call("PUT", f"/children/{child}/guardians", {"guardians": [guardian.id]})
-
     with timed(f"uploading and consenting to {FILES} files"), ThreadPoolExecutor(16) as pool:
         *_, last = pool.map(record, range(FILES))
 
     with timed("keeping every consent"):
-        set_guardian(ann, pam)
+        cora.set_guardians(ann, pam)
     assert pat.call("GET", f"/files/{last}")["you_consent"]
 
     with timed("ending every consent"):
-        set_guardian(bo, pam)
-    set_guardian(bo, pat)
+        cora.set_guardians(bo, pam)
+    cora.set_guardians(bo, pat)
     assert not pat.call("GET", f"/files/{last}")["you_consent"]

@@ -9,7 +9,7 @@ from concurrent.futures import ThreadPoolExecutor
 from pathlib import Path
 
 sys.path.insert(0, str(Path(__file__).resolve().parent.parent / "test"))
-from harness import Member, running, timed
+from harness import Member, print_peak_memory, running, timed
 
 FILES = 50_000
 
@@ -27,7 +27,7 @@ with running() as server:
         list(pool.map(cut, range(FILES - 2)))
     last = cora.upload("/excerpts", b"last", title="t", passage=f"{choir}:800-1000")
     cora.call("DELETE", f"/files/{choir}")
-    cora.call("POST", f"/files/{last}/corrections", {"add": children[:1]})
+    cora.correct(last, add=children[:1])
 
     with timed("refusing the recording for the last of them"):
         refusal = cora.open("POST", path, b"choir")
@@ -37,4 +37,4 @@ with running() as server:
         cora.call("POST", path, b"choir")
     with timed("taking another copy"):
         cora.call("POST", path, b"choir")
-    print(*(line for line in open(f"/proc/{server.pid}/status") if "VmHWM" in line), end="")
+    print_peak_memory(server)

@@ -9,7 +9,7 @@ from contextlib import ExitStack
 from pathlib import Path
 
 sys.path.insert(0, str(Path(__file__).resolve().parent.parent / "test"))
-from harness import Member, eventually, is_on_disk, running, stored_files, timed
+from harness import Member, eventually, is_on_disk, print_peak_memory, running, stored_files, timed
 
 FILES, SNAPSHOTS = 50_000, 200
 
@@ -47,12 +47,13 @@ with running() as server:
     timed_call(cora, "GET", "/snapshots?limit=200")
     assert len(timed_call(cora, "GET", f"/snapshots/{undo}")["files"]) == FILES
     timed_call(cora, "DELETE", f"/files/{files[0]}")
-    timed_call(cora, "PUT", f"/children/{bo}/guardians", {"guardians": [pam.id]})
+    with timed("changing a child's guardians"):
+        cora.set_guardians(bo, pam)
     assert timed_call(pat, "POST", f"/children/{ann}/erasure")["files_erased"] == FILES
     timed_call(cora, "DELETE", f"/snapshots/{undo}")
     with timed("deleting the audio"):
         eventually(lambda: len(stored_files()) < 100, 600)
-    print(*(line for line in open(f"/proc/{server.pid}/status") if "VmHWM" in line), end="")
+    print_peak_memory(server)
 
 with timed("starting again"), running():
     assert cora.call("GET", "/files")["items"] == []

@@ -19,7 +19,7 @@ def send_half(path):
 
 
 def stop_by_erasure(upload, child):
-    pat.call("POST", f"/children/{child}/erasure")
+    pat.erase(child)
     eventually(lambda: not is_on_disk(b"Cy reads"), 10)
     assert upload.getresponse().status == 409
 
@@ -33,7 +33,7 @@ def correct_and_erase_during_an_upload():
     bo, cy = cora.register("Bo", quinn), cora.register("Cy", pat)
     source = cora.upload("/recordings", b"Bo reads", title="t", duration_ms=9, heard=bo)
     upload = send_half(f"/excerpts?title=t&passage={source}:0-9")
-    correct(f"/files/{source}", add=[cy])
+    cora.correct(source, add=[cy])
     stop_by_erasure(upload, cy)
 
 
@@ -43,8 +43,9 @@ class Download:
     def __init__(self, listener):
         self.ann, self.bo = cora.register("Ann", pat), cora.register("Bo", quinn)
         audio = self.ann.encode().ljust(AUDIO_BYTES)
-        id = cora.upload("/recordings", audio, title="t", duration_ms=9, heard=[self.ann, self.bo])
-        self.file = f"/files/{id}"
+        heard = [self.ann, self.bo]
+        self.id = cora.upload("/recordings", audio, title="t", duration_ms=9, heard=heard)
+        self.file = f"/files/{self.id}"
         for guardian in pat, quinn:
             guardian.call("PUT", f"{self.file}/consent")
         self.response = listener.open("GET", f"{self.file}/audio")
@@ -57,16 +58,8 @@ class Download:
             return False
 
 
-def set_guardians(child, *guardians):
-    cora.call("PUT", f"/children/{child}/guardians", {"guardians": [it.id for it in guardians]})
-
-
 def set_role(member, role):
     cora.call("PUT", f"/members/{member.id}/role", {"role": role})
-
-
-def correct(file, **entries):
-    cora.call("POST", f"{file}/corrections", entries)
 
 
 def end_permission_during_downloads():
@@ -74,12 +67,12 @@ def end_permission_during_downloads():
     set_role(val, "volunteer")
     endings = {
         "a withdrawal": (pat, lambda it: quinn.call("DELETE", f"{it.file}/consent")),
-        "a new guardian": (pat, lambda it: set_guardians(it.bo, quinn, cora)),
-        "the end of the guardianship": (pat, lambda it: set_guardians(it.ann, quinn)),
+        "a new guardian": (pat, lambda it: cora.set_guardians(it.bo, quinn, cora)),
+        "the end of the guardianship": (pat, lambda it: cora.set_guardians(it.ann, quinn)),
         "a deletion": (pat, lambda it: cora.call("DELETE", it.file)),
-        "a missed child": (pat, lambda it: correct(it.file, add=[cora.register("Di", val)])),
-        "a wrong child": (pat, lambda it: correct(it.file, remove=[it.ann])),
-        "an erasure": (pat, lambda it: quinn.call("POST", f"/children/{it.bo}/erasure")),
+        "a missed child": (pat, lambda it: cora.correct(it.id, add=[cora.register("Di", val)])),
+        "a wrong child": (pat, lambda it: cora.correct(it.id, remove=[it.ann])),
+        "an erasure": (pat, lambda it: quinn.erase(it.bo)),
         "a volunteer's dismissal": (val, lambda it: set_role(val, "family")),
     }
     downloads = {name: Download(listener) for name, (listener, _) in endings.items()}

@@ -59,8 +59,19 @@ class Member:
         query = urllib.parse.urlencode(query, doseq=True)
         return self.call("POST", f"{path}?{query}", audio, headers)["id"]
 
-    def register(self, name, guardian):
-        return self.call("POST", "/children", {"name": name, "guardians": [guardian.id]})["id"]
+    def register(self, name, *guardians):
+        child = {"name": name, "guardians": [guardian.id for guardian in guardians]}
+        return self.call("POST", "/children", child)["id"]
+
+    def set_guardians(self, child, *guardians):
+        body = {"guardians": [guardian.id for guardian in guardians]}
+        self.call("PUT", f"/children/{child}/guardians", body)
+
+    def correct(self, file, headers={}, **entries):
+        return self.call("POST", f"/files/{file}/corrections", entries, headers)
+
+    def erase(self, child):
+        return self.call("POST", f"/children/{child}/erasure")
 
 
 def stored_files(folder="data"):
@@ -88,3 +99,8 @@ def timed(what):
     start = time.monotonic()
     yield
     print(f"{what}: {time.monotonic() - start:.2f} s", flush=True)
+
+
+def print_peak_memory(server):
+    status = Path(f"/proc/{server.pid}/status").read_text()
+    print(*(line for line in status.splitlines() if line.startswith("VmHWM")))

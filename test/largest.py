@@ -26,7 +26,7 @@ def erase_the_largest_file(cora, pat):
     download = pat.open("GET", f"/files/{file}/audio")
     assert download.read(16) == b"Ann reads aloud."
     snapshot = cora.call("POST", "/snapshots")["id"]
-    assert pat.call("POST", f"/children/{ann}/erasure")["files_erased"] == 1
+    assert pat.erase(ann)["files_erased"] == 1
     eventually(lambda: sum(path.stat().st_size for path in stored_files()) < 100 * MIB, 30)
     for secret in [b"Ann reads aloud.", b"Ann's day", b"Ann Arbuckle"]:
         eventually(lambda: not any(secret in path.read_bytes() for path in stored_files()), 30)
@@ -65,7 +65,7 @@ def erase_the_most_intricate_files(cora, pat):
 
     # What's kept of these is over the 64 MiB that the store usually allows one change.
     with timed("erasing them"):
-        assert pat.call("POST", f"/children/{bo}/erasure")["files_erased"] == 402
+        assert pat.erase(bo)["files_erased"] == 402
     report = f"/children/{bo}/erasure?limit=200"
     with timed("reading the largest page of the report"):
         remake = cora.call("GET", report)["items"][-1]["remake"]
@@ -84,19 +84,18 @@ def correct_the_most_intricate_files(cora, pat):
     chopped = cora.upload("/compilations", b"chopped", title="t", passage=passages)
     for _ in range(200):
         busy = cora.upload("/compilations", b"busy", title="t", passage=[f"{chopped}:0-400"] * 5)
-    path = f"/files/{solo}/corrections"
 
     crowd = [cora.register("Kid", pat) for _ in range(400)]
     with timed("refusing 400 more children"):
-        assert cora.open("POST", path, {"add": crowd}).status == 422
+        assert cora.open("POST", f"/files/{solo}/corrections", {"add": crowd}).status == 422
     with timed("correcting them with 400 entries"):
         add, remove = ([f"{child}:{beat}" for beat in beats[::2]] for child in (ed, di))
-        assert len(cora.call("POST", path, {"add": add, "remove": remove})["changed"]) == 202
+        assert len(cora.correct(solo, add=add, remove=remove)["changed"]) == 202
     assert len(cora.call("GET", f"/files/{busy}")["heard"]) == 2000
 
-    pat.call("POST", f"/children/{flo}/erasure")
+    pat.erase(flo)
     with timed("erasing them by a correction of one copy"):
-        reply = cora.call("POST", f"/files/{busy}/corrections", {"add": [flo], "remove": [di, ed]})
+        reply = cora.correct(busy, add=[flo], remove=[di, ed])
     assert reply["changed"] == [] and len(reply["erased"]) == 202
 
 
@@ -118,7 +117,7 @@ def bring_back_the_most_intricate_recording(cora, pat):
         cora.upload("/compilations", b"more beats", title="t", passage=[f"{chopped}:0-400"] * 5)
     rest = cora.upload("/excerpts", b"rest", title="t", passage=f"{solo}:800-{DAY}")
     cora.call("DELETE", f"/files/{solo}")
-    cora.call("POST", f"/files/{rest}/corrections", {"add": [f"{hal}:0-1"]})
+    cora.correct(rest, add=[f"{hal}:0-1"])
 
     with timed("refusing it for the last of them"):
         status, refusal = record(notes)
@@ -131,8 +130,7 @@ def bring_back_the_most_intricate_recording(cora, pat):
 def wait_for_the_most_guardians(cora):
     """A compilation of 2,000 children, each with 20 guardians, who all have the longest names."""
     guardians = [Member("/join", f"{n:064}") for n in range(20)]
-    child = {"name": LONGEST_TITLE, "guardians": [guardian.id for guardian in guardians]}
-    children = [cora.call("POST", "/children", child)["id"] for _ in range(2000)]
+    children = [cora.register(LONGEST_TITLE, *guardians) for _ in range(2000)]
     choirs = [
         cora.upload("/recordings", f"choir {n}", title="t", duration_ms=9, heard=children[n::5])
         for n in range(5)

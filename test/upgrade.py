@@ -1,5 +1,5 @@
 #!/usr/bin/env python3
-"""Starts the built server on data from the last release that kept a recording's copies apart.
+"""Starts the built server on old data, which kept a recording's copies apart.
 
 That data is upgrade.tar.gz. `upgrade.py fill` made it, with PROGRAM set to a build of c67c287.
 """
@@ -32,7 +32,7 @@ def fill():
     record("S", "solo", cy)
     passages = [record("T", "T", di) + ":0-5000", record("S2", "solo", cy) + ":0-4000"]
     cora.upload("/compilations", "K", title="K", passage=passages)
-    quinn.call("POST", f"/children/{di}/erasure")
+    quinn.erase(di)
 
     # These copies disagree on when Cy is heard.
     w = record("W", "song", bo, f"{cy}:0-1000")
@@ -72,10 +72,6 @@ with running():
     cora.call("DELETE", f"/files/{files['S2']}")
 
 
-def correct(title, *add):
-    return cora.call("POST", f"/files/{files[title]}/corrections", {"add": add})
-
-
 def rival_of_clip(title, span):
     reply = cora.open("POST", f"/excerpts?title=Z&passage={files[title]}:{span}", "Z")
     assert reply.status == 409
@@ -88,11 +84,11 @@ def remake():
 
 with running():
     all_four = [files[title] for title in ["R", "R2", "E", "X"]]
-    assert correct("E", f"{ann}:1000-2000") == {"changed": all_four, "erased": []}
+    assert cora.correct(files["E"], add=[f"{ann}:1000-2000"]) == {"changed": all_four, "erased": []}
     heard = cora.call("GET", f"/files/{files['X']}")["heard"]
     assert {"child": ann, "from_ms": 2000, "to_ms": 3000} in heard
     assert quinn.open("GET", f"/files/{files['X']}/audio").status == 403
-    report = pat.call("POST", f"/children/{ann}/erasure")
+    report = pat.erase(ann)
     assert [file["id"] for file in report["items"]] == all_four
 
     # A recording is still known by its bytes once the earlier release's copies have all gone.
@@ -106,5 +102,6 @@ with running():
     cora.upload("/excerpts", "agreed", title="agreed", passage=f"{files['W']}:0-1000")
     cora.call("DELETE", f"/files/{files['W']}")
     assert rival_of_clip("W2", "1999-3000") == files["Y"]
-    assert correct("W2", f"{cy}:0-2000") == {"changed": [files["Y"]], "erased": []}
+    mended = cora.correct(files["W2"], add=[f"{cy}:0-2000"])
+    assert mended == {"changed": [files["Y"]], "erased": []}
     cora.upload("/excerpts", "Z", title="Z", passage=f"{files['W2']}:1999-3000")
