@@ -1,6 +1,7 @@
 // Whether two files that hold the same sound say the same of who is heard in it.
-import ./amendments { by_child, has_at, Moments, outside, played_in, Stretches, times }
-import ./timeline { covers, Span, Timeline, Voice }
+import ./amendments { by_child, has_at, Moments, played_in, Stretches, times }
+import ./spans { covers, outside, Span, without }
+import ./timeline { Timeline, Voice }
 
 // Whether the two have the same children at each time, as far as both last.
 pub spec fn same_times(one: Timeline, other: Timeline) -> Bool {
@@ -47,14 +48,6 @@ fn differences(one: Stretches, other: Stretches) -> List<Span> {
   }
 
   found
-}
-
-fn without(spans: [Span], left_out: [Span]) -> List<Span> {
-  claim every time: Int {
-    covers(result, time) == (covers(spans, time) and not covers(left_out, time))
-  }
-
-  outside(outside(spans) + left_out)
 }
 
 // Which moments of the first recordings a file plays, and who it says is heard in them.

@@ -1,5 +1,6 @@
 // What a correction says of the first recordings, and what that does to a file that plays them.
-import ./timeline { covers, hears, Ms, Origin, Span, Timeline, Voice }
+import ./spans { covers, joined, Ms, Span, without }
+import ./timeline { hears, Origin, Timeline, Voice }
 
 // Stretches of first recordings, by recording and in its own times.
 pub type Moments = Map<Text, List<Voice>>
@@ -122,15 +123,6 @@ fn add_voices(edit voices: List<Voice>, of: Str, spans: [Span]) {
   for span in spans { voices.push(Voice { child: of, span }) }
 }
 
-// Returns the time that the spans cover, in order and in as few stretches as can be.
-fn joined(spans: [Span]) -> List<Span> {
-  claim every time: Int { covers(result, time) == covers(spans, time) }
-
-  outside(outside(spans))
-}
-
-pub fn outside(spans: [Span]) -> List<Span> { timeline.gaps(spans, timeline.max_duration) }
-
 // Whether this adds the child to any moment that the file plays.
 pub spec fn Amendment.adds(self, child: Text, file: Timeline) -> Bool {
   any origin in file.origins {
@@ -228,9 +220,8 @@ fn amend_times(heard: [Span], added: [Span], removed: [Span]) -> List<Span>? {
       == (covers(added, time) or (covers(heard, time) and not covers(removed, time)))
   }
 
-  silent = outside(heard)
-  now_silent = outside(outside(silent + removed) + added)
-  if now_silent == silent { none } else { outside(now_silent) }
+  now_heard = joined(without(heard, removed) + added)
+  if now_heard == joined(heard) { none } else { now_heard }
 }
 
 // Whether `after` is the same file as `before`, with just the children that it should now have at

@@ -1,4 +1,5 @@
 import ./samples { span_of, voice, voice_of }
+import ./spans { max_duration }
 import ./timeline { Cut }
 
 fn cut(source: Timeline, spans: [Span]) -> Timeline {
@@ -35,7 +36,7 @@ test "copies are corrected at the same times, as far as they last" {
 }
 
 test "a correction reaches the last millisecond of a day" {
-  day = timeline.max_duration
+  day = max_duration
   whole = Timeline.of_recording("day", day, [voice("ann", 0, day)])
   amendment = amendment_of([whole], [voice("bo", day - 1, day)], [voice("ann", 1, day)])
   expect amendment.applied_to(whole)?.voices == [voice("bo", day - 1, day), voice("ann", 0, 1)]

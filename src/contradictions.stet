@@ -157,7 +157,7 @@ fn State.disagreeing_copies(self) -> Map<Text, Text> {
   for row in @files.all() {
     (file, hash) = (row.value(), row.value().audio.sha256)
     twin = longest.get_or_insert_by(hash, () => {
-      @fullest_copy(hash, timeline.max_duration) else panic("a file is a copy of itself")
+      @fullest_copy(hash, max_duration) else panic("a file is a copy of itself")
     })
 
     if twin != row.key() and not could_be_copies(@timeline_of(twin), file.timeline) {

@@ -1,7 +1,8 @@
 import server/attachments
 import ./samples { voice }
+import ./spans { Span }
 import ./state { AudioFile, Child, Kind }
-import ./timeline { Cut, Span, Voice }
+import ./timeline { Cut, Voice }
 
 // Only Di is erased.
 fn new_library() -> State {

@@ -2,8 +2,9 @@
 // holds now, so it's never stored: another erasure would make it wrong. For a family it's worked
 // out from just the files that they may know of, so that it tells them nothing about the others.
 import ./access { Viewer }
+import ./spans { gaps, Ms, Span }
 import ./state { ErasedFile, State }
-import ./timeline { Ms, Passage, Span, Timeline }
+import ./timeline { Passage, Timeline }
 
 // The parts of a compilation in which no erased child is heard, in the order that they played.
 // - `passages` are in files of the collection, so an upload can name them as they are.
@@ -80,7 +81,7 @@ pub fn remake(state: State, viewer: Viewer, holders: Holders, compilation: Erase
   }
 
   barred = compilation.timeline.voices.filter(voice => state.is_erased(voice.child))
-  harmless = timeline.gaps(barred.map(voice => voice.span), compilation.timeline.duration)
+  harmless = gaps(barred.map(voice => voice.span), compilation.timeline.duration)
   var remade = Remake {}, start: Ms = 0
   for passage in compilation.passages {
     invariant every part in remade.lost { is_harmless(state, compilation.timeline, part) }

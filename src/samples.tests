@@ -1,5 +1,6 @@
 // What the tests of plain functions share.
-import ./timeline { Span, Voice }
+import ./spans { Span }
+import ./timeline { Voice }
 
 pub fn voice(child: Str, from: Int, to: Int) -> Voice { Voice { child, span: Span { from, to } } }
 

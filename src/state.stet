@@ -9,7 +9,8 @@ import ./agreement { have_same_times, same_times }
 import ./amendments { Amendment }
 import ./plans { Plan, Timelines }
 import ./roles { Role }
-import ./timeline { Ms, Passage, Timeline }
+import ./spans { max_duration, Ms }
+import ./timeline { Passage, Timeline }
 
 pub const max_files = 50_000
 pub const max_snapshots = 200

@@ -2,7 +2,7 @@
 // would notice if a rule were weakened or removed.
 
 import ./samples { voice }
-import ./timeline { Span }
+import ./spans { Span }
 
 fn recording_of(child: Str) -> AudioFile {
   AudioFile {

@@ -10,8 +10,9 @@ import server/rules
 import server/verbs { Verbs }
 import ./access
 import ./queries { refuse_unknown_keys }
+import ./spans { Ms, parse_span, Span }
 import ./state { AudioFile, database, Kind, max_files, State, Title }
-import ./timeline { Cut, Ms, Passage, Span, Timeline, Voice }
+import ./timeline { Cut, Passage, Timeline, Voice }
 
 const max_audio_bytes = 1 << 30  // That's over an hour and a half of uncompressed CD audio.
 
@@ -107,11 +108,7 @@ pub fn refuse_unregistered(state: State, voices: [Voice]) {
 // A child who is noted without a span is heard throughout.
 fn parse_voice(note: Str, duration: Length) -> Voice? {
   (child, times) = note.cut(':')
-  span = if times is some(text) {
-    try timeline.parse_span(text)
-  } else {
-    Span { from: 0, to: duration }
-  }
+  span = if times is some(text) { try parse_span(text) } else { Span { from: 0, to: duration } }
 
   if span.to <= duration { Voice { child, span } } else { none }
 }
@@ -165,7 +162,7 @@ fn describe_cuts(state: State, kind: Kind, named: [Text]) -> Contents {
 
 fn parse_passage(text: Str) -> Passage? {
   (file, times) = text.cut(':')
-  Passage { file, span: try timeline.parse_span(try times) }
+  Passage { file, span: try parse_span(try times) }
 }
 
 fn cut_of(state: State, passage: Passage) -> Cut {
