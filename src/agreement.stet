@@ -1,5 +1,5 @@
 // Whether two files that hold the same sound say the same of who is heard in it.
-import ./amendments { by_child, has_at, Moments, played_in, Stretches, times }
+import ./moments { by_child, has_at, Moments, moments_of, played_in, Stretches, times }
 import ./spans { covers, outside, Span, without }
 import ./timeline { Timeline, Voice }
 
@@ -59,10 +59,7 @@ const sound = "sound"
 pub fn account_of(file: Timeline) -> Account {
   files = [Frozen.of(file)]
   throughout = Voice { child: sound, span: Span { from: 0, to: file.duration } }
-  Account {
-    played: amendments.moments_of(files, [throughout]),
-    heard: amendments.moments_of(files, file.voices),
-  }
+  Account { played: moments_of(files, [throughout]), heard: moments_of(files, file.voices) }
 }
 
 // Whether the other file plays one of these moments with other children.

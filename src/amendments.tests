@@ -8,8 +8,7 @@ fn cut(source: Timeline, spans: [Span]) -> Timeline {
 }
 
 fn amendment_of(files: [Timeline], add: [Voice], remove: [Voice]) -> Amendment {
-  named = files.map(file => Frozen.of(file))
-  Amendment { added: moments_of(named, add), removed: moments_of(named, remove) }
+  trace(files.map(file => Frozen.of(file)), add, remove)
 }
 
 test "a correction joins up the stretches of the children that it changes, and no others" {

@@ -33,11 +33,7 @@ fn amendment_of(state: State, id: Str, new: NewCorrection) -> Amendment {
   uploads.refuse_unregistered(state, added + removed)
 
   copies = state.files.all_with_key(it => it.sha256, file.audio.sha256).values()
-  timelines = copies.map(it => it.timeline)
-  Amendment {
-    added: amendments.moments_of(timelines, added),
-    removed: amendments.moments_of(timelines, removed),
-  }
+  amendments.trace(copies.map(it => it.timeline), added, removed)
 }
 
 data Corrected is Json { changed: List<Text>, erased: List<Text> }

@@ -46,11 +46,7 @@ fn repeat(edit state: State, id: Str, recording: Str, times: Size) {
 // Returns the ids of the files that would change, and of those that would be erased.
 fn try_on(state: State, named: [Text], add: [Voice], remove: [Voice] = []) -> (Text, Text) {
   files = named.map(id => timeline_of(state, id))
-  Plan { changed, erased } = plan(state, Amendment {
-    added: amendments.moments_of(files, add),
-    removed: amendments.moments_of(files, remove),
-  })
-
+  Plan { changed, erased } = plan(state, amendments.trace(files, add, remove))
   (changed.keys().join(" "), erased.keys().join(" "))
 }
 

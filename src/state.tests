@@ -70,8 +70,7 @@ fn correction_of(file: Str, add: [Text], remove: [Text]) -> Correction {
 // Adds children to the whole of a child's recording.
 fn correct(edit state: State, of: Str, add: [Text]) {
   voices = add.map(child => voice(child, 0, 9))
-  added = amendments.moments_of([recording_of(of).timeline], voices)
-  amendment = Frozen.of(Amendment { added, removed: Map() })
+  amendment = Frozen.of(amendments.trace([recording_of(of).timeline], voices, []))
   _ = state.correct(correction_of(of, add, []), amendment) catch _ { panic("it was refused") }
 }
 
