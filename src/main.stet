@@ -15,7 +15,7 @@ import server/saved_state
 import ./accounts
 import ./catalog
 import ./children
-import ./corrections
+import ./corrections/routes as corrections
 import ./erasures
 import ./queries
 import ./roles { Role }

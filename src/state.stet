@@ -1,13 +1,13 @@
 // The stored data, and the rules that every change to it has to pass.
-part contradictions, correcting, upgrading
+part contradictions, corrections/saving, upgrading
 
 import json { Json }
 import server/attachments
 import server/saved_state { Tx }
 import server/store
 import ./agreement { have_same_times, same_times }
-import ./amendments { Amendment }
-import ./plans { Plan, Timelines }
+import ./corrections/tracing { TracedCorrection }
+import ./corrections/planning { Plan, Timelines }
 import ./roles { Role }
 import ./spans { max_duration, Ms }
 import ./timeline { Passage, Timeline }
@@ -72,8 +72,9 @@ pub data ErasedFile {
 // the consents, which a restore mustn't set back.
 pub data Snapshot { taken_at: Moment, taken_by: Text, files: Frozen<Set<Text>> }
 
-// `add` and `remove` are as they were sent.
-pub data Correction {
+// A correction as it was sent, in the named file's own times. It's kept for staff to read, and the
+// files are changed by its `TracedCorrection`.
+pub data SentCorrection {
   id: Text,
   file: Text,
   by: Text,
@@ -116,10 +117,10 @@ pub type State {
   // they're corrected or deleted, since what was cut from them may still disagree.
   pub disputed: store.Table<Text, ()> = store.Table(),
   // Those that changed or erased a file, numbered from 0 in the order that they were made.
-  pub corrections: store.Table<Int, Correction> = store.Table(),
+  pub corrections: store.Table<Int, SentCorrection> = store.Table(),
   // What each of those since the start came to in the first recordings, so that an upload that was
   // already arriving can catch up. With many copies of a file, it's too large for a saved row.
-  pub amendments: store.Table<Int, Frozen<Amendment>, store.Unsaved> = store.Table(),
+  pub traced_corrections: store.Table<Int, Frozen<TracedCorrection>, store.Unsaved> = store.Table(),
   pub is_upgraded: Bool = false,  // The first start sets this, before any request.
 }
 
@@ -457,18 +458,16 @@ fn gains_erased_child(before: State, after: State, file: AudioFile) -> Bool {
   claim result == is_shown_an_erased_child(before, after, file)
 
   is_correction(before, after)
-    and after.amendments.get(before.corrections.size()) is some(amendment)
-    and amendment.adds_to(file.timeline, child => after.is_erased(child))
+    and after.traced_corrections.get(before.corrections.size()) is some(traced)
+    and traced.adds_to(file.timeline, child => after.is_erased(child))
 }
 
 spec fn is_shown_an_erased_child(before: State, after: State, file: AudioFile) -> Bool {
   number = before.corrections.size()
   before.corrections.row(number) is none
     and after.corrections.row(number) is not none
-    and after.amendments.row(number) is some(amendment)
-    and any child: Text {
-      after.is_erased(child) and amendment.adds(child, file.timeline)
-    }
+    and after.traced_corrections.row(number) is some(traced)
+    and any child: Text { after.is_erased(child) and traced.adds(child, file.timeline) }
 }
 
 fn is_taken_by_erasure(before: State, after: State, id: Str) -> Bool {
@@ -529,7 +528,7 @@ pub State is saved_state.Stored {
       recordings,
       disputed,
       corrections,
-      amendments: _,
+      traced_corrections: _,
       is_upgraded,
     } = after
 
@@ -675,7 +674,7 @@ pub State is saved_state.Stored {
     )
     proved require kept_copies_are_one
 
-    // For a correction, that's up to plans.stet, and the proofs at the end.
+    // For a correction, that's up to corrections/planning.stet, and the proofs at the end.
     copies_agree = files.all_changes(before.files, (_, old_file, new_file) => {
       (none, some(added)) = (old_file, new_file) else return true
       before.contradiction(added.kind, added.audio, added.timeline) is none

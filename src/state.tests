@@ -63,15 +63,15 @@ test "only a coordinator says who a child's guardians are" {
   expect broken_rule("pat", :family, add_guardian) == rule
 }
 
-fn correction_of(file: Str, add: [Text], remove: [Text]) -> Correction {
-  Correction { id: "c", file, by: "cora", at: Moment.epoch(), add, remove }
+fn correction_of(file: Str, add: [Text], remove: [Text]) -> SentCorrection {
+  SentCorrection { id: "c", file, by: "cora", at: Moment.epoch(), add, remove }
 }
 
 // Adds children to the whole of a child's recording.
 fn correct(edit state: State, of: Str, add: [Text]) {
   voices = add.map(child => voice(child, 0, 9))
-  amendment = Frozen.of(amendments.trace([recording_of(of).timeline], voices, []))
-  _ = state.correct(correction_of(of, add, []), amendment) catch _ { panic("it was refused") }
+  traced = Frozen.of(tracing.trace([recording_of(of).timeline], voices, []))
+  _ = state.correct(correction_of(of, add, []), traced) catch _ { panic("it was refused") }
 }
 
 fn add_ann(edit state: State) { correct(edit state, "bo", ["ann"]) }

@@ -217,7 +217,7 @@ fn watch(state: State, describe: pure fn(State, Str) -> Contents fails error.Err
 fn any_is_erased(state: State, watched: Watched?) -> Bool {
   began = watched else return false
   var heard = copy began.timeline
-  for row in state.amendments.all().from(began.corrections_seen) {
+  for row in state.traced_corrections.all().from(began.corrections_seen) {
     heard = row.value().applied_to(heard) else continue
   }
 

@@ -1,16 +1,17 @@
 // The routes by which a coordinator corrects who is heard in a file, and staff see what was done.
+// A correction goes from here through tracing.stet, planning.stet and saving.stet, in that order.
 import error
 import json { Json }
 import system
 import server/http { Later, Request, Response, SignedIn, Staff }
 import server/verbs { Verbs }
-import ./access
-import ./amendments { Amendment }
-import ./paging { Listing, Wanted }
-import ./plans { Plan, Refusal }
-import ./queries
-import ./state { Correction, database, State }
-import ./uploads
+import ../access
+import ./tracing { TracedCorrection }
+import ../paging { Listing, Wanted }
+import ./planning { Plan, Refusal }
+import ../queries
+import ../state { SentCorrection, database, State }
+import ../uploads
 
 pub fn add_routes(edit router: http.Router<Text>) {
   router.read("GET /corrections", list)
@@ -25,7 +26,7 @@ pub fn add_routes(edit router: http.Router<Text>) {
 data NewCorrection is Json { add: List<Text> = [], remove: List<Text> = [] }
 
 // Checks a correction of a kept file, and traces it through that file and its copies.
-fn amendment_of(state: State, id: Str, new: NewCorrection) -> Amendment {
+fn check_and_trace(state: State, id: Str, new: NewCorrection) -> TracedCorrection {
   file = error.found(state.files.get(id))
   error.check(1 <= new.add.size + new.remove.size <= 400, "there must be 1 to 400 entries")
   added = uploads.parse_voices("add", new.add, file.timeline.duration)
@@ -33,7 +34,7 @@ fn amendment_of(state: State, id: Str, new: NewCorrection) -> Amendment {
   uploads.refuse_unregistered(state, added + removed)
 
   copies = state.files.all_with_key(it => it.sha256, file.audio.sha256).values()
-  amendments.trace(copies.map(it => it.timeline), added, removed)
+  tracing.trace(copies.map(it => it.timeline), added, removed)
 }
 
 data Corrected is Json { changed: List<Text>, erased: List<Text> }
@@ -55,8 +56,8 @@ fn preview(_: Staff<Text>, request: Request, id: Str, body: Later<NewCorrection>
   queries.refuse_unknown_keys(request)
   new = body.read()
   database.read(request, state => {
-    amendment = amendment_of(state, id, new)
-    reply(plans.plan(state, amendment) catch refusal { return refuse(refusal) })
+    traced = check_and_trace(state, id, new)
+    reply(planning.plan(state, traced) catch refusal { return refuse(refusal) })
   })
 }
 
@@ -64,11 +65,11 @@ fn correct(caller: Staff<Text>, request: Request, id: Str, body: Later<NewCorrec
   queries.refuse_unknown_keys(request)
   new = body.read()
   response = database.write(request, caller, (state, tx) => {
-    amendment = Frozen.of(amendment_of(state, id, new))
+    traced = Frozen.of(check_and_trace(state, id, new))
     NewCorrection { add, remove } = new
-    correction = Correction { id: tx.new_id(), file: id, by: tx.user_id, at: tx.now, add, remove }
+    sent = SentCorrection { id: tx.new_id(), file: id, by: tx.user_id, at: tx.now, add, remove }
     tx.allow_when_full()
-    reply(state.correct(correction, amendment) catch refusal { return refuse(refusal) })
+    reply(state.correct(sent, traced) catch refusal { return refuse(refusal) })
   }) catch e {
     // This may be a retry, of a correction that erased the file and was then cut short.
     if e.status == 404 { finish_erasing(new) }
@@ -95,8 +96,8 @@ data CorrectionView is Json {
   remove: List<Text>,
 }
 
-fn view(correction: Correction) -> CorrectionView {
-  Correction { id, file, by, at, add, remove } = correction
+fn view(correction: SentCorrection) -> CorrectionView {
+  SentCorrection { id, file, by, at, add, remove } = correction
   CorrectionView { id, file, by, at, add, remove }
 }
 

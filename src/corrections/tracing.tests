@@ -1,13 +1,13 @@
-import ./samples { span_of, voice, voice_of }
-import ./spans { max_duration }
-import ./timeline { Cut }
+import ../samples { span_of, voice, voice_of }
+import ../spans { max_duration }
+import ../timeline { Cut }
 
 fn cut(source: Timeline, spans: [Span]) -> Timeline {
   timeline.assemble(spans.map(span => Cut { source: Frozen.of(source), span }))
     else panic("too long")
 }
 
-fn amendment_of(files: [Timeline], add: [Voice], remove: [Voice]) -> Amendment {
+fn trace_through(files: [Timeline], add: [Voice], remove: [Voice]) -> TracedCorrection {
   trace(files.map(file => Frozen.of(file)), add, remove)
 }
 
@@ -19,8 +19,8 @@ test "a correction joins up the stretches of the children that it changes, and n
     voice("bo", 6, 9),
   ]
   duet = Timeline.of_recording("duet", 9, heard)
-  amendment = amendment_of([duet], [voice("bo", 3, 6), voice("ann", 4, 6)], [voice("cy", 0, 9)])
-  expect amendment.applied_to(duet)?.voices
+  traced = trace_through([duet], [voice("bo", 3, 6), voice("ann", 4, 6)], [voice("cy", 0, 9)])
+  expect traced.applied_to(duet)?.voices
     == [voice("ann", 5, 9), voice("ann", 0, 5), voice("bo", 0, 9)]
 }
 
@@ -29,16 +29,16 @@ test "copies are corrected at the same times, as far as they last" {
     Timeline.of_recording(id, duration, [])
   }) else panic("there are three")
 
-  amendment = amendment_of([short, named, long], [voice("cy", 1, 2), voice("cy", 3, 6)], [])
-  expect amendment.applied_to(short)?.voices == [voice("cy", 1, 2)]
-  expect amendment.applied_to(long)?.voices == [voice("cy", 1, 2), voice("cy", 3, 6)]
+  traced = trace_through([short, named, long], [voice("cy", 1, 2), voice("cy", 3, 6)], [])
+  expect traced.applied_to(short)?.voices == [voice("cy", 1, 2)]
+  expect traced.applied_to(long)?.voices == [voice("cy", 1, 2), voice("cy", 3, 6)]
 }
 
 test "a correction reaches the last millisecond of a day" {
   day = max_duration
   whole = Timeline.of_recording("day", day, [voice("ann", 0, day)])
-  amendment = amendment_of([whole], [voice("bo", day - 1, day)], [voice("ann", 1, day)])
-  expect amendment.applied_to(whole)?.voices == [voice("bo", day - 1, day), voice("ann", 0, 1)]
+  traced = trace_through([whole], [voice("bo", day - 1, day)], [voice("ann", 1, day)])
+  expect traced.applied_to(whole)?.voices == [voice("bo", day - 1, day), voice("ann", 0, 1)]
 }
 
 type Time = Int where 0 <= it <= 7
@@ -69,8 +69,8 @@ test "a correction of one file changes just its moments in another" (
   named = named_ends.map(((one, other)) => span_of(one, other))
   spans = other_ends.map(((one, other)) => span_of(one, other))
   file = cut(recording, spans)
-  amended =
-    amendment_of([cut(recording, named)], voices_of(add), voices_of(remove)).applied_to(file)
+  corrected =
+    trace_through([cut(recording, named)], voices_of(add), voices_of(remove)).applied_to(file)
 
   var is_changed = false
   for time, moment in moments_played(spans) {
@@ -82,11 +82,11 @@ test "a correction of one file changes just its moments in another" (
       }
 
       was_heard = has(recording.voices, child, moment)
-      is_heard = has((amended else file).voices, child, time)
+      is_heard = has((corrected else file).voices, child, time)
       expect is_heard == (is_added or (was_heard and not is_removed))
       if is_heard != was_heard { is_changed = true }
     }
   }
 
-  expect (amended is not none) == is_changed
+  expect (corrected is not none) == is_changed
 }

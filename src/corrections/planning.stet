@@ -1,8 +1,8 @@
 // Works out what a correction would do to the kept files, or why it can't be made.
-import ./agreement { have_same_times, same_times }
-import ./amendments { Amendment }
-import ./state { AudioFile, State }
-import ./timeline { Timeline }
+import ../agreement { have_same_times, same_times }
+import ./tracing { TracedCorrection }
+import ../state { AudioFile, State }
+import ../timeline { Timeline }
 
 pub type Timelines = Map<Text, Frozen<Timeline>>  // By file.
 
@@ -12,12 +12,12 @@ pub data Plan { changed: Timelines, erased: Timelines }
 
 pub type Refusal = no_child | too_many_parts | other_children(file: Text)
 
-// Whether every kept file is corrected just as the amendment says, and is to be erased just if it
+// Whether every kept file is corrected just as the correction says, and is to be erased just if it
 // would then have an erased child.
-pub spec fn Plan.follows(self, state: State, amendment: Amendment) -> Bool {
+pub spec fn Plan.follows(self, state: State, traced: TracedCorrection) -> Bool {
   every id: Text {
     if state.files.row(id) is some(file) {
-      @is_right_for(state, amendment, id, file)
+      @is_right_for(state, traced, id, file)
     } else {
       not @reaches(id)
     }
@@ -29,17 +29,17 @@ spec fn Plan.reaches(self, id: Text) -> Bool { @changed.has(id) or @erased.has(i
 spec fn Plan.is_right_for(
   self,
   state: State,
-  amendment: Amendment,
+  traced: TracedCorrection,
   id: Text,
   file: AudioFile,
 ) -> Bool {
   match (@changed.get(id), @erased.get(id)) {
-    (none, none) => amendment.turns(file.timeline, file.timeline)
-    (some(kept), none) => amendment.turns(file.timeline, kept)
+    (none, none) => traced.turns(file.timeline, file.timeline)
+    (some(kept), none) => traced.turns(file.timeline, kept)
       and not state.hears_erased_child(kept)
       and (file.kind is not :recording or kept.voices.size > 0)
       and kept.voices.size <= 2_000
-    (none, some(gone)) => amendment.turns(file.timeline, gone) and state.hears_erased_child(gone)
+    (none, some(gone)) => traced.turns(file.timeline, gone) and state.hears_erased_child(gone)
     else => false
   }
 }
@@ -95,30 +95,28 @@ pub spec fn Plan.keeps_times_alike(self, state: State) -> Bool {
 }
 
 // Whether a file would be erased just if an erased child is added to a moment that it plays.
-pub spec fn Plan.erases_fairly(self, state: State, amendment: Amendment) -> Bool {
+pub spec fn Plan.erases_fairly(self, state: State, traced: TracedCorrection) -> Bool {
   every id: Text {
     if state.files.row(id) is some(file) and not state.hears_erased_child(file.timeline) {
-      @erased.has(id) == any child: Text {
-        state.is_erased(child) and amendment.adds(child, file.timeline)
-      }
+      @erased.has(id)
+        == any child: Text { state.is_erased(child) and traced.adds(child, file.timeline) }
     }
   }
 }
 
-proof fn follower_erases_fairly(made: Plan, state: State, amendment: Amendment) {
-  require made.follows(state, amendment)
-  claim made.erases_fairly(state, amendment)
+proof fn follower_erases_fairly(made: Plan, state: State, traced: TracedCorrection) {
+  require made.follows(state, traced)
+  claim made.erases_fairly(state, traced)
 
   prove every id: Text {
     if state.files.row(id) is some(file) and not state.hears_erased_child(file.timeline) {
-      made.erased.has(id) == any child: Text {
-        state.is_erased(child) and amendment.adds(child, file.timeline)
-      }
+      made.erased.has(id)
+        == any child: Text { state.is_erased(child) and traced.adds(child, file.timeline) }
     }
   } by {
     if state.files.row(id) is some(file) {
-      amendments.gains_just_the_added(
-        amendment,
+      tracing.gains_just_the_added(
+        traced,
         file.timeline,
         made.erased.get(id) else made.changed.get(id) else file.timeline,
       )
@@ -126,9 +124,9 @@ proof fn follower_erases_fairly(made: Plan, state: State, amendment: Amendment) 
   }
 }
 
-pub fn plan(state: State, amendment: Amendment) -> Plan {
+pub fn plan(state: State, traced: TracedCorrection) -> Plan {
   claim if succeeds {
-    result.follows(state, amendment) and result.erases_fairly(state, amendment)
+    result.follows(state, traced) and result.erases_fairly(state, traced)
   }
 
   claim if succeeds {
@@ -142,22 +140,22 @@ pub fn plan(state: State, amendment: Amendment) -> Plan {
   for done, id in ids {
     invariant every other: Text {
       if ids[..done].has(other) and state.files.row(other) is some(file) {
-        has_too_many_parts or made.is_right_for(state, amendment, other, file)
+        has_too_many_parts or made.is_right_for(state, traced, other, file)
       } else {
         not made.reaches(other)
       }
     }
 
     file = state.files.get(id) else panic("the key was just listed")
-    amended = amendment.applied_to(file.timeline) else continue
-    if state.has_erased_child(amended) {
-      made.erased[id] = Frozen.of(amended)
-    } else if file.kind is :recording and amended.voices.is_empty() {
+    corrected = traced.applied_to(file.timeline) else continue
+    if state.has_erased_child(corrected) {
+      made.erased[id] = Frozen.of(corrected)
+    } else if file.kind is :recording and corrected.voices.is_empty() {
       fail Refusal.no_child
-    } else if amended.has_too_many_parts() {
+    } else if corrected.has_too_many_parts() {
       has_too_many_parts = true  // A later file's `no_child` would come first.
     } else {
-      made.changed[id] = Frozen.of(amended)
+      made.changed[id] = Frozen.of(corrected)
     }
   }
 
@@ -166,7 +164,7 @@ pub fn plan(state: State, amendment: Amendment) -> Plan {
     fail Refusal.other_children(id)
   }
 
-  proof follower_erases_fairly(made, state, amendment)
+  proof follower_erases_fairly(made, state, traced)
   made
 }
 

@@ -1,12 +1,12 @@
-// The change that a correction makes to the stored data. plans.stet works out what that is.
+// The change that a correction makes to the stored data. planning.stet works out what that is.
 part of state
 
 // Corrects every file that plays the correction's moments, even one that only a snapshot has. It
-// fails with a `plans.Refusal`, or returns what it did.
-pub fn State.correct(edit self, correction: Correction, amendment: Frozen<Amendment>) -> Plan {
+// fails with a `planning.Refusal`, or returns what it did.
+pub fn State.correct(edit self, sent: SentCorrection, traced: Frozen<TracedCorrection>) -> Plan {
   claim if fails { identical(self, old self) }
   claim if succeeds {
-    result.follows(old self, amendment) and @has_carried_out(old self, result)
+    result.follows(old self, traced) and @has_carried_out(old self, result)
   }
 
   claim if succeeds {
@@ -14,7 +14,7 @@ pub fn State.correct(edit self, correction: Correction, amendment: Frozen<Amendm
   }
 
   claim if succeeds { result.keeps_times_alike(old self) }
-  claim if succeeds { result.erases_fairly(old self, amendment) }
+  claim if succeeds { result.erases_fairly(old self, traced) }
   claim identical(@children, old @children) and identical(@snapshots, old @snapshots)
 
   // No consent is left that was given before one of its file's children was added.
@@ -34,7 +34,7 @@ pub fn State.correct(edit self, correction: Correction, amendment: Frozen<Amendm
       if @joins_report(result.erased, key) {
         identical(@erased_files.row(key)?.timeline, result.erased.get(key.1))
       } else {
-        @is_amended(old self, amendment, key)
+        @has_corrected_report(old self, traced, key)
       }
     }
   }
@@ -46,21 +46,21 @@ pub fn State.correct(edit self, correction: Correction, amendment: Frozen<Amendm
       identical(self, old self)
     } else {
       (old @corrections).row(number) is none
-        and @corrections.row(number) == some(correction)
+        and @corrections.row(number) == some(sent)
         and @corrections.differs_only_at(old @corrections, number)
-        and identical(@amendments.row(number), some(amendment))
+        and identical(@traced_corrections.row(number), some(traced))
     }
   }
 
-  plan = plans.plan(self, amendment)
+  plan = planning.plan(self, traced)
   if plan.changed.is_empty() and plan.erased.is_empty() { return plan }
 
-  @amend_reports(amendment)
-  @renote_all(plan.changed)
+  @correct_reports(traced)
+  @correct_files(plan.changed)
   @erase_late(plan.erased)
   number = @corrections.size()
-  @corrections.insert(number, correction)
-  @amendments.put(number, amendment)
+  @corrections.insert(number, sent)
+  @traced_corrections.put(number, traced)
   plan
 }
 
@@ -70,7 +70,8 @@ spec fn State.has_carried_out(self, before: State, plan: Plan) -> Bool {
     if plan.erased.has(id) {
       @files.row(id) is none and @collection.row(id) is none
     } else {
-      @is_renoted(before, plan.changed, id) and @collection.row(id) == before.collection.row(id)
+      @has_corrected_file(before, plan.changed, id)
+        and @collection.row(id) == before.collection.row(id)
     }
   })
     and (every key: (Text, Text) {
@@ -84,7 +85,7 @@ spec fn State.has_carried_out(self, before: State, plan: Plan) -> Bool {
     and @has_barred(before, plan.erased)
 }
 
-spec fn State.is_renoted(self, before: State, changed: Timelines, id: Text) -> Bool {
+spec fn State.has_corrected_file(self, before: State, changed: Timelines, id: Text) -> Bool {
   if changed.get(id) is some(timeline) and before.files.row(id) is some(file) {
     identical(@files.row(id), some(AudioFile { ..file, timeline }))
   } else {
@@ -111,38 +112,43 @@ spec fn State.has_barred(self, before: State, erased: Timelines) -> Bool {
   }
 }
 
-spec fn State.is_amended(self, before: State, amendment: Amendment, key: (Text, Text)) -> Bool {
+spec fn State.has_corrected_report(
+  self,
+  before: State,
+  traced: TracedCorrection,
+  key: (Text, Text),
+) -> Bool {
   match before.erased_files.row(key) {
-    some(was) => @erased_files.row(key) is some(now) and amendment.turns(was.timeline, now.timeline)
+    some(was) => @erased_files.row(key) is some(now) and traced.turns(was.timeline, now.timeline)
     none => @erased_files.row(key) is none
   }
 }
 
 // A remake is worked out from who was heard when in the erased compilation.
-fn State.amend_reports(edit self, amendment: Amendment) {
+fn State.correct_reports(edit self, traced: TracedCorrection) {
   claim identical(self, State { ..old self, erased_files: @erased_files })
-  claim every key: (Text, Text) { @is_amended(old self, amendment, key) }
+  claim every key: (Text, Text) { @has_corrected_report(old self, traced, key) }
 
   keys = @erased_files.all().keys()
   for done, next in keys {
     invariant every key: (Text, Text) {
       if keys[..done].has(key) and (old @erased_files).row(key) is some(was) {
-        @erased_files.row(key) is some(now) and amendment.turns(was.timeline, now.timeline)
+        @erased_files.row(key) is some(now) and traced.turns(was.timeline, now.timeline)
       } else {
         identical(@erased_files.row(key), (old @erased_files).row(key))
       }
     }
 
     erased = @erased_files.get(next) else panic("the key was just listed")
-    amended = amendment.applied_to(erased.timeline) else continue
-    @erased_files.put(next, ErasedFile { ..erased, timeline: Frozen.of(amended) })
+    corrected = traced.applied_to(erased.timeline) else continue
+    @erased_files.put(next, ErasedFile { ..erased, timeline: Frozen.of(corrected) })
   }
 }
 
 // Gives these files their corrected timelines, and ends the consents that no longer stand.
-fn State.renote_all(edit self, changed: Timelines) {
+fn State.correct_files(edit self, changed: Timelines) {
   claim identical(self, State { ..old self, files: @files, consents: @consents })
-  claim every id: Text { @is_renoted(old self, changed, id) }
+  claim every id: Text { @has_corrected_file(old self, changed, id) }
   claim every key: (Text, Text) {
     @consents.row(key)
       == if (old self).ends_consent(changed, key) { none } else { (old @consents).row(key) }
@@ -153,7 +159,7 @@ fn State.renote_all(edit self, changed: Timelines) {
       if _rest.has(id) {
         identical(@files.row(id), (old @files).row(id))
       } else {
-        @is_renoted(old self, changed, id)
+        @has_corrected_file(old self, changed, id)
       }
     }
 

@@ -1,8 +1,8 @@
 import server/attachments
-import ./samples { voice }
-import ./spans { Span }
-import ./state { AudioFile, Child, Kind }
-import ./timeline { Cut, Voice }
+import ../samples { voice }
+import ../spans { Span }
+import ../state { AudioFile, Child, Kind }
+import ../timeline { Cut, Voice }
 
 // Only Di is erased.
 fn new_library() -> State {
@@ -46,7 +46,7 @@ fn repeat(edit state: State, id: Str, recording: Str, times: Size) {
 // Returns the ids of the files that would change, and of those that would be erased.
 fn try_on(state: State, named: [Text], add: [Voice], remove: [Voice] = []) -> (Text, Text) {
   files = named.map(id => timeline_of(state, id))
-  Plan { changed, erased } = plan(state, amendments.trace(files, add, remove))
+  Plan { changed, erased } = plan(state, tracing.trace(files, add, remove))
   (changed.keys().join(" "), erased.keys().join(" "))
 }
 

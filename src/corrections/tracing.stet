@@ -1,20 +1,21 @@
 // What a correction says of the first recordings, and what that does to a file that plays them.
-import ./moments {
+import ../moments {
   add_voices, by_child, has_at, is_named_at, Moments, moments_of, played_in, Stretches, times,
 }
-import ./spans { covers, joined, Span, without }
-import ./timeline { hears, Timeline, Voice }
+import ../spans { covers, joined, Span, without }
+import ../timeline { hears, Timeline, Voice }
 
-// Where a child is both added to and removed from a moment, adding wins.
-pub data Amendment { added: Moments, removed: Moments }
+// What a `SentCorrection` comes to in the first recordings. Where a child is both added to and
+// removed from a moment, adding wins.
+pub data TracedCorrection { added: Moments, removed: Moments }
 
 // Traces a correction's entries through the file that it names, and through that file's copies.
-pub fn trace(copies: [Frozen<Timeline>], add: [Voice], remove: [Voice]) -> Amendment {
-  Amendment { added: moments_of(copies, add), removed: moments_of(copies, remove) }
+pub fn trace(copies: [Frozen<Timeline>], add: [Voice], remove: [Voice]) -> TracedCorrection {
+  TracedCorrection { added: moments_of(copies, add), removed: moments_of(copies, remove) }
 }
 
 // Whether this adds the child to any moment that the file plays.
-pub spec fn Amendment.adds(self, child: Text, file: Timeline) -> Bool {
+pub spec fn TracedCorrection.adds(self, child: Text, file: Timeline) -> Bool {
   any origin in file.origins {
     @added.get(origin.passage.file) is some(voices) and any voice in voices {
       voice.child == child
@@ -25,7 +26,7 @@ pub spec fn Amendment.adds(self, child: Text, file: Timeline) -> Bool {
 }
 
 // Whether this adds a child who passes the test to any moment that the file plays.
-pub fn Amendment.adds_to(self, file: Timeline, test: fn(Text) -> Bool) -> Bool {
+pub fn TracedCorrection.adds_to(self, file: Timeline, test: fn(Text) -> Bool) -> Bool {
   file.origins.any(origin => {
     @added.get(origin.passage.file) is some(voices)
       and voices.any(it => it.span.overlap(origin.passage.span) is not none and test(it.child))
@@ -33,7 +34,7 @@ pub fn Amendment.adds_to(self, file: Timeline, test: fn(Text) -> Bool) -> Bool {
 }
 
 // Returns when one child is heard after a correction, or none if that's as it was.
-fn amend_times(heard: [Span], added: [Span], removed: [Span]) -> List<Span>? {
+fn corrected_times(heard: [Span], added: [Span], removed: [Span]) -> List<Span>? {
   claim every time: Int {
     covers(result else heard, time)
       == (covers(added, time) or (covers(heard, time) and not covers(removed, time)))
@@ -45,7 +46,7 @@ fn amend_times(heard: [Span], added: [Span], removed: [Span]) -> List<Span>? {
 
 // Whether `after` is the same file as `before`, with just the children that it should now have at
 // each millisecond.
-pub spec fn Amendment.turns(self, before: Timeline, after: Timeline) -> Bool {
+pub spec fn TracedCorrection.turns(self, before: Timeline, after: Timeline) -> Bool {
   after.duration == before.duration and after.origins == before.origins and every child: Text {
     every time: Int {
       after.hears_at(child, time)
@@ -57,19 +58,19 @@ pub spec fn Amendment.turns(self, before: Timeline, after: Timeline) -> Bool {
 }
 
 // A corrected file has every child who was added to it, and gains no other.
-pub proof fn gains_just_the_added(amendment: Amendment, before: Timeline, after: Timeline) {
-  require amendment.turns(before, after)
+pub proof fn gains_just_the_added(traced: TracedCorrection, before: Timeline, after: Timeline) {
+  require traced.turns(before, after)
   claim every child: Text {
-    if amendment.adds(child, before) { after.includes(child) }
+    if traced.adds(child, before) { after.includes(child) }
   }
 
   claim every voice in after.voices {
-    before.includes(voice.child) or amendment.adds(voice.child, before)
+    before.includes(voice.child) or traced.adds(voice.child, before)
   }
 
   prove every voice in after.voices { after.hears_at(voice.child, voice.span.from) }
   prove every origin in before.origins {
-    if amendment.added.get(origin.passage.file) is some(voices) {
+    if traced.added.get(origin.passage.file) is some(voices) {
       every voice in voices {
         moment = max(voice.span.from, origin.passage.span.from)
         if moment < min(voice.span.to, origin.passage.span.to) {
@@ -81,7 +82,7 @@ pub proof fn gains_just_the_added(amendment: Amendment, before: Timeline, after:
 }
 
 // Returns a file's corrected timeline, or none if every millisecond keeps its children.
-pub fn Amendment.applied_to(self, file: Timeline) -> Timeline? {
+pub fn TracedCorrection.applied_to(self, file: Timeline) -> Timeline? {
   claim @turns(file, result else file)
 
   (added, removed) = (played_in(file, @added), played_in(file, @removed))
@@ -120,7 +121,7 @@ fn changed_times(voices: [Voice], added: Stretches, removed: Stretches) -> Stret
     }
 
     changed[next] =
-      amend_times(times(heard, next), times(added, next), times(removed, next)) else continue
+      corrected_times(times(heard, next), times(added, next), times(removed, next)) else continue
   }
 
   changed

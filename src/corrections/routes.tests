@@ -1,6 +1,6 @@
 import tasks
 import server/scenarios { Reply, becomes_true, count_files_containing, wait }
-import ./scenes {
+import ../scenes {
   audio_of, Cast, correction_json, created, is_on_disk, is_true, join, new_cast, outcome,
   passages_at, Person, refusal, restart, texts_at, times, trickle, with_server,
 }
