@@ -1,7 +1,27 @@
-// Whether two files that hold the same sound say the same of who is heard in it.
+// Whether two files that hold the same sound agree on who is heard in it. If they don't, one of
+// their notes is wrong, and an erasure that went by them would take one file and leave the other.
+//
+// Copies, which are files with the same bytes, agree if they have the *same children* and the *same
+// times*. Any two files agree on a moment of a recording if they have the same children in it.
+part agreement/on_correction
+
+import ./corrections/planning { Plan, Timelines }
 import ./moments { by_child, has_at, Moments, moments_of, played_in, Stretches, times }
 import ./spans { covers, outside, Span, without }
+import ./state { State }
 import ./timeline { Timeline, Voice }
+
+// Whether the two have the same children, whenever those are heard.
+pub spec fn same_children(one: Timeline, other: Timeline) -> Bool {
+  every child: Text { one.includes(child) == other.includes(child) }
+}
+
+pub fn have_same_children(one: Timeline, other: Timeline) -> Bool {
+  claim result == same_children(one, other)
+
+  (own, others) = (one.children(), other.children())
+  own.has_all(others) and others.has_all(own)
+}
 
 // Whether the two have the same children at each time, as far as both last.
 pub spec fn same_times(one: Timeline, other: Timeline) -> Bool {

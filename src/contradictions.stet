@@ -22,7 +22,7 @@ fn State.copy_with_other_children(self, hash: Text, heard: Timeline) -> Text? {
 
   // The copies agree with one another, so the first speaks for them all.
   for row in @files.all_with_key(it => it.sha256, hash) {
-    return if row.value().timeline.has_same_children(heard) { none } else { row.key() }
+    return if have_same_children(row.value().timeline, heard) { none } else { row.key() }
   }
 
   none
@@ -54,10 +54,6 @@ fn State.copy_with_other_times(self, hash: Text, heard: Timeline) -> Text? {
   // The copies agree as far as they last, so this one speaks for them all.
   id = try @fullest_copy(hash, heard.duration)
   if have_same_times(@timeline_of(id), heard) { none } else { id }
-}
-
-fn State.timeline_of(self, id: Str) -> Frozen<Timeline> {
-  @files.get(id)?.timeline else panic("the index only has files that are there")
 }
 
 // Returns the first copy that lasts this long, or else the longest.
@@ -100,7 +96,7 @@ fn State.fullest_copy(self, hash: Text, duration: Ms) -> Text? {
 }
 
 fn could_be_copies(one: Timeline, other: Timeline) -> Bool {
-  one.has_same_children(other) and have_same_times(one, other)
+  have_same_children(one, other) and have_same_times(one, other)
 }
 
 // No copy of disputed audio speaks for the others, so this asks each.

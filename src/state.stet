@@ -5,9 +5,9 @@ import json { Json }
 import server/attachments
 import server/saved_state { Tx }
 import server/store
-import ./agreement { have_same_times, same_times }
-import ./corrections/tracing { TracedCorrection }
+import ./agreement { have_same_children, have_same_times, same_times }
 import ./corrections/planning { Plan, Timelines }
+import ./corrections/tracing { TracedCorrection }
 import ./roles { Role }
 import ./spans { max_duration, Ms }
 import ./timeline { Passage, Timeline }
@@ -134,6 +134,11 @@ pub fn State.child(self, id: Str) -> Child {
 // Returns a file of the collection.
 pub fn State.file(self, id: Str) -> AudioFile? {
   if @collection.has(id) { @files.get(id) } else { none }
+}
+
+// Returns the timeline of a file that is known to be kept, such as one that an index lists.
+pub fn State.timeline_of(self, id: Str) -> Frozen<Timeline> {
+  @files.get(id)?.timeline else panic("the index only has files that are there")
 }
 
 spec fn State.is_held(self, id: Text) -> Bool {

@@ -79,13 +79,6 @@ pub fn Timeline.children(self) -> Set<Text> {
   found
 }
 
-pub fn Timeline.has_same_children(self, other: Timeline) -> Bool {
-  claim result == every child: Text { @includes(child) == other.includes(child) }
-
-  (own, others) = (@children(), other.children())
-  own.has_all(others) and others.has_all(own)
-}
-
 spec fn Voice.is_of(self, child: Text, time: Int) -> Bool {
   @child == child and @span.from <= time < @span.to
 }

@@ -10,10 +10,11 @@ pub fn State.correct(edit self, sent: SentCorrection, traced: Frozen<TracedCorre
   }
 
   claim if succeeds {
-    result.erases_whole_copies(old self) and result.keeps_copies_alike(old self)
+    agreement.erases_whole_copies(result, old self)
+      and agreement.keeps_same_children(result, old self)
   }
 
-  claim if succeeds { result.keeps_times_alike(old self) }
+  claim if succeeds { agreement.keeps_same_times(result, old self) }
   claim if succeeds { result.erases_fairly(old self, traced) }
   claim identical(@children, old @children) and identical(@snapshots, old @snapshots)
 
