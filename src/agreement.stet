@@ -3,20 +3,20 @@
 //
 // Copies, which are files with the same bytes, agree if they have the *same children* and the *same
 // times*. Any two files agree on a moment of a recording if they have the same children in it.
-part agreement/on_correction
+part agreement/on_upload, agreement/on_correction, agreement/old_data
 
 import ./corrections/planning { Plan, Timelines }
 import ./moments { by_child, has_at, Moments, moments_of, played_in, Stretches, times }
-import ./spans { covers, outside, Span, without }
-import ./state { State }
+import ./spans { covers, max_duration, Ms, outside, Span, without }
+import ./state { Kind, State }
 import ./timeline { Timeline, Voice }
 
 // Whether the two have the same children, whenever those are heard.
-pub spec fn same_children(one: Timeline, other: Timeline) -> Bool {
+spec fn same_children(one: Timeline, other: Timeline) -> Bool {
   every child: Text { one.includes(child) == other.includes(child) }
 }
 
-pub fn have_same_children(one: Timeline, other: Timeline) -> Bool {
+fn have_same_children(one: Timeline, other: Timeline) -> Bool {
   claim result == same_children(one, other)
 
   (own, others) = (one.children(), other.children())
@@ -24,7 +24,7 @@ pub fn have_same_children(one: Timeline, other: Timeline) -> Bool {
 }
 
 // Whether the two have the same children at each time, as far as both last.
-pub spec fn same_times(one: Timeline, other: Timeline) -> Bool {
+spec fn same_times(one: Timeline, other: Timeline) -> Bool {
   every child: Text {
     every time: Int {
       if time < one.duration and time < other.duration {
@@ -34,7 +34,7 @@ pub spec fn same_times(one: Timeline, other: Timeline) -> Bool {
   }
 }
 
-pub fn have_same_times(one: Timeline, other: Timeline) -> Bool {
+fn have_same_times(one: Timeline, other: Timeline) -> Bool {
   claim result == same_times(one, other)
 
   if one.voices == other.voices { return true }
@@ -70,20 +70,45 @@ fn differences(one: Stretches, other: Stretches) -> List<Span> {
   found
 }
 
+// This and `copies_have_same_times` are proved to last through every change, by `State.rules`.
+pub spec fn copies_have_same_children(state: State) -> Bool {
+  every id: Text {
+    every other: Text {
+      if state.files.row(id) is some(file)
+          and state.files.row(other) is some(twin)
+          and file.audio.sha256 == twin.audio.sha256 {
+        same_children(file.timeline, twin.timeline)
+      }
+    }
+  }
+}
+
+pub spec fn copies_have_same_times(state: State) -> Bool {
+  every id: Text {
+    every other: Text {
+      if state.files.row(id) is some(file)
+          and state.files.row(other) is some(twin)
+          and file.audio.sha256 == twin.audio.sha256 {
+        same_times(file.timeline, twin.timeline)
+      }
+    }
+  }
+}
+
 // Which moments of the first recordings a file plays, and who it says is heard in them.
-pub type Account { played: Moments, heard: Moments }
+type NotedMoments { played: Moments, heard: Moments }
 
 // `played` has the moments under this name, as if it were a child who is heard throughout.
 const sound = "sound"
 
-pub fn account_of(file: Timeline) -> Account {
+fn noted_moments(file: Timeline) -> NotedMoments {
   files = [Frozen.of(file)]
   throughout = Voice { child: sound, span: Span { from: 0, to: file.duration } }
-  Account { played: moments_of(files, [throughout]), heard: moments_of(files, file.voices) }
+  NotedMoments { played: moments_of(files, [throughout]), heard: moments_of(files, file.voices) }
 }
 
 // Whether the other file plays one of these moments with other children.
-pub fn Account.is_contradicted_by(self, other: Timeline) -> Bool {
+fn NotedMoments.disagrees_with(self, other: Timeline) -> Bool {
   in_both = times(played_in(other, @played), sound)
   if in_both.is_empty() { return false }
   differing = differences(by_child(other.voices), played_in(other, @heard))

@@ -20,19 +20,19 @@ fn compile(unrelated: Str, shared_one: Frozen<Timeline>, ends: [(Time, Time)]) -
   timeline.assemble([opening] + rest) else panic("too long")
 }
 
-test "two files contradict each other just if they differ at a moment that both play" (
+test "two files disagree just if they differ at a moment that both play" (
   notes: Notes,
   slip: (Bool, Time, Time),
   own_ends: List<(Time, Time)>,
   other_ends: List<(Time, Time)>,
 ) {
-  (noted, renoted) = (recording("duet", notes), recording("duet", notes.reversed() + [slip]))
-  (own, other) = (compile("one", noted, own_ends), compile("another", renoted, other_ends))
+  (noted, slipped) = (recording("duet", notes), recording("duet", notes.reversed() + [slip]))
+  (own, other) = (compile("one", noted, own_ends), compile("another", slipped, other_ends))
   differs = [0, 1, 2, 3, 4, 5].any(time => {
     [own_ends, other_ends].all(ends => ends.any(((a, b)) => min(a, b) <= time <= max(a, b)))
-      and children_at(noted, time) != children_at(renoted, time)
+      and children_at(noted, time) != children_at(slipped, time)
   })
 
-  expect account_of(own).is_contradicted_by(other) == differs
-  expect account_of(other).is_contradicted_by(own) == differs
+  expect noted_moments(own).disagrees_with(other) == differs
+  expect noted_moments(other).disagrees_with(own) == differs
 }

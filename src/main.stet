@@ -13,6 +13,7 @@ import server/members
 import server/rules
 import server/saved_state
 import ./accounts
+import ./agreement
 import ./catalog
 import ./children
 import ./corrections/routes as corrections
@@ -109,7 +110,7 @@ pub fn main() {
       })
     }
 
-    for id in database.state().misnoted() {
+    for id in agreement.files_to_correct(database.state()) {
       logging.warn("a file's audio is also noted with other children", [("file", "{id}")])
     }
 

@@ -1,15 +1,14 @@
 // The stored data, and the rules that every change to it has to pass.
-part contradictions, corrections/saving, upgrading
+part corrections/saving, upgrading
 
 import json { Json }
 import server/attachments
 import server/saved_state { Tx }
 import server/store
-import ./agreement { have_same_children, have_same_times, same_times }
+import ./agreement { copies_have_same_children, copies_have_same_times }
 import ./corrections/planning { Plan, Timelines }
 import ./corrections/tracing { TracedCorrection }
 import ./roles { Role }
-import ./spans { max_duration, Ms }
 import ./timeline { Passage, Timeline }
 
 pub const max_files = 50_000
@@ -115,7 +114,7 @@ pub type State {
   pub recordings: store.Table<Text, Text> = store.Table(),
   // The SHA-256 of each audio whose copies already disagreed at the upgrade. A row stays when
   // they're corrected or deleted, since what was cut from them may still disagree.
-  pub disputed: store.Table<Text, ()> = store.Table(),
+  pub old_disagreements: store.Table<Text, ()> = store.Table(),
   // Those that changed or erased a file, numbered from 0 in the order that they were made.
   pub corrections: store.Table<Int, SentCorrection> = store.Table(),
   // What each of those since the start came to in the first recordings, so that an upload that was
@@ -124,7 +123,7 @@ pub type State {
   pub is_upgraded: Bool = false,  // The first start sets this, before any request.
 }
 
-pub State is store.Tables
+pub State is store.Tables { old_disagreements as "disputed" }
 
 // Returns a child who is known to be registered, such as one whom a stored file names.
 pub fn State.child(self, id: Str) -> Child {
@@ -489,25 +488,17 @@ pub spec fn State.is_valid(self) -> Bool {
   }
 }
 
-// No file has the bytes of an erased one. That lasts through the next erasure because files that
-// have the same bytes have the same children.
+// No file has the bytes of an erased one. That lasts through an erasure only because copies have
+// the same children, and so go together.
 spec fn State.is_clear_of_erased_audio(self) -> Bool {
   every id: Text {
-    if @files.row(id) is some(file) {
-      @erased_audio.row(file.audio.sha256) is none and every other: Text {
-        if @files.row(other) is some(twin) and twin.audio.sha256 == file.audio.sha256 {
-          every child: Text {
-            twin.timeline.includes(child) == file.timeline.includes(child)
-          }
-        }
-      }
-    }
+    if @files.row(id) is some(file) { @erased_audio.row(file.audio.sha256) is none }
   }
 }
 
 pub proof fn new_state_is_valid() {
   claim State {}.is_valid() and State {}.is_clear_of_erased_audio()
-  claim State {}.copies_have_same_times()
+  claim copies_have_same_children(State {}) and copies_have_same_times(State {})
 }
 
 pub const database = saved_state.Database<State>.new()
@@ -531,14 +522,14 @@ pub State is saved_state.Stored {
       erased_files: _,
       erased_audio,
       recordings,
-      disputed,
+      old_disagreements,
       corrections,
       traced_corrections: _,
       is_upgraded,
     } = after
 
-    upgrade_stands =
-      is_upgraded == before.is_upgraded and disputed.all_old_rows(before.disputed, _ => false)
+    upgrade_stands = is_upgraded == before.is_upgraded
+      and old_disagreements.all_old_rows(before.old_disagreements, _ => false)
     kept_upgrade = tx.keeps_rule("an upgrade isn't undone", upgrade_stands)
     proved require kept_upgrade
 
@@ -679,10 +670,11 @@ pub State is saved_state.Stored {
     )
     proved require kept_copies_are_one
 
-    // For a correction, that's up to corrections/planning.stet, and the proofs at the end.
+    // For a correction, that's up to agreement/on_correction.stet, and the proofs at the end.
     copies_agree = files.all_changes(before.files, (_, old_file, new_file) => {
       (none, some(added)) = (old_file, new_file) else return true
-      before.contradiction(added.kind, added.audio, added.timeline) is none
+      agreement.file_that_would_disagree(before, added.kind, added.audio.sha256, added.timeline)
+        is none
     })
 
     kept_copies_agree = tx.keeps_rule("the same audio has the same children", copies_agree)
@@ -726,8 +718,12 @@ pub State is saved_state.Stored {
     tx.guard_rule("a file that's held goes only if it has an erased child", loss_is_justified)
     if not tx.skips_proof {
       proved require if before.is_valid() { after.is_valid() }
-      proved require if before.is_clear_of_erased_audio() { after.is_clear_of_erased_audio() }
-      proved require if before.copies_have_same_times() { after.copies_have_same_times() }
+      proved require if copies_have_same_children(before) { copies_have_same_children(after) }
+      proved require if copies_have_same_times(before) { copies_have_same_times(after) }
+      proved require if before.is_clear_of_erased_audio() and copies_have_same_children(before) {
+        after.is_clear_of_erased_audio()
+      }
+
       proved require every id: Text {
         if before.files.row(id) is some(file) and files.row(id) is none and after.is_held(id) {
           after.hears_erased_child(file.timeline) or is_shown_an_erased_child(before, after, file)

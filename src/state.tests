@@ -31,7 +31,7 @@ fn sample_state() -> State {
     state.recordings.put(recording_of(child).audio.sha256, "of {child}")
   }
 
-  state.disputed.put("old hash", ())
+  state.old_disagreements.put("old hash", ())
   state.files.put("of ann", recording_of("ann"))
   state.files.put("of bo", recording_of("bo"))
   state.files.put("more of bo", recording_of("bo"))
@@ -79,7 +79,8 @@ fn add_ann(edit state: State) { correct(edit state, "bo", ["ann"]) }
 test "an upgrade isn't undone, so no later change gets past the rules as one" {
   rule = "an upgrade isn't undone"
   expect broken_rule("cora", :coordinator, state => state.is_upgraded = false) == rule
-  expect broken_rule("cora", :coordinator, state => state.disputed.remove("old hash")) == rule
+  expect broken_rule("cora", :coordinator, state => state.old_disagreements.remove("old hash"))
+    == rule
 }
 
 test "only who is heard in a file changes, and only by a correction" {
@@ -243,8 +244,8 @@ test "no file has an erased child" {
 test "erased audio is never stored again" {
   rule = "erased audio is never stored again"
   of_cy = recording_of("cy").audio
-  misnoted = AudioFile { ..recording_of("bo"), audio: of_cy }
-  expect broken_rule("val", :volunteer, state => state.files.put("new", misnoted)) == rule
+  wrong = AudioFile { ..recording_of("bo"), audio: of_cy }
+  expect broken_rule("val", :volunteer, state => state.files.put("new", wrong)) == rule
   expect broken_rule("cora", :coordinator, state => state.erased_audio.remove(of_cy.sha256)) == rule
 
   unnoted = broken_rule("pat", :family, state => {
@@ -272,22 +273,22 @@ test "recordings with the same bytes are one recording" {
 }
 
 test "the same audio has the same children" {
-  var misnoted = recording_of("ann")
-  misnoted.timeline.edit_value(it => {
+  var wrong = recording_of("ann")
+  wrong.timeline.edit_value(it => {
     if each(true, false) { it.voices[0].child = "bo" } else { it.voices[0].span.to = 8 }
   })
 
-  expect broken_rule("val", :volunteer, state => state.files.put("new", misnoted))
+  expect broken_rule("val", :volunteer, state => state.files.put("new", wrong))
     == "the same audio has the same children"
 }
 
 test "copies that disagreed before that rule are found, even once one is erased" {
   var state = sample_state()
-  expect state.misnoted().is_empty()
+  expect agreement.files_to_correct(state).is_empty()
   state.files.put("wrong", AudioFile { ..recording_of("bo"), audio: recording_of("ann").audio })
-  expect state.misnoted() == Set.of(["of ann", "wrong"])
+  expect agreement.files_to_correct(state) == Set.of(["of ann", "wrong"])
   erase_ann(edit state)
-  expect state.misnoted() == Set.of(["wrong"])
+  expect agreement.files_to_correct(state) == Set.of(["wrong"])
 }
 
 test "an upload is compared with each of the copies that disagreed on times at the upgrade" {
@@ -299,9 +300,12 @@ test "an upload is compared with each of the copies that disagreed on times at t
   }
 
   state.upgrade()
-  expect state.misnoted() == Set.of(["b", "c"])
-  expect ["a", "b", "c"].map(id => state.contradiction(kind, whole.audio, state.timeline_of(id)))
-    == [none, some("c"), some("b")]
+  expect agreement.files_to_correct(state) == Set.of(["b", "c"])
+  named = ["a", "b", "c"].map(id => {
+    agreement.file_that_would_disagree(state, kind, whole.audio.sha256, state.timeline_of(id))
+  })
+
+  expect named == [none, some("c"), some("b")]
 }
 
 test "an erasure takes no other child's file" {

@@ -14,12 +14,12 @@ pub fn State.upgrade(edit self) {
     files: @files,
     erased_files: @erased_files,
     recordings: @recordings,
-    disputed: @disputed,
+    old_disagreements: @old_disagreements,
     is_upgraded: true,
   })
 
   if @is_upgraded { return }
-  for _, hash in @disagreeing_copies() { @disputed.put(hash, ()) }
+  for _, hash in agreement.copies_that_disagree(self) { @old_disagreements.put(hash, ()) }
 
   first_copies = @list_recordings()
   for id in @files.all().keys() {

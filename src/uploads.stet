@@ -9,6 +9,7 @@ import server/http { Created, Reply, Request, SignedIn }
 import server/rules
 import server/verbs { Verbs }
 import ./access
+import ./agreement
 import ./queries { refuse_unknown_keys }
 import ./spans { Ms, parse_span, Span }
 import ./state { AudioFile, database, Kind, max_files, State, Title }
@@ -268,7 +269,9 @@ fn save(
       first_copy = state.recordings.get(audio.sha256) else id
       Contents { kind, passages, timeline } = describe(state, first_copy)
       refuse_erased(state, timeline)
-      if state.contradiction(kind, audio, timeline) is some(twin) { return contradicted_by(twin) }
+      if agreement.file_that_would_disagree(state, kind, audio.sha256, timeline) is some(twin) {
+        return contradicted_by(twin)
+      }
 
       if kind is :recording { state.recordings.put(audio.sha256, first_copy) }
       state.files.insert(id, AudioFile {
