@@ -1,5 +1,4 @@
-// Brings up to date the data of an earlier release, in which each upload of a recording was an
-// origin of its own.
+// Brings up to date the old data in which each upload of a recording was an origin of its own.
 part of state
 
 // Makes one recording of the kept copies of each. Nothing is known of those that had already gone.
