@@ -272,14 +272,14 @@ test "recordings with the same bytes are one recording" {
   expect broken == "recordings with the same bytes are one recording"
 }
 
-test "the same audio has the same children" {
+test "a new file agrees with the kept files on who is heard" {
   var wrong = recording_of("ann")
   wrong.timeline.edit_value(it => {
     if each(true, false) { it.voices[0].child = "bo" } else { it.voices[0].span.to = 8 }
   })
 
   expect broken_rule("val", :volunteer, state => state.files.put("new", wrong))
-    == "the same audio has the same children"
+    == "a new file agrees with the kept files on who is heard"
 }
 
 test "copies that disagreed before that rule are found, even once one is erased" {
