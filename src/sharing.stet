@@ -1,11 +1,11 @@
 // The routes for listening to a file, and for the consent that one of several children needs.
-import json { Json }
 import server/attachments
 import server/http { Request, Response, SignedIn }
 import server/verbs { Verbs }
 import ./access { ConsentNeeded }
+import ./error_replies
 import ./state { database }
-import ./waiting { WaitView }
+import ./waiting
 
 pub fn add_routes(edit router: http.Router<Text>) {
   router.stream("GET /files/:id/audio", listen)
@@ -26,7 +26,7 @@ pub fn listen(caller: SignedIn<Text>, edit out: http.Stream, request: Request, i
 
   listener = access.viewer_for(caller)
   file = access.file_to_hear(database.state(), listener, id) catch ConsentNeeded(needed) {
-    return out.send(refusal(needed))
+    return out.send(error_replies.consent_needed(waiting.with_account_names(needed.waits)))
   }
 
   // A long download mustn't outlast the file, or the consent that allowed it.
@@ -42,15 +42,6 @@ pub fn listen(caller: SignedIn<Text>, edit out: http.Stream, request: Request, i
       edit stream,
     ),
   )
-}
-
-// This is like any other error, but says whom the file is waiting for.
-data Refusal is Json { error: Text, message: Text, waiting_for: List<WaitView> }
-
-fn refusal(needed: ConsentNeeded) -> Response {
-  message = "not every guardian has consented"
-  waiting_for = waiting.with_account_names(needed.waits)
-  http.json(403, json.encode(Refusal { error: "consent_needed", message, waiting_for }))
 }
 
 // One consent covers all of the caller's children who are heard in this file, and no other file.

@@ -10,10 +10,12 @@ import server/rules
 import server/verbs { Verbs }
 import ./access
 import ./agreement
+import ./error_replies
+import ./notes { Length, parse_voices, refuse_unregistered }
 import ./queries { refuse_unknown_keys }
-import ./spans { Ms, parse_span, Span }
+import ./spans { parse_span }
 import ./state { AudioFile, database, Kind, max_files, State, Title }
-import ./timeline { Cut, Passage, Timeline, Voice }
+import ./timeline { Cut, Passage, Timeline }
 
 const max_audio_bytes = 1 << 30  // That's over an hour and a half of uncompressed CD audio.
 
@@ -28,7 +30,6 @@ pub fn add_routes(edit router: http.Router<Text>) {
 }
 
 type Entries = List<Text> where 1 <= it.size <= 400  // So many fit in the limit on headers.
-pub type Length = Ms where it > 0
 
 data NewRecording is http.Query { title: Title, duration_ms: Length, heard: Entries }
 
@@ -86,32 +87,6 @@ fn describe_recording(state: State, first_copy: Str, new: NewRecording) -> Conte
     passages: [],
     timeline: Timeline.of_recording(first_copy, new.duration_ms, voices),
   }
-}
-
-pub fn parse_voices(field: Str, notes: [Text], duration: Length) -> List<Voice> {
-  notes.map(note => {
-    error.check_field(
-      field,
-      parse_voice(note, duration),
-      "must be CHILD or CHILD:FROM-TO, within the duration",
-    )
-  })
-}
-
-pub fn refuse_unregistered(state: State, voices: [Voice]) {
-  for voice in voices {
-    if not state.children.has(voice.child) {
-      fail error.new(422, "a child isn't registered", code: "unknown_child")
-    }
-  }
-}
-
-// A child who is noted without a span is heard throughout.
-fn parse_voice(note: Str, duration: Length) -> Voice? {
-  (child, times) = note.cut(':')
-  span = if times is some(text) { try parse_span(text) } else { Span { from: 0, to: duration } }
-
-  if span.to <= duration { Voice { child, span } } else { none }
 }
 
 spec fn is_heard_during(state: State, passage: Passage, child: Text) -> Bool {
@@ -270,7 +245,7 @@ fn save(
       Contents { kind, passages, timeline } = describe(state, first_copy)
       refuse_erased(state, timeline)
       if agreement.file_that_would_disagree(state, kind, audio.sha256, timeline) is some(twin) {
-        return contradicted_by(twin)
+        return error_replies.other_children(twin)
       }
 
       if kind is :recording { state.recordings.put(audio.sha256, first_copy) }
@@ -308,14 +283,6 @@ fn refuse_erased(state: State, heard: Timeline) {
 
 fn child_erased() -> error.Error {
   error.conflict("a child's guardian has had them erased", code: "child_erased")
-}
-
-// This is like any other error, but names the file, so that staff can see which note is wrong.
-data Contradiction is Json { error: Text, message: Text, file: Text }
-
-pub fn contradicted_by(file: Str) -> http.Response {
-  message = "a stored file has this audio, with other children"
-  http.json(409, json.encode(Contradiction { error: "other_children", message, file }))
 }
 
 // The audio isn't inspected, so any type but a kind of audio is sent back as plain bytes.

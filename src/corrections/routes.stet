@@ -6,12 +6,13 @@ import system
 import server/http { Later, Request, Response, SignedIn, Staff }
 import server/verbs { Verbs }
 import ../access
-import ./tracing { TracedCorrection }
+import ../error_replies
+import ../notes
 import ../paging { Listing, Wanted }
-import ./planning { Plan, Refusal }
 import ../queries
-import ../state { SentCorrection, database, State }
-import ../uploads
+import ../state { database, SentCorrection, State }
+import ./planning { Plan, Refusal }
+import ./tracing { TracedCorrection }
 
 pub fn add_routes(edit router: http.Router<Text>) {
   router.read("GET /corrections", list)
@@ -29,9 +30,9 @@ data NewCorrection is Json { add: List<Text> = [], remove: List<Text> = [] }
 fn check_and_trace(state: State, id: Str, new: NewCorrection) -> TracedCorrection {
   file = error.found(state.files.get(id))
   error.check(1 <= new.add.size + new.remove.size <= 400, "there must be 1 to 400 entries")
-  added = uploads.parse_voices("add", new.add, file.timeline.duration)
-  removed = uploads.parse_voices("remove", new.remove, file.timeline.duration)
-  uploads.refuse_unregistered(state, added + removed)
+  added = notes.parse_voices("add", new.add, file.timeline.duration)
+  removed = notes.parse_voices("remove", new.remove, file.timeline.duration)
+  notes.refuse_unregistered(state, added + removed)
 
   copies = state.files.all_with_key(it => it.sha256, file.audio.sha256).values()
   tracing.trace(copies.map(it => it.timeline), added, removed)
@@ -48,7 +49,7 @@ fn refuse(refusal: Refusal) -> Response {
     :no_child => fail error.new(422, "a recording would have no child", code: "no_child")
     :too_many_parts =>
       fail error.new(422, "a file would have too many parts to trace", code: "too_many_parts")
-    :other_children(file) => uploads.contradicted_by(file)
+    :other_children(file) => error_replies.other_children(file)
   }
 }
 
