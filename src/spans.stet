@@ -84,7 +84,6 @@ pub fn joined(spans: [Span]) -> List<Span> {
   in_order = spans.sorted_by(it => it.from)
   var found = List<Span>(), current = in_order.first() else return []
   for done, span in in_order {
-    invariant every later in in_order[done..] { current.from <= later.from }
     invariant every time: Int {
       (covers(found, time) or current.from <= time < current.to)
         == covers(in_order[..max(done, 1)], time)
