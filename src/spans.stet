@@ -65,6 +65,7 @@ pub fn gaps(spans: [Span], duration: Ms) -> List<Span> {
 // Returns the rest of the day, in order and in as few spans as can be.
 pub fn outside(spans: [Span]) -> List<Span> { gaps(spans, max_duration) }
 
+// Returns the time in `spans` that isn't left out. If they were joined, so is this.
 pub fn without(spans: [Span], left_out: [Span]) -> List<Span> {
   claim every time: Int {
     covers(result, time) == (covers(spans, time) and not covers(left_out, time))

@@ -23,3 +23,12 @@ test "joined spans are in order, with a gap after each" (ends: List<(Small, Smal
   for at in 1..found.size { expect found[at - 1].to < found[at].from }
   expect outside(found) == outside(spans)
 }
+
+test "what's left of joined spans is joined" (
+  ends: List<(Small, Small)>,
+  out: List<(Small, Small)>,
+) {
+  spans = joined(ends.map(((one, other)) => span_of(one, other)))
+  left = without(spans, out.map(((one, other)) => span_of(one, other)))
+  expect left == joined(left)
+}

@@ -40,8 +40,11 @@ fn corrected_times(heard: [Span], added: [Span], removed: [Span]) -> List<Span>?
       == (covers(added, time) or (covers(heard, time) and not covers(removed, time)))
   }
 
-  now_heard = joined(without(heard, removed) + added)
-  if now_heard == joined(heard) { none } else { now_heard }
+  // Each of these is joined, so equal times are equal lists.
+  was_heard = joined(heard)
+  left = without(was_heard, removed)
+  now_heard = if added.is_empty() { left } else { joined(left + added) }
+  if now_heard == was_heard { none } else { now_heard }
 }
 
 // Whether `after` is the same file as `before`, with just the children that it should now have at
