@@ -259,10 +259,11 @@ test "erased audio is never stored again" {
 test "recordings with the same bytes are one recording" {
   broken = broken_rule("cora", :coordinator, state => {
     var again = recording_of("ann")
-    match each(0..4) {
+    match each(0..5) {
       0 => again.timeline.edit_value(it => it.origins[0].passage.file = "new")
       1 => again.audio = attachments.fake_file("unlisted")
       2 => state.recordings.put(recording_of("bo").audio.sha256, "new")
+      3 => again.timeline.edit_value(it => it.origins.clear())
       else => state.recordings.remove(recording_of("cy").audio.sha256)
     }
 

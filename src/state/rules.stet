@@ -234,8 +234,9 @@ fn keep_agreement_rules(before: State, after: State, edit tx: Tx) {
   names_are_fixed = recordings.all_old_rows(before.recordings, _ => false)
   copies_share_name = files.all_changes(before.files, (_, old_file, new_file) => {
     (none, some(added)) = (old_file, new_file) else return true
-    added.kind is not :recording
-      or added.timeline.origins.all(it => recordings.get(added.audio.sha256) == it.passage.file)
+    if added.kind is not :recording { return true }
+    [origin] = added.timeline.origins else return false
+    recordings.get(added.audio.sha256) == origin.passage.file
   })
 
   kept_copies_are_one = tx.keeps_rule(
