@@ -223,16 +223,16 @@ fn Model.correct(edit self) {
   }
 
   gone = going.map(it => it.id)
-  amend(edit @uploaded, added, removed, [])
-  amend(edit @collection, added, removed, gone)
-  for edit snapshot in @snapshots { amend(edit snapshot.1, added, removed, gone) }
+  correct_tapes(edit @uploaded, added, removed, [])
+  correct_tapes(edit @collection, added, removed, gone)
+  for edit snapshot in @snapshots { correct_tapes(edit snapshot.1, added, removed, gone) }
   for child, edit tapes in @erased {
     ids = (tapes + going.filter(it => it.children().has(child))).map(it => it.id)
     tapes = @uploaded.filter(it => ids.has(it.id))
   }
 }
 
-fn amend(edit tapes: List<Tape>, added: Marks, removed: Marks, gone: [Text]) {
+fn correct_tapes(edit tapes: List<Tape>, added: Marks, removed: Marks, gone: [Text]) {
   tapes = tapes.filter(it => not gone.has(it.id)).map(it => it.corrected(added, removed))
 }
 

@@ -91,7 +91,7 @@ with running():
     report = pat.erase(ann)
     assert [file["id"] for file in report["items"]] == all_four
 
-    # A recording is still known by its bytes once the earlier release's copies have all gone.
+    # A recording is still known by its bytes once the old data's copies have all gone.
     assert remake() == {"passages": [{"file": files["S"], "from_ms": 0, "to_ms": 4000}], "lost": []}
     cora.call("DELETE", f"/files/{files['S']}")
     again = cora.upload("/recordings", "solo", title="S3", duration_ms=20000, heard=cy)
