@@ -34,7 +34,7 @@ There are no open questions about the spec.
     file that waits for anyone isn't shareable.
 14. A request that's refused for its query changes nothing.
 
-README.md gives the limits of rules 4 and 10, under "Limits on copies".
+README.md gives the limits of rules 4 and 10, under "Limits on copies" and "Old data".
 
 ## Other rules
 
